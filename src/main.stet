@@ -1,4 +1,5 @@
 // An HTTP service that scores sailing series. NOTES.md lists the rules that must always hold.
+import codec
 import cores
 import settings
 import system
@@ -8,14 +9,23 @@ import server/http
 import server/saved_state
 import ./series
 import ./state { database, operator_role }
+import ./tokens
 
 fn add_routes(edit router: http.Router<Text>) {
   series.add_routes(edit router)
+  tokens.add_routes(edit router)
   router.health("/healthz", () => true)
 }
 
 fn sign_in(operators: config.Tokens, request: http.SignInRequest) -> auth.SignIn<Text> {
-  auth.by_proof(auth.verify_token(request.bearer(), operators), operator_role)
+  if auth.verify_token(request.bearer(), operators) is some(proof) {
+    return auth.by_proof(proof, operator_role)
+  }
+
+  auth.by_hash(request.bearer(), hash => {
+    id = database.state().member_with_token(codec.hex(hash)) else return :unknown
+    :found(id, 0)
+  })
 }
 
 fn main() {

@@ -1,20 +1,22 @@
-// These tests run the real server on a simulated network, disk and clock.
-import server/scenarios { TestClient, anonymous, as_user }
+// Tests that find every route by themselves, including any that's added later.
+import server/access_test { Customer }
+import server/scenarios
+import ./regatta { Regatta, holder_of, official, operator, with_server }
 
-const operator_token = "an-operators-token-for-tests"
-
-fn with_server(scene: fn()) {
-  scenarios.run(main, settings: ["OPERATOR_TOKENS=operator:{operator_token}"], scene)
+fn set_up_series(name: Str) -> Customer {
+  Regatta { path, organizer, committee, jury } = Regatta(name)
+  spare = organizer.post("{path}/tokens", official("{name} spare", "organizer"))
+  revocation = organizer.new_request("DELETE", "{path}/tokens/{spare.text_at("id")}", "")
+  Customer {
+    people: [organizer, committee, jury],
+    staff: [operator()],
+    staff_only: ["/series", "/series/:series/organizers"],
+    refused: [(committee, "/series/:series/tokens/*"), (jury, "/series/:series/tokens/*")],
+    leavers: [(holder_of(spare), revocation)],
+  }
 }
 
-fn operator() -> TestClient {
-  as_user("operator").with_header("authorization", "Bearer {operator_token}")
-}
-
-test "only an operator creates a series" with scenarios {
-  with_server(() => {
-    expect operator().post("/series", `{"name":"Spring"}`).text_at("name") == "Spring"
-    expect operator().post("/series", `{"name":""}`).status() == 400
-    expect anonymous().post("/series", `{"name":"Spring"}`).status() == 401
-  })
+test "each route keeps series and roles apart" with scenarios {
+  set_time_limit(5m)
+  access_test.run(with_server, set_up_series)
 }

@@ -1,19 +1,40 @@
 // The routes for a series itself.
-import codec
 import json { Json }
-import server/http { Created, Reply, Request, Response, Staff }
+import server/http { Created, Reply, Request, Response, SignedIn, Staff }
 import server/verbs { Verbs }
+import ./access
+import ./api { Page, Paging }
 import ./state { database, Name, Series }
 
-pub fn add_routes(edit router: http.Router<Text>) { router.write("POST /series", create) }
+pub fn add_routes(edit router: http.Router<Text>) {
+  router.write("POST /series", create)
+  router.read("GET /series", list)
+  router.read("GET /series/:series", show)
+}
 
 data NewSeries is Json { name: Name }
-data SeriesSummary is Json { id: Text, name: Text }
+data SeriesView is Json { id: Text, name: Text }
+
+fn view(id: Str, series: Series) -> SeriesView { SeriesView { id, name: series.name } }
 
 fn create(operator: Staff<Text>, request: Request, new: NewSeries) -> Response {
-  id = codec.hex(Random.bytes(16))
   database.write(request, operator, (state, _) => {
-    state.series.insert(id, Series { name: new.name })
-    Created(SeriesSummary { id, name: new.name }).respond()
+    (id, series) = (api.random_id(), Series { name: new.name })
+    state.series.insert(id, series)
+    Created(view(id, series)).respond()
+  })
+}
+
+fn list(_: Staff<Text>, request: Request, paging: Paging) -> Page<SeriesView> {
+  database.read(request, state => {
+    page = state.series.all().page(paging.from, paging.limit, (id, series) => view(id, series))
+    Page { items: page.items, next: page.next }
+  })
+}
+
+fn show(caller: SignedIn<Text>, request: Request, series: Str) -> SeriesView {
+  database.read(request, state => {
+    access.permit(state, caller.id, series, :view)
+    view(series, state.series_of(series))
   })
 }

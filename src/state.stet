@@ -1,6 +1,8 @@
 // The stored data, and the rules that every change to it follows.
+import error
 import server/saved_state { Tx }
 import server/store
+import ./access { Role }
 
 // The role of whoever runs the server, in the library's sense. Everyone else has 0.
 pub const operator_role = 1
@@ -9,17 +11,56 @@ pub type Name = Text where 1 <= it.char_count() <= 200
 
 pub data Series { name: Name }
 
-pub type State { pub series: store.Table<Text, Series> = store.Table() }
+// Someone who holds a token for one series. Their role never changes.
+pub data Member { name: Name, role: Role, token_hash: Text }
+
+pub data MemberIndexes { token_hash: store.Index<Text> }
+
+pub MemberIndexes is store.Indexes<(Text, Text), Member> {
+  fn add_keys(edit self, _key: (Text, Text), member: Member) {
+    @token_hash.add_unique(member.token_hash)
+  }
+}
+
+// Every key begins with the id of a series.
+pub type State {
+  pub series: store.Table<Text, Series> = store.Table(),
+  pub members: store.Table<(Text, Text), Member, store.InMemory, MemberIndexes> = store.Table(),
+}
+
 pub State is store.Tables
 
 pub const database = saved_state.Database<State>.new()
 
+// Call this once the caller is known to be a member of the series.
+pub fn State.series_of(self, id: Str) -> Series {
+  @series.get(id) else panic("a series that has members exists")
+}
+
+pub fn State.member_with_token(self, token_hash: Str) -> Text? {
+  ((_, id), _) = try @members.find(it => it.token_hash, token_hash)
+  id
+}
+
 pub State is saved_state.Stored {
+  // A token may be revoked while a request that used it is waiting for its turn.
+  fn check_caller(self, user: saved_state.AppUser, _now: Moment) {
+    hash = user.key_hash else return
+    if @member_with_token(hash) is none { fail error.new(401, code: "token_revoked") }
+  }
+
   // This runs after every change, whichever route made it. If a rule is broken, nothing is saved.
   fn rules(before: State, after: State, edit tx: Tx) {
-    State { series } = after  // A new table won't compile until it's listed here.
+    State { series, members } = after  // A new table won't compile until it's listed here.
+    is_operator = tx.role == operator_role
 
-    by_operator = series.all_changes(before.series, (_, _, _) => tx.role == operator_role)
+    by_operator = series.all_changes(before.series, (_, _, _) => is_operator)
     tx.guard_rule("only an operator creates a series", by_operator)
+
+    tokens_by_organizer = members.all_changes(before.members, ((id, _), _, _) => {
+      is_operator or access.allows(before, tx.user_id, id, :organize)
+    })
+
+    tx.guard_rule("only an organizer or an operator issues and revokes tokens", tokens_by_organizer)
   }
 }

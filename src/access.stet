@@ -1,0 +1,29 @@
+// Who may do what. Handlers don't test a caller's role themselves.
+import error
+import json { Json }
+import ./state { State }
+
+pub type Role = organizer | committee | jury
+pub Role is Json
+
+pub type Action = view | organize
+
+table may(role: Role, action: Action) -> Bool {
+  _          | :view     => true
+  :organizer | :organize => true
+  _          | _         => false
+}
+
+pub fn allows(state: State, user: Str, series: Str, action: Action) -> Bool {
+  state.members.get((series, user)) is some(member) and may(member.role, action)
+}
+
+// Someone from another series gets 404, as if this one didn't exist.
+pub fn permit(state: State, user: Str, series: Str, action: Action) {
+  claim succeeds == allows(state, user, series, action)
+
+  member = error.found(state.members.get((series, user)))
+  if not may(member.role, action) {
+    fail error.forbidden("Your role doesn't allow that.", code: "wrong_role")
+  }
+}

@@ -1,0 +1,23 @@
+// What the routes have in common: ids, pages of a list, and quotas.
+import codec
+import error
+import json { Json }
+import server/http
+
+// An id from the store starts with a count of all changes, which would give away the jury's work.
+pub fn random_id() -> Text { codec.hex(Random.bytes(16)) }
+
+pub type PageSize = Int where 1 <= it <= 200
+
+// `from` is the `next` of the page before.
+pub data Paging is http.Query { from: Text = "", limit: PageSize = 50 }
+
+pub data Page<T> { items: List<T>, next: Text? }
+pub Page<T: Json> is Json { writes_null = true }
+
+// Fails unless there's room for one more row beside the `count` that there are.
+pub fn check_quota(count: Int, most: Int) {
+  if count >= most {
+    fail error.conflict("There may be at most {most} of those.", code: "quota")
+  }
+}

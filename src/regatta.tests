@@ -1,0 +1,36 @@
+// What the scenes share: a server, and a series with someone in each role.
+import json
+import server/scenarios { Reply, TestClient, as_user }
+import ./main
+
+const operator_token = "an-operators-token-for-tests"
+
+pub fn with_server(scene: fn()) {
+  scenarios.run(main.main, settings: ["OPERATOR_TOKENS=operator:{operator_token}"], scene)
+}
+
+pub fn operator() -> TestClient {
+  as_user("operator").with_header("authorization", "Bearer {operator_token}")
+}
+
+// The client who was issued a token in this reply.
+pub fn holder_of(issued: Reply) -> TestClient {
+  as_user(issued.text_at("name")).with_header("authorization", "Bearer {issued.text_at("token")}")
+}
+
+pub data Regatta { path: Text, organizer: TestClient, committee: TestClient, jury: TestClient }
+
+pub fn Regatta.new(name: Str) -> Regatta {
+  path = "/series/{operator().post("/series", "\{\"name\":\"{name}\"}").text_at("id")}"
+  organizer = holder_of(operator().post("{path}/organizers", "\{\"name\":\"{name} organizer\"}"))
+  Regatta {
+    path,
+    organizer,
+    committee: holder_of(organizer.post("{path}/tokens", official(name, "committee"))),
+    jury: holder_of(organizer.post("{path}/tokens", official(name, "jury"))),
+  }
+}
+
+pub fn official(name: Str, role: Str) -> Text {
+  json.object().put("name", "{name} {role}").put("role", role).finish()
+}
