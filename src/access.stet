@@ -3,7 +3,7 @@ import error
 import json { Json }
 import ./state { State }
 
-pub type Role = organizer | committee | jury
+pub type Role = organizer | committee | jury | competitor
 pub Role is Json
 
 pub type Action = view | organize

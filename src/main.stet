@@ -7,6 +7,7 @@ import server/auth
 import server/config
 import server/http
 import server/saved_state
+import ./boats
 import ./series
 import ./state { database, operator_role }
 import ./tokens
@@ -14,6 +15,7 @@ import ./tokens
 fn add_routes(edit router: http.Router<Text>) {
   series.add_routes(edit router)
   tokens.add_routes(edit router)
+  boats.add_routes(edit router)
   router.health("/healthz", () => true)
 }
 

@@ -4,14 +4,18 @@ import server/scenarios
 import ./regatta { Regatta, holder_of, official, operator, with_server }
 
 fn set_up_series(name: Str) -> Customer {
-  Regatta { path, organizer, committee, jury } = Regatta(name)
+  Regatta { path, organizer, committee, jury, competitor } = Regatta(name)
   spare = organizer.post("{path}/tokens", official("{name} spare", "organizer"))
   revocation = organizer.new_request("DELETE", "{path}/tokens/{spare.text_at("id")}", "")
   Customer {
-    people: [organizer, committee, jury],
+    people: [organizer, committee, jury, competitor],
     staff: [operator()],
     staff_only: ["/series", "/series/:series/organizers"],
-    refused: [(committee, "/series/:series/tokens/*"), (jury, "/series/:series/tokens/*")],
+    refused: [
+      (committee, "POST PUT DELETE /series/:series/*"),
+      (jury, "POST PUT DELETE /series/:series/*"),
+      (competitor, "POST PUT DELETE /series/:series/*"),
+    ] + [committee, jury, competitor].map(client => (client, "/series/:series/tokens")),
     leavers: [(holder_of(spare), revocation)],
   }
 }

@@ -18,19 +18,40 @@ pub fn holder_of(issued: Reply) -> TestClient {
   as_user(issued.text_at("name")).with_header("authorization", "Bearer {issued.text_at("token")}")
 }
 
-pub data Regatta { path: Text, organizer: TestClient, committee: TestClient, jury: TestClient }
+// A series with the boats A, B and C. The competitor sails A.
+pub data Regatta {
+  path: Text,
+  organizer: TestClient,
+  committee: TestClient,
+  jury: TestClient,
+  competitor: TestClient,
+}
 
 pub fn Regatta.new(name: Str) -> Regatta {
   path = "/series/{operator().post("/series", "\{\"name\":\"{name}\"}").text_at("id")}"
   organizer = holder_of(operator().post("{path}/organizers", "\{\"name\":\"{name} organizer\"}"))
+  for sail in ["A", "B", "C"] {
+    entry = json.object().put("sail", sail).put("name", "{name} {sail}").finish()
+    expect organizer.post("{path}/boats", entry).status() == 201
+  }
+
   Regatta {
     path,
     organizer,
     committee: holder_of(organizer.post("{path}/tokens", official(name, "committee"))),
     jury: holder_of(organizer.post("{path}/tokens", official(name, "jury"))),
+    competitor: holder_of(organizer.post("{path}/tokens", sailor(name, "A"))),
   }
 }
 
 pub fn official(name: Str, role: Str) -> Text {
   json.object().put("name", "{name} {role}").put("role", role).finish()
+}
+
+pub fn sailor(name: Str, boat: Str) -> Text {
+  json.object()
+    .put("name", "{name} helm of {boat}")
+    .put("role", "competitor")
+    .put("boat", boat)
+    .finish()
 }

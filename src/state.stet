@@ -3,6 +3,7 @@ import error
 import server/saved_state { Tx }
 import server/store
 import ./access { Role }
+import ./scoring/terms { Sail }
 
 // The role of whoever runs the server, in the library's sense. Everyone else has 0.
 pub const operator_role = 1
@@ -10,9 +11,11 @@ pub const operator_role = 1
 pub type Name = Text where 1 <= it.char_count() <= 200
 
 pub data Series { name: Name }
+pub data Boat { name: Name }
 
-// Someone who holds a token for one series. Their role never changes.
-pub data Member { name: Name, role: Role, token_hash: Text }
+// Someone who holds a token for one series. Their role never changes, and only a competitor has a
+// boat.
+pub data Member { name: Name, role: Role, boat: Sail? = none, token_hash: Text }
 
 pub data MemberIndexes { token_hash: store.Index<Text> }
 
@@ -26,6 +29,7 @@ pub MemberIndexes is store.Indexes<(Text, Text), Member> {
 pub type State {
   pub series: store.Table<Text, Series> = store.Table(),
   pub members: store.Table<(Text, Text), Member, store.InMemory, MemberIndexes> = store.Table(),
+  pub boats: store.Table<(Text, Sail), Boat> = store.Table(),
 }
 
 pub State is store.Tables
@@ -51,7 +55,8 @@ pub State is saved_state.Stored {
 
   // This runs after every change, whichever route made it. If a rule is broken, nothing is saved.
   fn rules(before: State, after: State, edit tx: Tx) {
-    State { series, members } = after  // A new table won't compile until it's listed here.
+    // A new table won't compile until it's listed here.
+    State { series, members, boats } = after
     is_operator = tx.role == operator_role
 
     by_operator = series.all_changes(before.series, (_, _, _) => is_operator)
@@ -62,5 +67,11 @@ pub State is saved_state.Stored {
     })
 
     tx.guard_rule("only an organizer or an operator issues and revokes tokens", tokens_by_organizer)
+
+    boats_by_organizer = boats.all_changes(before.boats, ((id, _), _, _) => {
+      access.allows(before, tx.user_id, id, :organize)
+    })
+
+    tx.guard_rule("only an organizer enters boats", boats_by_organizer)
   }
 }

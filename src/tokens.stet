@@ -7,6 +7,8 @@ import server/http { Created, Reply, Request, Response, SignedIn, Staff }
 import server/verbs { Verbs }
 import ./access { Role }
 import ./api { Page, Paging }
+import ./boats
+import ./scoring/terms { Sail }
 import ./state { database, Member, Name, State }
 
 const max_tokens = 5_000
@@ -18,18 +20,22 @@ pub fn add_routes(edit router: http.Router<Text>) {
   router.write("DELETE /series/:series/tokens/:id", revoke)
 }
 
-data Holder is Json { name: Name, role: Role }
-data TokenView is Json { id: Text, name: Text, role: Role }
+data Holder is Json { name: Name, role: Role, boat: Sail? = none }
+  where (role is :competitor) == (boat is not none),
+    "needs a boat if, and only if, it's a competitor"
+
+data TokenView is Json { id: Text, name: Text, role: Role, boat: Sail? }
 
 fn view(id: Str, member: Member) -> TokenView {
-  TokenView { id, name: member.name, role: member.role }
+  TokenView { id, name: member.name, role: member.role, boat: member.boat }
 }
 
 // Only the token's hash is saved, so this response is the one place where the token is shown.
 fn add_member(edit state: State, series: Str, holder: Holder) -> Response {
   api.check_quota(state.members.count_under(series), max_tokens)
   (id, token) = (api.random_id(), auth.new_token())
-  member = Member { name: holder.name, role: holder.role, token_hash: codec.hex(token.hash) }
+  Holder { name, role, boat } = holder
+  member = Member { name, role, boat, token_hash: codec.hex(token.hash) }
   state.members.insert((series, id), member)
   Created(view(id, member)).respond().with_token("token", token)
 }
@@ -52,6 +58,7 @@ fn appoint_organizer(
 fn issue(caller: SignedIn<Text>, request: Request, series: Str, holder: Holder) -> Response {
   database.write(request, caller, (state, tx) => {
     access.permit(state, tx.user_id, series, :organize)
+    if holder.boat is some(sail) { boats.check_entered(state, series, sail) }
     add_member(edit state, series, holder)
   })
 }

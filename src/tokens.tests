@@ -17,8 +17,8 @@ test "a token works in its own series until it's revoked" with scenarios {
 test "tokens are listed in pages, without their secrets" with scenarios {
   with_server(() => {
     spring = Regatta("Spring")
-    first = spring.organizer.get("{spring.path}/tokens?limit=2")
-    expect first.int_at("items.size") == 2 and not first.body.contains("token")
+    first = spring.organizer.get("{spring.path}/tokens?limit=3")
+    expect first.int_at("items.size") == 3 and not first.body.contains("token")
     rest = spring.organizer.get("{spring.path}/tokens?from={first.text_at("next")}")
     expect rest.int_at("items.size") == 1 and rest.json_at("next") == "null"
   })

@@ -1,0 +1,64 @@
+// The routes for the boats that are entered in a series.
+import error
+import json { Json }
+import server/http { Request, Response, SignedIn }
+import server/verbs { Verbs }
+import ./access
+import ./api
+import ./scoring/terms { Sail, max_boats }
+import ./state { database, Boat, Name, State }
+
+pub fn add_routes(edit router: http.Router<Text>) {
+  router.write("POST /series/:series/boats", enter)
+  router.read("GET /series/:series/boats", list)
+  router.write("DELETE /series/:series/boats/:sail", remove)
+}
+
+// Refuses a request that names a boat which isn't in the series.
+pub fn check_entered(state: State, series: Str, sail: Str) {
+  if not state.boats.has((series, sail)) {
+    fail error.conflict("A boat that's named isn't entered in this series.", code: "unknown_boat")
+  }
+}
+
+data Entry is Json { sail: Sail, name: Name }
+data Entries is Json { items: List<Entry> }
+
+fn enter(caller: SignedIn<Text>, request: Request, series: Str, entry: Entry) -> Response {
+  database.write(request, caller, (state, tx) => {
+    access.permit(state, tx.user_id, series, :organize)
+    if state.boats.has((series, entry.sail)) {
+      fail error.conflict("That sail number is already entered.", code: "already_entered")
+    }
+
+    api.check_quota(state.boats.count_under(series), max_boats)
+    state.boats.insert((series, entry.sail), Boat { name: entry.name })
+    http.json_of(201, entry)
+  })
+}
+
+fn list(caller: SignedIn<Text>, request: Request, series: Str) -> Entries {
+  database.read(request, state => {
+    access.permit(state, caller.id, series, :view)
+    boats = state.boats.all().under(series).to_list()
+    Entries { items: boats.map((((_, sail), boat)) => Entry { sail, name: boat.name }) }
+  })
+}
+
+fn is_in_use(state: State, series: Str, sail: Sail) -> Bool {
+  state.members.all().under(series).values().any(member => member.boat == sail)
+}
+
+// This is for an entry that was a mistake, which would otherwise add a point to every DNF.
+fn remove(caller: SignedIn<Text>, request: Request, series: Str, sail: Sail) -> Response {
+  database.write(request, caller, (state, tx) => {
+    access.permit(state, tx.user_id, series, :organize)
+    if not state.boats.has((series, sail)) { fail error.not_found() }
+    if is_in_use(state, series, sail) {
+      fail error.conflict("Other records name that boat.", code: "boat_in_use")
+    }
+
+    state.boats.remove((series, sail))
+    http.empty(204)
+  })
+}

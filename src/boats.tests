@@ -1,0 +1,34 @@
+import server/scenarios
+import ./regatta { Regatta, with_server }
+
+test "a boat is entered once, under one spelling" with scenarios {
+  with_server(() => {
+    spring = Regatta("Spring")
+    boats = "{spring.path}/boats"
+    expect spring.organizer.post(boats, `{"sail":"GBR-42","name":"Tern"}`).status() == 201
+    expect spring.organizer.post(boats, `{"sail":"GBR-42","name":"Gull"}`).status() == 409
+    expect spring.organizer.post(boats, `{"sail":"gbr-42","name":"Gull"}`).status() == 400
+    expect spring.competitor.get(boats).json_at("items.3") == `{"sail":"GBR-42","name":"Tern"}`
+  })
+}
+
+test "a competitor's token is for one entered boat, and nobody else's is for a boat"
+    with scenarios {
+  with_server(() => {
+    Regatta { path, organizer, .. } = Regatta("Spring")
+    tokens = "{path}/tokens"
+    expect organizer.post(tokens, `{"name":"Bo","role":"competitor","boat":"B"}`).status() == 201
+    expect organizer.post(tokens, `{"name":"Bo","role":"competitor","boat":"Z"}`).status() == 409
+    expect organizer.post(tokens, `{"name":"Bo","role":"competitor"}`).status() == 400
+    expect organizer.post(tokens, `{"name":"Bo","role":"jury","boat":"B"}`).status() == 400
+  })
+}
+
+test "an entry can be removed while nothing names it" with scenarios {
+  with_server(() => {
+    Regatta { path, organizer, .. } = Regatta("Spring")
+    expect organizer.delete("{path}/boats/A").text_at("error") == "boat_in_use"
+    expect organizer.delete("{path}/boats/C").status() == 204
+    expect organizer.delete("{path}/boats/C").status() == 404
+  })
+}

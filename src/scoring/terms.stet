@@ -1,0 +1,10 @@
+// The values that scoring is made of. Nothing in this folder uses a port or knows of the store.
+
+pub const max_boats = 500
+
+// A sail number, such as GBR-42, has one spelling, so that a boat can't be entered twice.
+pub type Sail = Text where is_code(it), "must be 1 to 20 capital letters, digits or hyphens"
+
+fn is_code(text: Str) -> Bool {
+  1 <= text.size <= 20 and text.bytes.all(byte => byte is 'A'..='Z' | '0'..='9' | '-')
+}
