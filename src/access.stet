@@ -6,12 +6,13 @@ import ./state { State }
 pub type Role = organizer | committee | jury | competitor
 pub Role is Json
 
-pub type Action = view | organize
+pub type Action = view | organize | enter_finishes
 
 table may(role: Role, action: Action) -> Bool {
-  _          | :view     => true
-  :organizer | :organize => true
-  _          | _         => false
+  _          | :view           => true
+  :organizer | :organize       => true
+  :committee | :enter_finishes => true
+  _          | _               => false
 }
 
 pub fn allows(state: State, user: Str, series: Str, action: Action) -> Bool {

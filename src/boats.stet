@@ -47,6 +47,10 @@ fn list(caller: SignedIn<Text>, request: Request, series: Str) -> Entries {
 
 fn is_in_use(state: State, series: Str, sail: Sail) -> Bool {
   state.members.all().under(series).values().any(member => member.boat == sail)
+    or state.races.all()
+      .under(series)
+      .values()
+      .any(race => race.finishes.any(finish => finish.boat == sail))
 }
 
 // This is for an entry that was a mistake, which would otherwise add a point to every DNF.

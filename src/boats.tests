@@ -26,8 +26,11 @@ test "a competitor's token is for one entered boat, and nobody else's is for a b
 
 test "an entry can be removed while nothing names it" with scenarios {
   with_server(() => {
-    Regatta { path, organizer, .. } = Regatta("Spring")
+    spring = Regatta("Spring")
+    Regatta { path, organizer, .. } = spring
+    _ = spring.enter_race(1, "B")
     expect organizer.delete("{path}/boats/A").text_at("error") == "boat_in_use"
+    expect organizer.delete("{path}/boats/B").text_at("error") == "boat_in_use"
     expect organizer.delete("{path}/boats/C").status() == 204
     expect organizer.delete("{path}/boats/C").status() == 404
   })

@@ -8,6 +8,7 @@ import server/config
 import server/http
 import server/saved_state
 import ./boats
+import ./races
 import ./series
 import ./state { database, operator_role }
 import ./tokens
@@ -16,6 +17,7 @@ fn add_routes(edit router: http.Router<Text>) {
   series.add_routes(edit router)
   tokens.add_routes(edit router)
   boats.add_routes(edit router)
+  races.add_routes(edit router)
   router.health("/healthz", () => true)
 }
 

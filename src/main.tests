@@ -4,7 +4,14 @@ import server/scenarios
 import ./regatta { Regatta, holder_of, official, operator, with_server }
 
 fn set_up_series(name: Str) -> Customer {
-  Regatta { path, organizer, committee, jury, competitor } = Regatta(name)
+  series = Regatta(name)
+  Regatta { path, organizer, committee, jury, competitor } = series
+  _ = committee.put(
+    "{path}/races/1",
+    `{"finishes":[{"boat":"A","place":1},{"boat":"B","status":"dnf"}]}`,
+  )
+  _ = organizer.post("{path}/boats", `{"sail":"D","name":"A mistake"}`)
+  _ = organizer.delete("{path}/boats/D")
   spare = organizer.post("{path}/tokens", official("{name} spare", "organizer"))
   revocation = organizer.new_request("DELETE", "{path}/tokens/{spare.text_at("id")}", "")
   Customer {
@@ -12,7 +19,8 @@ fn set_up_series(name: Str) -> Customer {
     staff: [operator()],
     staff_only: ["/series", "/series/:series/organizers"],
     refused: [
-      (committee, "POST PUT DELETE /series/:series/*"),
+      (organizer, "POST PUT DELETE /series/:series/races/*"),
+      (committee, "POST PUT DELETE /series/:series/* except /series/:series/races/*"),
       (jury, "POST PUT DELETE /series/:series/*"),
       (competitor, "POST PUT DELETE /series/:series/*"),
     ] + [committee, jury, competitor].map(client => (client, "/series/:series/tokens")),

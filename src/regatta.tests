@@ -44,6 +44,16 @@ pub fn Regatta.new(name: Str) -> Regatta {
   }
 }
 
+// `order` is the boats as they finished, such as "B A C".
+pub fn Regatta.enter_race(self, number: Int, order: Str) -> Reply {
+  var finishes = List<Text>()
+  for index, sail in order.words().list() {
+    finishes.push(json.object().put("boat", sail).put("place", index + 1).finish())
+  }
+
+  @committee.put("{@path}/races/{number}", "\{\"finishes\":[{finishes.join(",")}]}")
+}
+
 pub fn official(name: Str, role: Str) -> Text {
   json.object().put("name", "{name} {role}").put("role", role).finish()
 }

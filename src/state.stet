@@ -3,7 +3,8 @@ import error
 import server/saved_state { Tx }
 import server/store
 import ./access { Role }
-import ./scoring/terms { Sail }
+import ./scoring/finishes { Finishes }
+import ./scoring/terms { RaceNumber, Sail }
 
 // The role of whoever runs the server, in the library's sense. Everyone else has 0.
 pub const operator_role = 1
@@ -12,6 +13,7 @@ pub type Name = Text where 1 <= it.char_count() <= 200
 
 pub data Series { name: Name }
 pub data Boat { name: Name }
+pub data Race { finishes: Finishes, is_abandoned: Bool = false }
 
 // Someone who holds a token for one series. Their role never changes, and only a competitor has a
 // boat.
@@ -30,6 +32,7 @@ pub type State {
   pub series: store.Table<Text, Series> = store.Table(),
   pub members: store.Table<(Text, Text), Member, store.InMemory, MemberIndexes> = store.Table(),
   pub boats: store.Table<(Text, Sail), Boat> = store.Table(),
+  pub races: store.Table<(Text, RaceNumber), Race> = store.Table(),
 }
 
 pub State is store.Tables
@@ -56,7 +59,7 @@ pub State is saved_state.Stored {
   // This runs after every change, whichever route made it. If a rule is broken, nothing is saved.
   fn rules(before: State, after: State, edit tx: Tx) {
     // A new table won't compile until it's listed here.
-    State { series, members, boats } = after
+    State { series, members, boats, races } = after
     is_operator = tx.role == operator_role
 
     by_operator = series.all_changes(before.series, (_, _, _) => is_operator)
@@ -73,5 +76,11 @@ pub State is saved_state.Stored {
     })
 
     tx.guard_rule("only an organizer enters boats", boats_by_organizer)
+
+    races_by_committee = races.all_changes(before.races, ((id, _), _, _) => {
+      access.allows(before, tx.user_id, id, :enter_finishes)
+    })
+
+    tx.guard_rule("only the race committee enters finishes", races_by_committee)
   }
 }

@@ -1,6 +1,10 @@
 // The values that scoring is made of. Nothing in this folder uses a port or knows of the store.
 
 pub const max_boats = 500
+pub const max_races = 100
+
+// A later race has a higher number.
+pub type RaceNumber = Int where 1 <= it <= max_races
 
 // A sail number, such as GBR-42, has one spelling, so that a boat can't be entered twice.
 pub type Sail = Text where is_code(it), "must be 1 to 20 capital letters, digits or hyphens"

@@ -1,0 +1,81 @@
+// The routes by which a race committee enters, corrects and abandons races.
+import error
+import json { Json }
+import server/http { Request, Response, SignedIn }
+import server/verbs { Verbs }
+import ./access
+import ./boats
+import ./scoring/finishes { Finishes, has_places_in_order, has_repeated_boat }
+import ./scoring/terms { RaceNumber }
+import ./state { database, Race }
+
+pub fn add_routes(edit router: http.Router<Text>) {
+  router.write("PUT /series/:series/races/:number", enter)
+  router.write("POST /series/:series/races/:number/abandon", abandon)
+  router.read("GET /series/:series/races/:number", show)
+  router.read("GET /series/:series/races", list)
+}
+
+data RaceView is Json { number: Int, abandoned: Bool, finishes: Finishes }
+data Races is Json { items: List<RaceView> }
+
+fn view(number: RaceNumber, race: Race) -> RaceView {
+  RaceView { number, abandoned: race.is_abandoned, finishes: race.finishes }
+}
+
+data Sheet is Json { finishes: Finishes }
+
+// A correction sends the whole sheet again.
+fn enter(
+  caller: SignedIn<Text>,
+  request: Request,
+  series: Str,
+  number: RaceNumber,
+  sheet: Sheet,
+) -> Response {
+  error.check(
+    not has_repeated_boat(sheet.finishes),
+    "A boat is listed twice.",
+    code: "repeated_boat",
+  )
+  error.check(
+    has_places_in_order(sheet.finishes),
+    "Places have to run 1, 2, 3, or with a dead heat 1, 1, 3.",
+    code: "bad_places",
+  )
+
+  database.write(request, caller, (state, tx) => {
+    access.permit(state, tx.user_id, series, :enter_finishes)
+    for finish in sheet.finishes { boats.check_entered(state, series, finish.boat) }
+
+    earlier = state.races.get((series, number))
+    race = Race { finishes: sheet.finishes }
+    state.races.put((series, number), race)
+    http.json_of(if earlier is none { 201 } else { 200 }, view(number, race))
+  })
+}
+
+// The race stays on the record, but isn't scored unless its finishes are entered again.
+fn abandon(caller: SignedIn<Text>, request: Request, series: Str, number: RaceNumber) -> Response {
+  database.write(request, caller, (state, tx) => {
+    access.permit(state, tx.user_id, series, :enter_finishes)
+    race = Race { ..error.found(state.races.get((series, number))), is_abandoned: true }
+    state.races.put((series, number), race)
+    http.json_of(200, view(number, race))
+  })
+}
+
+fn show(caller: SignedIn<Text>, request: Request, series: Str, number: RaceNumber) -> RaceView {
+  database.read(request, state => {
+    access.permit(state, caller.id, series, :view)
+    view(number, error.found(state.races.get((series, number))))
+  })
+}
+
+fn list(caller: SignedIn<Text>, request: Request, series: Str) -> Races {
+  database.read(request, state => {
+    access.permit(state, caller.id, series, :view)
+    races = state.races.all().under(series).to_list()
+    Races { items: races.map((((_, number), race)) => view(number, race)) }
+  })
+}
