@@ -12,3 +12,6 @@ pub type Sail = Text where is_code(it), "must be 1 to 20 capital letters, digits
 fn is_code(text: Str) -> Bool {
   1 <= text.size <= 20 and text.bytes.all(byte => byte is 'A'..='Z' | '0'..='9' | '-')
 }
+
+// Points are exact, in tenths.
+pub type Points = Decimal(1)
