@@ -10,6 +10,7 @@ import server/saved_state
 import ./boats
 import ./races
 import ./series
+import ./standings
 import ./state { database, operator_role }
 import ./tokens
 
@@ -18,6 +19,7 @@ fn add_routes(edit router: http.Router<Text>) {
   tokens.add_routes(edit router)
   boats.add_routes(edit router)
   races.add_routes(edit router)
+  standings.add_routes(edit router)
   router.health("/healthz", () => true)
 }
 

@@ -19,10 +19,10 @@ fn set_up_series(name: Str) -> Customer {
     staff: [operator()],
     staff_only: ["/series", "/series/:series/organizers"],
     refused: [
-      (organizer, "POST PUT DELETE /series/:series/races/*"),
-      (committee, "POST PUT DELETE /series/:series/* except /series/:series/races/*"),
-      (jury, "POST PUT DELETE /series/:series/*"),
-      (competitor, "POST PUT DELETE /series/:series/*"),
+      (organizer, "POST PUT /series/:series/races/*"),
+      (committee, "POST PUT PATCH DELETE /series/:series/* except /series/:series/races/*"),
+      (jury, "POST PUT PATCH DELETE /series/:series/*"),
+      (competitor, "POST PUT PATCH DELETE /series/:series/*"),
     ] + [committee, jury, competitor].map(client => (client, "/series/:series/tokens")),
     leavers: [(holder_of(spare), revocation)],
   }

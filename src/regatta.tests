@@ -2,6 +2,7 @@
 import json
 import server/scenarios { Reply, TestClient, as_user }
 import ./main
+import ./scoring/ranking { Standing }
 
 const operator_token = "an-operators-token-for-tests"
 
@@ -52,6 +53,15 @@ pub fn Regatta.enter_race(self, number: Int, order: Str) -> Reply {
   }
 
   @committee.put("{@path}/races/{number}", "\{\"finishes\":[{finishes.join(",")}]}")
+}
+
+// The standings that a competitor sees, as in "A 1.0, B 2.0".
+pub fn Regatta.totals(self) -> Text { totals_in(@competitor.get("{@path}/standings")) }
+
+pub fn totals_in(reply: Reply) -> Text {
+  json.decode<List<Standing>>(reply.json_at("standings"))
+    .map(row => "{row.boat} {row.total}")
+    .join(", ")
 }
 
 pub fn official(name: Str, role: Str) -> Text {

@@ -4,18 +4,23 @@ import server/http { Created, Reply, Request, Response, SignedIn, Staff }
 import server/verbs { Verbs }
 import ./access
 import ./api { Page, Paging }
+import ./scoring/scorebook { Discards }
 import ./state { database, Name, Series }
 
 pub fn add_routes(edit router: http.Router<Text>) {
   router.write("POST /series", create)
   router.read("GET /series", list)
   router.read("GET /series/:series", show)
+  router.write("PATCH /series/:series", change)
 }
 
 data NewSeries is Json { name: Name }
-data SeriesView is Json { id: Text, name: Text }
+data Settings is Json { name: Name, discards: Discards }
+data SeriesView is Json { id: Text, name: Text, discards: Discards }
 
-fn view(id: Str, series: Series) -> SeriesView { SeriesView { id, name: series.name } }
+fn view(id: Str, series: Series) -> SeriesView {
+  SeriesView { id, name: series.name, discards: series.discards }
+}
 
 fn create(operator: Staff<Text>, request: Request, new: NewSeries) -> Response {
   database.write(request, operator, (state, _) => {
@@ -36,5 +41,22 @@ fn show(caller: SignedIn<Text>, request: Request, series: Str) -> SeriesView {
   database.read(request, state => {
     access.permit(state, caller.id, series, :view)
     view(series, state.series_of(series))
+  })
+}
+
+fn change(
+  caller: SignedIn<Text>,
+  request: Request,
+  series: Str,
+  patch: http.Patch<Settings>,
+) -> Response {
+  database.write(request, caller, (state, tx) => {
+    access.permit(state, tx.user_id, series, :organize)
+    was = state.series_of(series)
+    Settings { name, discards } =
+      patch.applied_to(Settings { name: was.name, discards: was.discards })
+    changed = Series { name, discards }
+    state.series.put(series, changed)
+    http.json_of(200, view(series, changed))
   })
 }

@@ -4,6 +4,7 @@ import server/saved_state { Tx }
 import server/store
 import ./access { Role }
 import ./scoring/finishes { Finishes }
+import ./scoring/scorebook { Discards }
 import ./scoring/terms { RaceNumber, Sail }
 
 // The role of whoever runs the server, in the library's sense. Everyone else has 0.
@@ -11,7 +12,7 @@ pub const operator_role = 1
 
 pub type Name = Text where 1 <= it.char_count() <= 200
 
-pub data Series { name: Name }
+pub data Series { name: Name, discards: Discards = [] }
 pub data Boat { name: Name }
 pub data Race { finishes: Finishes, is_abandoned: Bool = false }
 
@@ -62,8 +63,14 @@ pub State is saved_state.Stored {
     State { series, members, boats, races } = after
     is_operator = tx.role == operator_role
 
-    by_operator = series.all_changes(before.series, (_, _, _) => is_operator)
-    tx.guard_rule("only an operator creates a series", by_operator)
+    series_by_organizer = series.all_changes(before.series, (id, was, _) => {
+      if was is none { is_operator } else { access.allows(before, tx.user_id, id, :organize) }
+    })
+
+    tx.guard_rule(
+      "an operator creates a series, and only an organizer changes it",
+      series_by_organizer,
+    )
 
     tokens_by_organizer = members.all_changes(before.members, ((id, _), _, _) => {
       is_operator or access.allows(before, tx.user_id, id, :organize)
