@@ -1,18 +1,20 @@
 // Who may do what. Handlers don't test a caller's role themselves.
 import error
 import json { Json }
+import ./scoring/terms { Sail }
 import ./state { State }
 
 pub type Role = organizer | committee | jury | competitor
 pub Role is Json
 
-pub type Action = view | organize | enter_finishes
+pub type Action = view | organize | enter_finishes | protest
 
 table may(role: Role, action: Action) -> Bool {
-  _          | :view           => true
-  :organizer | :organize       => true
-  :committee | :enter_finishes => true
-  _          | _               => false
+  _                    | :view           => true
+  :organizer           | :organize       => true
+  :committee           | :enter_finishes => true
+  :competitor or :jury | :protest        => true
+  _                    | _               => false
 }
 
 pub fn allows(state: State, user: Str, series: Str, action: Action) -> Bool {
@@ -27,4 +29,9 @@ pub fn permit(state: State, user: Str, series: Str, action: Action) {
   if not may(member.role, action) {
     fail error.forbidden("Your role doesn't allow that.", code: "wrong_role")
   }
+}
+
+// Returns none for anyone but a competitor.
+pub fn boat_of(state: State, user: Str, series: Str) -> Sail? {
+  (try state.members.get((series, user))).boat
 }

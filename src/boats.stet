@@ -47,6 +47,8 @@ fn list(caller: SignedIn<Text>, request: Request, series: Str) -> Entries {
 
 fn is_in_use(state: State, series: Str, sail: Sail) -> Bool {
   state.members.all().under(series).values().any(member => member.boat == sail)
+    or state.protests.count_by(it => it.by, (series, sail)) > 0
+    or state.protests.count_by(it => it.against, (series, sail)) > 0
     or state.races.all()
       .under(series)
       .values()

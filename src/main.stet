@@ -8,6 +8,7 @@ import server/config
 import server/http
 import server/saved_state
 import ./boats
+import ./protests
 import ./races
 import ./series
 import ./standings
@@ -20,6 +21,7 @@ fn add_routes(edit router: http.Router<Text>) {
   boats.add_routes(edit router)
   races.add_routes(edit router)
   standings.add_routes(edit router)
+  protests.add_routes(edit router)
   router.health("/healthz", () => true)
 }
 

@@ -1,4 +1,5 @@
 // Tests that find every route by themselves, including any that's added later.
+import json
 import server/access_test { Customer }
 import server/scenarios
 import ./regatta { Regatta, holder_of, official, operator, with_server }
@@ -10,6 +11,10 @@ fn set_up_series(name: Str) -> Customer {
     "{path}/races/1",
     `{"finishes":[{"boat":"A","place":1},{"boat":"B","status":"dnf"}]}`,
   )
+  _ = competitor.post(
+    "{path}/protests",
+    json.object().put("race", 1).put("against", "B").put("description", name).finish(),
+  )
   _ = organizer.post("{path}/boats", `{"sail":"D","name":"A mistake"}`)
   _ = organizer.delete("{path}/boats/D")
   spare = organizer.post("{path}/tokens", official("{name} spare", "organizer"))
@@ -19,10 +24,10 @@ fn set_up_series(name: Str) -> Customer {
     staff: [operator()],
     staff_only: ["/series", "/series/:series/organizers"],
     refused: [
-      (organizer, "POST PUT /series/:series/races/*"),
+      (organizer, "POST PUT /series/:series/races/* /series/:series/protests/*"),
       (committee, "POST PUT PATCH DELETE /series/:series/* except /series/:series/races/*"),
-      (jury, "POST PUT PATCH DELETE /series/:series/*"),
-      (competitor, "POST PUT PATCH DELETE /series/:series/*"),
+      (jury, "POST PUT PATCH DELETE /series/:series/* except /series/:series/protests/*"),
+      (competitor, "POST PUT PATCH DELETE /series/:series/* except /series/:series/protests"),
     ] + [committee, jury, competitor].map(client => (client, "/series/:series/tokens")),
     leavers: [(holder_of(spare), revocation)],
   }

@@ -7,7 +7,7 @@ import ./access
 import ./boats
 import ./scoring/finishes { Finishes, has_places_in_order, has_repeated_boat }
 import ./scoring/terms { RaceNumber }
-import ./state { database, Race }
+import ./state { database, Race, Series }
 
 pub fn add_routes(edit router: http.Router<Text>) {
   router.write("PUT /series/:series/races/:number", enter)
@@ -16,11 +16,22 @@ pub fn add_routes(edit router: http.Router<Text>) {
   router.read("GET /series/:series/races", list)
 }
 
-data RaceView is Json { number: Int, abandoned: Bool, finishes: Finishes }
+data RaceView is Json { number: Int, abandoned: Bool, protest_deadline: Moment, finishes: Finishes }
 data Races is Json { items: List<RaceView> }
 
 fn view(number: RaceNumber, race: Race) -> RaceView {
-  RaceView { number, abandoned: race.is_abandoned, finishes: race.finishes }
+  RaceView {
+    number,
+    abandoned: race.is_abandoned,
+    protest_deadline: race.protest_deadline,
+    finishes: race.finishes,
+  }
+}
+
+// The time for protests starts when a race is first scored, and a correction doesn't extend it.
+fn deadline(series: Series, earlier: Race?, now: Moment) -> Moment {
+  if earlier is some(race) and not race.is_abandoned { return race.protest_deadline }
+  now + 1m * series.protest_minutes
 }
 
 data Sheet is Json { finishes: Finishes }
@@ -49,7 +60,8 @@ fn enter(
     for finish in sheet.finishes { boats.check_entered(state, series, finish.boat) }
 
     earlier = state.races.get((series, number))
-    race = Race { finishes: sheet.finishes }
+    protest_deadline = deadline(state.series_of(series), earlier, tx.now)
+    race = Race { finishes: sheet.finishes, protest_deadline }
     state.races.put((series, number), race)
     http.json_of(if earlier is none { 201 } else { 200 }, view(number, race))
   })

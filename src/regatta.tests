@@ -55,6 +55,11 @@ pub fn Regatta.enter_race(self, number: Int, order: Str) -> Reply {
   @committee.put("{@path}/races/{number}", "\{\"finishes\":[{finishes.join(",")}]}")
 }
 
+pub fn Regatta.protest(self, race: Int, against: Str) -> Reply {
+  body = json.object().put("race", race).put("against", against).put("description", "Rule 10")
+  @competitor.post("{@path}/protests", body.finish())
+}
+
 // The standings that a competitor sees, as in "A 1.0, B 2.0".
 pub fn Regatta.totals(self) -> Text { totals_in(@competitor.get("{@path}/standings")) }
 

@@ -5,7 +5,7 @@ import server/verbs { Verbs }
 import ./access
 import ./api { Page, Paging }
 import ./scoring/scorebook { Discards }
-import ./state { database, Name, Series }
+import ./state { database, Name, ProtestMinutes, Series }
 
 pub fn add_routes(edit router: http.Router<Text>) {
   router.write("POST /series", create)
@@ -15,11 +15,16 @@ pub fn add_routes(edit router: http.Router<Text>) {
 }
 
 data NewSeries is Json { name: Name }
-data Settings is Json { name: Name, discards: Discards }
-data SeriesView is Json { id: Text, name: Text, discards: Discards }
+data Settings is Json { name: Name, discards: Discards, protest_minutes: ProtestMinutes }
+data SeriesView is Json { id: Text, name: Text, discards: Discards, protest_minutes: Int }
 
 fn view(id: Str, series: Series) -> SeriesView {
-  SeriesView { id, name: series.name, discards: series.discards }
+  SeriesView {
+    id,
+    name: series.name,
+    discards: series.discards,
+    protest_minutes: series.protest_minutes,
+  }
 }
 
 fn create(operator: Staff<Text>, request: Request, new: NewSeries) -> Response {
@@ -44,6 +49,17 @@ fn show(caller: SignedIn<Text>, request: Request, series: Str) -> SeriesView {
   })
 }
 
+fn patched(series: Series, patch: http.Patch<Settings>) -> Series {
+  current = Settings {
+    name: series.name,
+    discards: series.discards,
+    protest_minutes: series.protest_minutes,
+  }
+
+  Settings { name, discards, protest_minutes } = patch.applied_to(current)
+  Series { name, discards, protest_minutes }
+}
+
 fn change(
   caller: SignedIn<Text>,
   request: Request,
@@ -52,10 +68,7 @@ fn change(
 ) -> Response {
   database.write(request, caller, (state, tx) => {
     access.permit(state, tx.user_id, series, :organize)
-    was = state.series_of(series)
-    Settings { name, discards } =
-      patch.applied_to(Settings { name: was.name, discards: was.discards })
-    changed = Series { name, discards }
+    changed = patched(state.series_of(series), patch)
     state.series.put(series, changed)
     http.json_of(200, view(series, changed))
   })

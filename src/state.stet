@@ -11,10 +11,38 @@ import ./scoring/terms { RaceNumber, Sail }
 pub const operator_role = 1
 
 pub type Name = Text where 1 <= it.char_count() <= 200
+pub type Statement = Text where 1 <= it.char_count() <= 4_000
+pub type ProtestMinutes = Int where 1 <= it <= 525_600  // a year
 
-pub data Series { name: Name, discards: Discards = [] }
+pub data Series { name: Name, discards: Discards = [], protest_minutes: ProtestMinutes = 90 }
 pub data Boat { name: Name }
-pub data Race { finishes: Finishes, is_abandoned: Bool = false }
+pub data Race { finishes: Finishes, protest_deadline: Moment, is_abandoned: Bool = false }
+
+// `by` is none if the jury filed it.
+pub data Protest {
+  race: RaceNumber,
+  by: Sail?,
+  against: Sail?,
+  description: Statement,
+  filed_at: Moment,
+}
+
+// The jury isn't bound by the deadline, which is how a late protest with a good excuse is heard.
+pub fn Protest.is_in_time(self, race: Race) -> Bool {
+  @by is none or @filed_at <= race.protest_deadline
+}
+
+// A sail number is in capitals, so it can't be mistaken for the jury.
+pub fn Protest.filer(self) -> Text { @by else "jury" }
+
+pub data ProtestIndexes { by: store.Index<(Text, Text)>, against: store.Index<(Text, Text)> }
+
+pub ProtestIndexes is store.Indexes<(Text, Int), Protest> {
+  fn add_keys(edit self, key: (Text, Int), protest: Protest) {
+    @by.add((key.0, protest.filer()))
+    if protest.against is some(sail) { @against.add((key.0, sail)) }
+  }
+}
 
 // Someone who holds a token for one series. Their role never changes, and only a competitor has a
 // boat.
@@ -34,6 +62,7 @@ pub type State {
   pub members: store.Table<(Text, Text), Member, store.InMemory, MemberIndexes> = store.Table(),
   pub boats: store.Table<(Text, Sail), Boat> = store.Table(),
   pub races: store.Table<(Text, RaceNumber), Race> = store.Table(),
+  pub protests: store.Table<(Text, Int), Protest, store.InMemory, ProtestIndexes> = store.Table(),
 }
 
 pub State is store.Tables
@@ -60,7 +89,7 @@ pub State is saved_state.Stored {
   // This runs after every change, whichever route made it. If a rule is broken, nothing is saved.
   fn rules(before: State, after: State, edit tx: Tx) {
     // A new table won't compile until it's listed here.
-    State { series, members, boats, races } = after
+    State { series, members, boats, races, protests } = after
     is_operator = tx.role == operator_role
 
     series_by_organizer = series.all_changes(before.series, (id, was, _) => {
@@ -89,5 +118,20 @@ pub State is saved_state.Stored {
     })
 
     tx.guard_rule("only the race committee enters finishes", races_by_committee)
+
+    filed_fairly = protests.all_changes(before.protests, ((id, _), was, now) => {
+      if was is not none { return false }
+      now is some(protest)
+        and access.allows(before, tx.user_id, id, :protest)
+        and protest.by == access.boat_of(before, tx.user_id, id)
+        and protest.filed_at == tx.now
+        and races.get((id, protest.race)) is some(race)
+        and protest.is_in_time(race)
+    })
+
+    tx.guard_rule(
+      "a protest is filed in time and in its filer's name, and stays as it is",
+      filed_fairly,
+    )
   }
 }

@@ -1,0 +1,99 @@
+// The routes for filing and reading protests, which everyone in a series may see.
+import error
+import json { Json }
+import server/http { Request, Response, SignedIn }
+import server/verbs { Verbs }
+import ./access
+import ./api { Page, Paging }
+import ./boats
+import ./scoring/terms { RaceNumber, Sail }
+import ./state { database, Protest, State, Statement }
+
+const max_protests_by_boat = 200
+const max_protests_by_jury = 2_000
+
+pub fn add_routes(edit router: http.Router<Text>) {
+  router.write("POST /series/:series/protests", file)
+  router.read("GET /series/:series/protests", list)
+  router.read("GET /series/:series/protests/:number", show)
+}
+
+data ProtestView is Json {
+  number: Int,
+  race: Int,
+  by: Sail?,
+  against: Sail?,
+  description: Text,
+  filed_at: Moment,
+}
+
+fn view(number: Int, protest: Protest) -> ProtestView {
+  Protest { race, by, against, description, filed_at } = protest
+  ProtestView { number, race, by, against, description, filed_at }
+}
+
+// With nobody to be `against`, it's a request for redress.
+data NewProtest is Json { race: RaceNumber, against: Sail? = none, description: Statement }
+
+fn check_new(state: State, series: Str, protest: Protest) {
+  race = state.races.get((series, protest.race))
+    else fail error.conflict("That race's finishes haven't been entered.", code: "unknown_race")
+
+  if not protest.is_in_time(race) {
+    fail error.conflict(
+      "The time for protests is over, but the jury may still file one.",
+      code: "too_late",
+    )
+  }
+
+  if protest.against is some(sail) {
+    error.check(protest.by != sail, "A boat can't protest itself.", code: "own_boat")
+    boats.check_entered(state, series, sail)
+  }
+
+  // Each boat has its own quota, so that it can't use up anyone else's.
+  filed = state.protests.count_by(it => it.by, (series, protest.filer()))
+  api.check_quota(
+    filed,
+    if protest.by is none { max_protests_by_jury } else { max_protests_by_boat },
+  )
+}
+
+fn file(caller: SignedIn<Text>, request: Request, series: Str, new: NewProtest) -> Response {
+  database.write(request, caller, (state, tx) => {
+    access.permit(state, tx.user_id, series, :protest)
+    protest = Protest {
+      race: new.race,
+      by: access.boat_of(state, tx.user_id, series),
+      against: new.against,
+      description: new.description,
+      filed_at: tx.now,
+    }
+
+    check_new(state, series, protest)
+    number = state.protests.count_under(series) + 1
+    state.protests.insert((series, number), protest)
+    http.json_of(201, view(number, protest))
+  })
+}
+
+fn list(
+  caller: SignedIn<Text>,
+  request: Request,
+  series: Str,
+  paging: Paging,
+) -> Page<ProtestView> {
+  database.read(request, state => {
+    access.permit(state, caller.id, series, :view)
+    protests = state.protests.all().under(series)
+    page = protests.page(paging.from, paging.limit, ((_, number), protest) => view(number, protest))
+    Page { items: page.items, next: page.next }
+  })
+}
+
+fn show(caller: SignedIn<Text>, request: Request, series: Str, number: Int) -> ProtestView {
+  database.read(request, state => {
+    access.permit(state, caller.id, series, :view)
+    view(number, error.found(state.protests.get((series, number))))
+  })
+}

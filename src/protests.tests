@@ -1,0 +1,59 @@
+import server/scenarios { wait }
+import ./regatta { Regatta, holder_of, sailor, with_server }
+
+test "a competitor protests in their own boat's name" with scenarios {
+  with_server(() => {
+    spring = Regatta("Spring")
+    expect spring.protest(1, "B").text_at("error") == "unknown_race"
+    _ = spring.enter_race(1, "A C")
+    expect spring.protest(1, "A").text_at("error") == "own_boat"
+    expect spring.protest(1, "Z").text_at("error") == "unknown_boat"
+
+    protests = "{spring.path}/protests"
+    expect spring.competitor.post(protests, `{"race":1,"by":"C","description":"x"}`).status() == 400
+    expect spring.protest(1, "B").int_at("number") == 1
+    expect spring.jury.get("{protests}/1").text_at("by") == "A"
+    expect spring.committee.get(protests).text_at("items.0.against") == "B"
+    expect spring.organizer.delete("{spring.path}/boats/B").text_at("error") == "boat_in_use"
+  })
+}
+
+test "after the deadline, which a correction doesn't move, only the jury can file" with scenarios {
+  with_server(() => {
+    spring = Regatta("Spring")
+    _ = spring.organizer.patch(spring.path, `{"protest_minutes":30}`)
+    deadline = spring.enter_race(1, "A B C").text_at("protest_deadline")
+    wait(29m)
+    expect spring.protest(1, "B").status() == 201
+
+    _ = spring.organizer.patch(spring.path, `{"protest_minutes":600}`)
+    expect spring.enter_race(1, "B A C").text_at("protest_deadline") == deadline
+    wait(2m)
+    expect spring.protest(1, "B").text_at("error") == "too_late"
+    late = `{"race":1,"against":"B","description":"A was late for a good reason"}`
+    expect spring.jury.post("{spring.path}/protests", late).status() == 201
+  })
+}
+
+test "a race that's restored gets a new deadline" with scenarios {
+  with_server(() => {
+    spring = Regatta("Spring")
+    _ = spring.enter_race(1, "A B C")
+    _ = spring.committee.post("{spring.path}/races/1/abandon", "")
+    wait(24h)
+    _ = spring.enter_race(1, "A B C")
+    expect spring.protest(1, "B").status() == 201
+  })
+}
+
+test "a boat that has used up its protests doesn't stop anyone else's" with scenarios {
+  with_server(() => {
+    spring = Regatta("Spring")
+    _ = spring.enter_race(1, "A B C")
+    for _ in 0..max_protests_by_boat { expect spring.protest(1, "B").status() == 201 }
+    expect spring.protest(1, "B").text_at("error") == "quota"
+
+    rival = holder_of(spring.organizer.post("{spring.path}/tokens", sailor("Spring", "B")))
+    expect rival.post("{spring.path}/protests", `{"race":1,"description":"x"}`).status() == 201
+  })
+}
