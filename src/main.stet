@@ -8,6 +8,7 @@ import server/config
 import server/http
 import server/saved_state
 import ./boats
+import ./penalties
 import ./protests
 import ./races
 import ./series
@@ -22,6 +23,7 @@ fn add_routes(edit router: http.Router<Text>) {
   races.add_routes(edit router)
   standings.add_routes(edit router)
   protests.add_routes(edit router)
+  penalties.add_routes(edit router)
   router.health("/healthz", () => true)
 }
 

@@ -15,6 +15,7 @@ fn set_up_series(name: Str) -> Customer {
     "{path}/protests",
     json.object().put("race", 1).put("against", "B").put("description", name).finish(),
   )
+  _ = organizer.put("{path}/penalties/{name.upper_ascii()}", `{"value":{"points":2}}`)
   _ = organizer.post("{path}/boats", `{"sail":"D","name":"A mistake"}`)
   _ = organizer.delete("{path}/boats/D")
   spare = organizer.post("{path}/tokens", official("{name} spare", "organizer"))

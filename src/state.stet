@@ -3,9 +3,10 @@ import error
 import server/saved_state { Tx }
 import server/store
 import ./access { Role }
+import ./scoring/decisions { PenaltyValue }
 import ./scoring/finishes { Finishes }
 import ./scoring/scorebook { Discards }
-import ./scoring/terms { RaceNumber, Sail }
+import ./scoring/terms { PenaltyCode, RaceNumber, Sail }
 
 // The role of whoever runs the server, in the library's sense. Everyone else has 0.
 pub const operator_role = 1
@@ -63,6 +64,7 @@ pub type State {
   pub boats: store.Table<(Text, Sail), Boat> = store.Table(),
   pub races: store.Table<(Text, RaceNumber), Race> = store.Table(),
   pub protests: store.Table<(Text, Int), Protest, store.InMemory, ProtestIndexes> = store.Table(),
+  pub penalties: store.Table<(Text, PenaltyCode), PenaltyValue> = store.Table(),
 }
 
 pub State is store.Tables
@@ -89,7 +91,7 @@ pub State is saved_state.Stored {
   // This runs after every change, whichever route made it. If a rule is broken, nothing is saved.
   fn rules(before: State, after: State, edit tx: Tx) {
     // A new table won't compile until it's listed here.
-    State { series, members, boats, races, protests } = after
+    State { series, members, boats, races, protests, penalties } = after
     is_operator = tx.role == operator_role
 
     series_by_organizer = series.all_changes(before.series, (id, was, _) => {
@@ -133,5 +135,11 @@ pub State is saved_state.Stored {
       "a protest is filed in time and in its filer's name, and stays as it is",
       filed_fairly,
     )
+
+    penalties_by_organizer = penalties.all_changes(before.penalties, ((id, _), _, now) => {
+      now is not none and access.allows(before, tx.user_id, id, :organize)
+    })
+
+    tx.guard_rule("only an organizer sets a penalty, and none is removed", penalties_by_organizer)
   }
 }

@@ -1,0 +1,48 @@
+// The routes for the penalties that a jury can choose from. One can be given a new value, but isn't
+// removed, so that a ruling never names one that's gone.
+import json { Json }
+import server/http { Request, Response, SignedIn }
+import server/verbs { Verbs }
+import ./access
+import ./api
+import ./scoring/decisions { PenaltyValue }
+import ./scoring/terms { PenaltyCode }
+import ./state { database }
+
+const max_penalties = 200
+
+pub fn add_routes(edit router: http.Router<Text>) {
+  router.write("PUT /series/:series/penalties/:code", set)
+  router.read("GET /series/:series/penalties", list)
+}
+
+data NewValue is Json { value: PenaltyValue }
+data PenaltyView is Json { code: Text, value: PenaltyValue }
+data Penalties is Json { items: List<PenaltyView> }
+
+fn set(
+  caller: SignedIn<Text>,
+  request: Request,
+  series: Str,
+  code: PenaltyCode,
+  new: NewValue,
+) -> Response {
+  database.write(request, caller, (state, tx) => {
+    access.permit(state, tx.user_id, series, :organize)
+    is_new = not state.penalties.has((series, code))
+    if is_new {
+      api.check_quota(state.penalties.count_under(series), max_penalties)
+    }
+
+    state.penalties.put((series, code), new.value)
+    http.json_of(if is_new { 201 } else { 200 }, PenaltyView { code, value: new.value })
+  })
+}
+
+fn list(caller: SignedIn<Text>, request: Request, series: Str) -> Penalties {
+  database.read(request, state => {
+    access.permit(state, caller.id, series, :view)
+    penalties = state.penalties.all().under(series).to_list()
+    Penalties { items: penalties.map((((_, code), value)) => PenaltyView { code, value }) }
+  })
+}

@@ -1,0 +1,69 @@
+// What a jury can decide about a boat, and what its decisions add up to in each race.
+import json { Json }
+import ./terms { PenaltyCode, Points, RaceNumber, Sail }
+
+pub type PenaltyPoints = Points where 0 < it <= 1_000
+pub type Percent = Int where 1 <= it <= 100
+
+// What the organizer says that a penalty costs. A percentage is of the score for not finishing.
+pub type PenaltyValue = points(PenaltyPoints) | percent(Percent)
+pub PenaltyValue is Json
+
+pub fn PenaltyValue.cost(self, without_place: Points) -> Points {
+  match self {
+    :points(points) => points
+    :percent(percent) =>
+      without_place.mul_div(percent, 100, :half_up) else panic("a share is no more than the whole")
+  }
+}
+
+pub data Penalty { boat: Sail, code: PenaltyCode, nondiscardable: Bool = false }
+pub data Disqualification { boat: Sail, nondiscardable: Bool = false }
+pub data Redress { boat: Sail }
+
+pub type Decision = penalty(Penalty) | disqualification(Disqualification) | redress(Redress)
+pub Decision is Json { tag = :member("type") }
+
+pub fn Decision.boat(self) -> Str {
+  match self {
+    :penalty(penalty) => penalty.boat
+    :disqualification(disqualification) => disqualification.boat
+    :redress(redress) => redress.boat
+  }
+}
+
+// All the decisions about one boat in one race, taken together. Their order makes no difference.
+pub data Verdict {
+  penalty: Points = 0,
+  disqualified: Bool = false,
+  redress: Bool = false,
+  nondiscardable: Bool = false,
+}
+
+pub Verdict is Json
+
+pub type Verdicts = Map<(RaceNumber, Text), Verdict>
+
+fn Verdict.add(edit self, decision: Decision, costs: Map<PenaltyCode, Points>) {
+  match decision {
+    :penalty(penalty) => {
+      @penalty += costs.get(penalty.code)
+        else panic("a penalty that a ruling names is never removed")
+      if penalty.nondiscardable { @nondiscardable = true }
+    }
+    :disqualification(disqualification) => {
+      @disqualified = true
+      if disqualification.nondiscardable { @nondiscardable = true }
+    }
+    :redress(_) => @redress = true
+  }
+}
+
+pub fn add_up(decisions: [(RaceNumber, Decision)], costs: Map<PenaltyCode, Points>) -> Verdicts {
+  var verdicts: Verdicts = Map()
+  for (race, decision) in decisions {
+    verdicts.get_or_insert((race, decision.boat()), Verdict {}).add(decision, costs)
+  }
+
+  verdicts
+}
