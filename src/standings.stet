@@ -13,12 +13,14 @@ pub fn add_routes(edit router: http.Router<Text>) {
 
 pub fn published_scorebook(state: State, series: Str) -> Scorebook {
   races = state.races.all().under(series).to_list()
+  penalties = state.penalties.all().under(series).to_list()
   Scorebook {
     boats: state.boats.all().under(series).keys().map(((_, sail)) => sail),
     races: races
       .filter(((_, race)) => not race.is_abandoned)
       .map((((_, number), race)) => (number, race.finishes)),
     discards: state.series_of(series).discards,
+    penalties: Map.of(penalties, (((_, code), value)) => (code, value)),
   }
 }
 
