@@ -7,13 +7,14 @@ import ./state { State }
 pub type Role = organizer | committee | jury | competitor
 pub Role is Json
 
-pub type Action = view | organize | enter_finishes | protest
+pub type Action = view | organize | enter_finishes | protest | judge
 
 table may(role: Role, action: Action) -> Bool {
   _                    | :view           => true
   :organizer           | :organize       => true
   :committee           | :enter_finishes => true
   :competitor or :jury | :protest        => true
+  :jury                | :judge          => true
   _                    | _               => false
 }
 
@@ -34,4 +35,15 @@ pub fn permit(state: State, user: Str, series: Str, action: Action) {
 // Returns none for anyone but a competitor.
 pub fn boat_of(state: State, user: Str, series: Str) -> Sail? {
   (try state.members.get((series, user))).boat
+}
+
+// The right to see and change a series' drafts.
+pub check Juror { pub readonly series: Text }
+
+pub fn juror(state: State, user: Str, series: Str) -> Juror {
+  claim succeeds == (state.members.row((series, user))?.role == :jury)
+  claim if succeeds { result.series == series }
+
+  permit(state, user, series, :judge)
+  Juror { series }
 }

@@ -11,6 +11,7 @@ import ./boats
 import ./penalties
 import ./protests
 import ./races
+import ./rulings
 import ./series
 import ./standings
 import ./state { database, operator_role }
@@ -24,6 +25,7 @@ fn add_routes(edit router: http.Router<Text>) {
   standings.add_routes(edit router)
   protests.add_routes(edit router)
   penalties.add_routes(edit router)
+  rulings.add_routes(edit router)
   router.health("/healthz", () => true)
 }
 

@@ -1,8 +1,34 @@
 // Tests that find every route by themselves, including any that's added later.
 import json
 import server/access_test { Customer }
-import server/scenarios
+import server/scenarios { TestClient }
 import ./regatta { Regatta, holder_of, official, operator, with_server }
+
+fn findings(name: Str) -> Text {
+  `{"reasons":"NAME","decisions":[{"type":"penalty","boat":"B","code":"CODE"}]}`
+    .replace("NAME", name)
+    .replace("CODE", name.upper_ascii())
+}
+
+// The routes that each role has to be refused.
+fn refusals(series: Regatta) -> List<(TestClient, Text)> {
+  Regatta { organizer, committee, jury, competitor, .. } = series
+  writes = "POST PUT PATCH DELETE /series/:series/*"
+  var refused: List<(TestClient, Text)> = [
+    (organizer, "POST PUT /series/:series/races/*"),
+    (organizer, "POST PUT DELETE /series/:series/protests/*"),
+    (committee, "{writes} except /series/:series/races/*"),
+    (jury, "{writes} except /series/:series/protests/*"),
+    (competitor, "{writes} except /series/:series/protests"),
+  ]
+  for client in [committee, jury, competitor] { refused.push((client, "/series/:series/tokens")) }
+  for client in [organizer, committee, competitor] {
+    refused.push((client, "/series/:series/protests/:number/draft"))
+    refused.push((client, "/series/:series/protests/:number/preview"))
+  }
+
+  refused
+}
 
 fn set_up_series(name: Str) -> Customer {
   series = Regatta(name)
@@ -16,6 +42,11 @@ fn set_up_series(name: Str) -> Customer {
     json.object().put("race", 1).put("against", "B").put("description", name).finish(),
   )
   _ = organizer.put("{path}/penalties/{name.upper_ascii()}", `{"value":{"points":2}}`)
+  _ = jury.put("{path}/protests/1/draft", findings(name))
+  _ = jury.delete("{path}/protests/1/draft")
+  _ = jury.put("{path}/protests/1/draft", findings(name))
+  _ = jury.get("{path}/protests/1/draft")
+  _ = jury.get("{path}/protests/1/preview")
   _ = organizer.post("{path}/boats", `{"sail":"D","name":"A mistake"}`)
   _ = organizer.delete("{path}/boats/D")
   spare = organizer.post("{path}/tokens", official("{name} spare", "organizer"))
@@ -24,12 +55,7 @@ fn set_up_series(name: Str) -> Customer {
     people: [organizer, committee, jury, competitor],
     staff: [operator()],
     staff_only: ["/series", "/series/:series/organizers"],
-    refused: [
-      (organizer, "POST PUT /series/:series/races/* /series/:series/protests/*"),
-      (committee, "POST PUT PATCH DELETE /series/:series/* except /series/:series/races/*"),
-      (jury, "POST PUT PATCH DELETE /series/:series/* except /series/:series/protests/*"),
-      (competitor, "POST PUT PATCH DELETE /series/:series/* except /series/:series/protests"),
-    ] + [committee, jury, competitor].map(client => (client, "/series/:series/tokens")),
+    refused: refusals(series),
     leavers: [(holder_of(spare), revocation)],
   }
 }

@@ -60,6 +60,12 @@ pub fn Regatta.protest(self, race: Int, against: Str) -> Reply {
   @competitor.post("{@path}/protests", body.finish())
 }
 
+// `decisions` is the JSON between the list's brackets.
+pub fn Regatta.draft(self, protest: Int, decisions: Str) -> Reply {
+  body = "\{\"reasons\":\"As the witness said\",\"decisions\":[{decisions}]}"
+  @jury.put("{@path}/protests/{protest}/draft", body)
+}
+
 // The standings that a competitor sees, as in "A 1.0, B 2.0".
 pub fn Regatta.totals(self) -> Text { totals_in(@competitor.get("{@path}/standings")) }
 

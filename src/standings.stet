@@ -5,23 +5,28 @@ import server/verbs { Verbs }
 import ./access
 import ./scoring/ranking { Standing }
 import ./scoring/scorebook { Scorebook }
-import ./state { database, State }
+import ./state { database, Decisions, State }
 
 pub fn add_routes(edit router: http.Router<Text>) {
   router.read("GET /series/:series/standings", show)
 }
 
-pub fn published_scorebook(state: State, series: Str) -> Scorebook {
-  races = state.races.all().under(series).to_list()
-  penalties = state.penalties.all().under(series).to_list()
-  Scorebook {
-    boats: state.boats.all().under(series).keys().map(((_, sail)) => sail),
-    races: races
-      .filter(((_, race)) => not race.is_abandoned)
-      .map((((_, number), race)) => (number, race.finishes)),
-    discards: state.series_of(series).discards,
-    penalties: Map.of(penalties, (((_, code), value)) => (code, value)),
+// The standings from the stored finishes, under these decisions for each protest.
+pub fn under(state: State, series: Str, by_protest: Map<Int, Decisions>) -> List<Standing> {
+  var book = Scorebook { boats: [], races: [], discards: state.series_of(series).discards }
+  for row in state.boats.all().under(series) { book.boats.push(row.key().1) }
+  for row in state.penalties.all().under(series) { book.penalties[row.key().1] = row.value() }
+  for row in state.races.all().under(series) {
+    race = row.value()
+    if not race.is_abandoned { book.races.push((row.key().1, race.finishes)) }
   }
+
+  for number, decisions in by_protest {
+    protest = state.protests.get((series, number)) else panic("a protest is never removed")
+    for decision in decisions { book.decisions.push((protest.race, decision)) }
+  }
+
+  book.standings()
 }
 
 data StandingsView is Json { series: Text, standings: List<Standing> }
@@ -29,9 +34,6 @@ data StandingsView is Json { series: Text, standings: List<Standing> }
 fn show(caller: SignedIn<Text>, request: Request, series: Str) -> StandingsView {
   database.read(request, state => {
     access.permit(state, caller.id, series, :view)
-    StandingsView {
-      series: state.series_of(series).name,
-      standings: published_scorebook(state, series).standings(),
-    }
+    StandingsView { series: state.series_of(series).name, standings: under(state, series, Map()) }
   })
 }

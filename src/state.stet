@@ -1,12 +1,14 @@
 // The stored data, and the rules that every change to it follows.
+part jury_room
+
 import error
 import server/saved_state { Tx }
 import server/store
-import ./access { Role }
-import ./scoring/decisions { PenaltyValue }
+import ./access { Juror, Role }
+import ./scoring/decisions { Decision, PenaltyValue }
 import ./scoring/finishes { Finishes }
 import ./scoring/scorebook { Discards }
-import ./scoring/terms { PenaltyCode, RaceNumber, Sail }
+import ./scoring/terms { PenaltyCode, RaceNumber, Sail, max_boats }
 
 // The role of whoever runs the server, in the library's sense. Everyone else has 0.
 pub const operator_role = 1
@@ -45,6 +47,11 @@ pub ProtestIndexes is store.Indexes<(Text, Int), Protest> {
   }
 }
 
+pub type Decisions = List<Decision> where it.size <= max_boats
+
+// What a jury has concluded about a protest. With no decisions, the protest is dismissed.
+pub data Findings { reasons: Statement, decisions: Decisions }
+
 // Someone who holds a token for one series. Their role never changes, and only a competitor has a
 // boat.
 pub data Member { name: Name, role: Role, boat: Sail? = none, token_hash: Text }
@@ -65,6 +72,7 @@ pub type State {
   pub races: store.Table<(Text, RaceNumber), Race> = store.Table(),
   pub protests: store.Table<(Text, Int), Protest, store.InMemory, ProtestIndexes> = store.Table(),
   pub penalties: store.Table<(Text, PenaltyCode), PenaltyValue> = store.Table(),
+  drafts: store.Table<(Text, Int), Draft> = store.Table(),  // by protest
 }
 
 pub State is store.Tables
@@ -91,7 +99,7 @@ pub State is saved_state.Stored {
   // This runs after every change, whichever route made it. If a rule is broken, nothing is saved.
   fn rules(before: State, after: State, edit tx: Tx) {
     // A new table won't compile until it's listed here.
-    State { series, members, boats, races, protests, penalties } = after
+    State { series, members, boats, races, protests, penalties, drafts } = after
     is_operator = tx.role == operator_role
 
     series_by_organizer = series.all_changes(before.series, (id, was, _) => {
@@ -141,5 +149,11 @@ pub State is saved_state.Stored {
     })
 
     tx.guard_rule("only an organizer sets a penalty, and none is removed", penalties_by_organizer)
+
+    drafts_by_jury = drafts.all_changes(before.drafts, ((id, _), _, _) => {
+      access.allows(before, tx.user_id, id, :judge)
+    })
+
+    tx.guard_rule("only the jury changes a draft", drafts_by_jury)
   }
 }

@@ -1,0 +1,85 @@
+// The jury's routes, for drafting a ruling and previewing its effect.
+import error
+import json { Json }
+import server/http { Request, Response, SignedIn }
+import server/verbs { Verbs }
+import ./access
+import ./api
+import ./boats
+import ./scoring/ranking { Standing }
+import ./standings
+import ./state { database, Decisions, Draft, Findings, State, Statement }
+
+pub fn add_routes(edit router: http.Router<Text>) {
+  router.write("PUT /series/:series/protests/:number/draft", save_draft)
+  router.read("GET /series/:series/protests/:number/draft", show_draft)
+  router.write("DELETE /series/:series/protests/:number/draft", discard_draft)
+  router.read("GET /series/:series/protests/:number/preview", preview)
+}
+
+// A draft can't stop a boat's removal, since the refusal would give it away. So this is checked
+// again whenever a draft is used.
+fn check_names(state: State, series: Str, findings: Findings) {
+  for decision in findings.decisions {
+    boats.check_entered(state, series, decision.boat())
+    if decision is :penalty(penalty) and not state.penalties.has((series, penalty.code)) {
+      fail error.conflict("The organizer hasn't set that penalty.", code: "unknown_penalty")
+    }
+  }
+}
+
+data NewDraft is Json { reasons: Statement, decisions: Decisions }
+data DraftView is Json { revision: Text, reasons: Text, decisions: Decisions }
+
+fn view(draft: Draft) -> DraftView {
+  Findings { reasons, decisions } = draft.findings
+  DraftView { revision: draft.revision, reasons, decisions }
+}
+
+fn save_draft(
+  caller: SignedIn<Text>,
+  request: Request,
+  series: Str,
+  number: Int,
+  new: NewDraft,
+) -> Response {
+  database.write(request, caller, (state, tx) => {
+    juror = access.juror(state, tx.user_id, series)
+    if not state.protests.has((series, number)) { fail error.not_found() }
+    findings = Findings { reasons: new.reasons, decisions: new.decisions }
+    check_names(state, series, findings)
+
+    draft = Draft { revision: api.random_id(), findings }
+    state.save_draft(juror, number, draft)
+    http.json_of(200, view(draft))
+  })
+}
+
+fn show_draft(caller: SignedIn<Text>, request: Request, series: Str, number: Int) -> DraftView {
+  database.read(request, state => {
+    view(error.found(state.draft(access.juror(state, caller.id, series), number)))
+  })
+}
+
+fn discard_draft(caller: SignedIn<Text>, request: Request, series: Str, number: Int) -> Response {
+  database.write(request, caller, (state, tx) => {
+    juror = access.juror(state, tx.user_id, series)
+    if state.draft(juror, number) is none { fail error.not_found() }
+    state.discard_draft(juror, number)
+    http.empty(204)
+  })
+}
+
+data Preview is Json { revision: Text, standings: List<Standing> }
+
+// The standings as they would be if this draft, and no other, were published now.
+fn preview(caller: SignedIn<Text>, request: Request, series: Str, number: Int) -> Preview {
+  database.read(request, state => {
+    draft = error.found(state.draft(access.juror(state, caller.id, series), number))
+    check_names(state, series, draft.findings)
+
+    var by_protest = Map<Int, Decisions>()
+    by_protest[number] = draft.findings.decisions
+    Preview { revision: draft.revision, standings: standings.under(state, series, by_protest) }
+  })
+}

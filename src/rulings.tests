@@ -1,0 +1,67 @@
+import server/scenarios { anonymous }
+import server/two_worlds
+import ./regatta { Regatta, operator, totals_in, with_server }
+
+const disqualify_b = `{"type":"disqualification","boat":"B"}`
+
+// B has beaten A and C in race 1, and A has protested B.
+fn with_protest() -> Regatta {
+  spring = Regatta("Spring")
+  _ = spring.enter_race(1, "B A C")
+  expect spring.protest(1, "B").status() == 201
+  spring
+}
+
+fn Regatta.preview(self, protest: Int) -> Text {
+  totals_in(@jury.get("{@path}/protests/{protest}/preview"))
+}
+
+test "the jury previews a draft, while the standings stay as they were" with scenarios {
+  with_server(() => {
+    spring = with_protest()
+    expect spring.draft(1, disqualify_b).status() == 200
+    expect spring.preview(1) == "A 1.0, C 2.0, B 4.0"
+    expect spring.totals() == "B 1.0, A 2.0, C 3.0"
+
+    draft = "{spring.path}/protests/1/draft"
+    for outsider in [spring.competitor, spring.committee, spring.organizer] {
+      expect outsider.get(draft).status() == 403
+      expect outsider.get("{spring.path}/protests/1/preview").status() == 403
+    }
+
+    expect spring.jury.get(draft).text_at("decisions.0.boat") == "B"
+    expect spring.jury.delete(draft).status() == 204
+    expect spring.jury.get(draft).status() == 404
+  })
+}
+
+test "a draft is for a protest, and names boats and penalties that exist" with scenarios {
+  with_server(() => {
+    spring = with_protest()
+    expect spring.draft(2, disqualify_b).status() == 404
+    expect spring.draft(1, `{"type":"redress","boat":"Z"}`).text_at("error") == "unknown_boat"
+    expect spring.draft(1, `{"type":"penalty","boat":"B","code":"SCP"}`).text_at("error")
+      == "unknown_penalty"
+  })
+}
+
+// The scene runs with the draft and without it. Everyone else then tries every route, and has to
+// get the same bytes in both.
+test "nobody but the jury can tell that there's a draft" with scenarios {
+  set_time_limit(5m)
+  two_worlds.run(with_server, worlds => {
+    spring = with_protest()
+    Regatta { path, organizer, committee, jury, competitor } = spring
+    _ = organizer.post("{path}/boats", `{"sail":"D","name":"Named only by the draft"}`)
+    _ = worlds.secretly(
+      owner: jury,
+      outsiders: [competitor, committee, organizer, operator(), anonymous()],
+      () => spring.draft(1, disqualify_b + `,{"type":"redress","boat":"D"}`),
+    )
+
+    _ = spring.enter_race(2, "A B C")
+    _ = spring.protest(2, "C")
+    _ = organizer.delete("{path}/boats/D")
+    worlds.also_get(["{path}/protests/1/draft", "{path}/protests/1/preview"])
+  })
+}
