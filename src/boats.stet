@@ -9,7 +9,7 @@ import ./scoring/terms { Sail, max_boats }
 import ./state { database, Boat, Name, State }
 
 pub fn add_routes(edit router: http.Router<Text>) {
-  router.write("POST /series/:series/boats", enter)
+  router.write("PUT /series/:series/boats/:sail", enter)
   router.read("GET /series/:series/boats", list)
   router.write("DELETE /series/:series/boats/:sail", remove)
 }
@@ -21,19 +21,24 @@ pub fn check_entered(state: State, series: Str, sail: Str) {
   }
 }
 
+data NewBoat is Json { name: Name }
 data Entry is Json { sail: Sail, name: Name }
 data Entries is Json { items: List<Entry> }
 
-fn enter(caller: SignedIn<Text>, request: Request, series: Str, entry: Entry) -> Response {
+fn enter(
+  caller: SignedIn<Text>,
+  request: Request,
+  series: Str,
+  sail: Sail,
+  new: NewBoat,
+) -> Response {
   database.write(request, caller, (state, tx) => {
     access.permit(state, tx.user_id, series, :organize)
-    if state.boats.has((series, entry.sail)) {
-      fail error.conflict("That sail number is already entered.", code: "already_entered")
-    }
+    is_new = not state.boats.has((series, sail))
+    if is_new { api.check_quota(state.boats.count_under(series), max_boats) }
 
-    api.check_quota(state.boats.count_under(series), max_boats)
-    state.boats.insert((series, entry.sail), Boat { name: entry.name })
-    http.json_of(201, entry)
+    state.boats.put((series, sail), Boat { name: new.name })
+    http.json_of(if is_new { 201 } else { 200 }, Entry { sail, name: new.name })
   })
 }
 

@@ -1,13 +1,13 @@
 import server/scenarios
 import ./regatta { Regatta, with_server }
 
-test "a boat is entered once, under one spelling" with scenarios {
+test "a boat is entered under one spelling, and can be renamed" with scenarios {
   with_server(() => {
     spring = Regatta("Spring")
     boats = "{spring.path}/boats"
-    expect spring.organizer.post(boats, `{"sail":"GBR-42","name":"Tern"}`).status() == 201
-    expect spring.organizer.post(boats, `{"sail":"GBR-42","name":"Gull"}`).status() == 409
-    expect spring.organizer.post(boats, `{"sail":"gbr-42","name":"Gull"}`).status() == 400
+    expect spring.organizer.put("{boats}/GBR-42", `{"name":"Gull"}`).status() == 201
+    expect spring.organizer.put("{boats}/GBR-42", `{"name":"Tern"}`).status() == 200
+    expect spring.organizer.put("{boats}/gbr-42", `{"name":"Skua"}`).status() == 404
     expect spring.competitor.get(boats).json_at("items.3") == `{"sail":"GBR-42","name":"Tern"}`
   })
 }

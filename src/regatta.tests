@@ -32,8 +32,8 @@ pub fn Regatta.new(name: Str) -> Regatta {
   path = "/series/{operator().post("/series", "\{\"name\":\"{name}\"}").text_at("id")}"
   organizer = holder_of(operator().post("{path}/organizers", "\{\"name\":\"{name} organizer\"}"))
   for sail in ["A", "B", "C"] {
-    entry = json.object().put("sail", sail).put("name", "{name} {sail}").finish()
-    expect organizer.post("{path}/boats", entry).status() == 201
+    entry = json.object().put("name", "{name} {sail}").finish()
+    expect organizer.put("{path}/boats/{sail}", entry).status() == 201
   }
 
   Regatta {

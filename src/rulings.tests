@@ -52,7 +52,7 @@ test "nobody but the jury can tell that there's a draft" with scenarios {
   two_worlds.run(with_server, worlds => {
     spring = with_protest()
     Regatta { path, organizer, committee, jury, competitor } = spring
-    _ = organizer.post("{path}/boats", `{"sail":"D","name":"Named only by the draft"}`)
+    _ = organizer.put("{path}/boats/D", `{"name":"Named only by the draft"}`)
     _ = worlds.secretly(
       owner: jury,
       outsiders: [competitor, committee, organizer, operator(), anonymous()],
