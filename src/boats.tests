@@ -35,3 +35,17 @@ test "an entry can be removed while nothing names it" with scenarios {
     expect organizer.delete("{path}/boats/C").status() == 404
   })
 }
+
+test "only its own series' organizer removes a boat" with scenarios {
+  with_server(() => {
+    (spring, fall) = (Regatta("Spring"), Regatta("Fall"))
+    boat = "{spring.path}/boats/C"
+    for member in [spring.committee, spring.jury, spring.competitor] {
+      expect member.delete(boat).status() == 403
+    }
+
+    expect fall.organizer.delete(boat).status() == 404
+    expect fall.organizer.delete("{fall.path}/boats/C").status() == 204
+    expect spring.competitor.get("{spring.path}/boats").int_at("items.size") == 3
+  })
+}

@@ -47,8 +47,6 @@ fn set_up_series(name: Str) -> Customer {
   _ = jury.put("{path}/protests/1/draft", findings(name))
   _ = jury.get("{path}/protests/1/draft")
   _ = jury.get("{path}/protests/1/preview")
-  _ = organizer.put("{path}/boats/D", `{"name":"A mistake"}`)
-  _ = organizer.delete("{path}/boats/D")
   spare = organizer.post("{path}/tokens", official("{name} spare", "organizer"))
   revocation = organizer.new_request("DELETE", "{path}/tokens/{spare.text_at("id")}", "")
   Customer {
@@ -62,5 +60,8 @@ fn set_up_series(name: Str) -> Customer {
 
 test "each route keeps series and roles apart" with scenarios {
   set_time_limit(5m)
-  access_test.run(with_server, set_up_series)
+
+  // With a removal in the set-up, no request to the routes that name a boat is found. So
+  // boats.tests checks who may remove one.
+  access_test.run(with_server, set_up_series, [:untested("DELETE /series/:series/boats/:sail")])
 }
