@@ -54,6 +54,10 @@ fn is_in_use(state: State, series: Str, sail: Sail) -> Bool {
   state.members.all().under(series).values().any(member => member.boat == sail)
     or state.protests.count_by(it => it.by, (series, sail)) > 0
     or state.protests.count_by(it => it.against, (series, sail)) > 0
+    or state.rulings.all()
+      .under(series)
+      .values()
+      .any(ruling => ruling.findings.decisions.any(decision => decision.boat() == sail))
     or state.races.all()
       .under(series)
       .values()

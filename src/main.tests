@@ -42,6 +42,11 @@ fn set_up_series(name: Str) -> Customer {
     json.object().put("race", 1).put("against", "B").put("description", name).finish(),
   )
   _ = organizer.put("{path}/penalties/{name.upper_ascii()}", `{"value":{"points":2}}`)
+  for _ in 0..2 {
+    _ = series.publish(1, jury.put("{path}/protests/1/draft", findings(name)))
+    _ = series.reopen(1)
+  }
+
   _ = jury.put("{path}/protests/1/draft", findings(name))
   _ = jury.delete("{path}/protests/1/draft")
   _ = jury.put("{path}/protests/1/draft", findings(name))

@@ -7,7 +7,7 @@ import ./access
 import ./api { Page, Paging }
 import ./boats
 import ./scoring/terms { RaceNumber, Sail }
-import ./state { database, Protest, State, Statement }
+import ./state { database, Decisions, Protest, Reopening, Ruling, State, Statement }
 
 const max_protests_by_boat = 200
 const max_protests_by_jury = 2_000
@@ -18,18 +18,49 @@ pub fn add_routes(edit router: http.Router<Text>) {
   router.read("GET /series/:series/protests/:number", show)
 }
 
-data ProtestView is Json {
+type Progress = open | decided | reopened
+
+data RulingView { hearing: Int, published_at: Moment, reasons: Text, decisions: Decisions }
+data ReopeningView { hearing: Int, reopened_at: Moment, reason: Text }
+
+// The last of `rulings` is the one in force.
+pub data ProtestView is Json {
   number: Int,
   race: Int,
   by: Sail?,
   against: Sail?,
   description: Text,
   filed_at: Moment,
+  status: Progress,
+  rulings: List<RulingView>,
+  reopenings: List<ReopeningView>,
 }
 
-fn view(number: Int, protest: Protest) -> ProtestView {
-  Protest { race, by, against, description, filed_at } = protest
-  ProtestView { number, race, by, against, description, filed_at }
+fn progress(state: State, series: Str, number: Int) -> Progress {
+  if state.is_decided(series, number) { return :decided }
+  if state.hearing(series, number) == 1 { :open } else { :reopened }
+}
+
+pub fn view(state: State, series: Str, number: Int) -> ProtestView {
+  Protest { race, by, against, description, filed_at } =
+    error.found(state.protests.get((series, number)))
+  rulings = state.rulings.all().under((series, number)).map(row => {
+    Ruling { findings, published_at } = row.value()
+    RulingView {
+      hearing: row.key().2,
+      published_at,
+      reasons: findings.reasons,
+      decisions: findings.decisions,
+    }
+  })
+
+  reopenings = state.reopenings.all().under((series, number)).map(row => {
+    Reopening { reason, reopened_at } = row.value()
+    ReopeningView { hearing: row.key().2, reopened_at, reason }
+  })
+
+  status = progress(state, series, number)
+  ProtestView { number, race, by, against, description, filed_at, status, rulings, reopenings }
 }
 
 // With nobody to be `against`, it's a request for redress.
@@ -73,7 +104,7 @@ fn file(caller: SignedIn<Text>, request: Request, series: Str, new: NewProtest) 
     check_new(state, series, protest)
     number = state.protests.count_under(series) + 1
     state.protests.insert((series, number), protest)
-    http.json_of(201, view(number, protest))
+    http.json_of(201, view(state, series, number))
   })
 }
 
@@ -86,7 +117,7 @@ fn list(
   database.read(request, state => {
     access.permit(state, caller.id, series, :view)
     protests = state.protests.all().under(series)
-    page = protests.page(paging.from, paging.limit, ((_, number), protest) => view(number, protest))
+    page = protests.page(paging.from, paging.limit, ((_, number), _) => view(state, series, number))
     Page { items: page.items, next: page.next }
   })
 }
@@ -94,6 +125,6 @@ fn list(
 fn show(caller: SignedIn<Text>, request: Request, series: Str, number: Int) -> ProtestView {
   database.read(request, state => {
     access.permit(state, caller.id, series, :view)
-    view(number, error.found(state.protests.get((series, number))))
+    view(state, series, number)
   })
 }

@@ -66,6 +66,19 @@ pub fn Regatta.draft(self, protest: Int, decisions: Str) -> Reply {
   @jury.put("{@path}/protests/{protest}/draft", body)
 }
 
+pub fn Regatta.publish(self, protest: Int, draft: Reply) -> Reply {
+  approval = json.object().put("revision", draft.text_at("revision")).finish()
+  @jury.post("{@path}/protests/{protest}/publish", approval)
+}
+
+pub fn Regatta.rule(self, protest: Int, decisions: Str) -> Reply {
+  @publish(protest, @draft(protest, decisions))
+}
+
+pub fn Regatta.reopen(self, protest: Int) -> Reply {
+  @jury.post("{@path}/protests/{protest}/reopen", `{"reason":"New evidence"}`)
+}
+
 // The standings that a competitor sees, as in "A 1.0, B 2.0".
 pub fn Regatta.totals(self) -> Text { totals_in(@competitor.get("{@path}/standings")) }
 

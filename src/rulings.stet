@@ -1,4 +1,4 @@
-// The jury's routes, for drafting a ruling and previewing its effect.
+// The jury's routes, for drafting, previewing and publishing a ruling, and reopening a hearing.
 import error
 import json { Json }
 import server/http { Request, Response, SignedIn }
@@ -6,15 +6,20 @@ import server/verbs { Verbs }
 import ./access
 import ./api
 import ./boats
+import ./protests
 import ./scoring/ranking { Standing }
 import ./standings
-import ./state { database, Decisions, Draft, Findings, State, Statement }
+import ./state { database, Decisions, Draft, Findings, Reopening, Ruling, State, Statement }
+
+const max_rulings = 2_000
 
 pub fn add_routes(edit router: http.Router<Text>) {
   router.write("PUT /series/:series/protests/:number/draft", save_draft)
   router.read("GET /series/:series/protests/:number/draft", show_draft)
   router.write("DELETE /series/:series/protests/:number/draft", discard_draft)
   router.read("GET /series/:series/protests/:number/preview", preview)
+  router.write("POST /series/:series/protests/:number/publish", publish)
+  router.write("POST /series/:series/protests/:number/reopen", reopen)
 }
 
 // A draft can't stop a boat's removal, since the refusal would give it away. So this is checked
@@ -78,8 +83,60 @@ fn preview(caller: SignedIn<Text>, request: Request, series: Str, number: Int) -
     draft = error.found(state.draft(access.juror(state, caller.id, series), number))
     check_names(state, series, draft.findings)
 
-    var by_protest = Map<Int, Decisions>()
+    var by_protest = standings.decisions_in_force(state, series)
     by_protest[number] = draft.findings.decisions
     Preview { revision: draft.revision, standings: standings.under(state, series, by_protest) }
+  })
+}
+
+data Approval is Json { revision: Text }
+
+fn publish(
+  caller: SignedIn<Text>,
+  request: Request,
+  series: Str,
+  number: Int,
+  approval: Approval,
+) -> Response {
+  database.write(request, caller, (state, tx) => {
+    juror = access.juror(state, tx.user_id, series)
+    draft = error.found(state.draft(juror, number))
+    if draft.revision != approval.revision {
+      fail error.conflict("The draft has changed since that revision.", code: "stale_revision")
+    }
+
+    if state.is_decided(series, number) {
+      fail error.conflict("Reopen the hearing first.", code: "already_decided")
+    }
+
+    check_names(state, series, draft.findings)
+    api.check_quota(state.rulings.count_under(series), max_rulings)
+
+    ruling = Ruling { findings: draft.findings, published_at: tx.now }
+    state.rulings.insert((series, number, state.hearing(series, number)), ruling)
+    state.discard_draft(juror, number)
+    http.json_of(200, protests.view(state, series, number))
+  })
+}
+
+data Grounds is Json { reason: Statement }
+
+fn reopen(
+  caller: SignedIn<Text>,
+  request: Request,
+  series: Str,
+  number: Int,
+  grounds: Grounds,
+) -> Response {
+  database.write(request, caller, (state, tx) => {
+    access.permit(state, tx.user_id, series, :judge)
+    if not state.protests.has((series, number)) { fail error.not_found() }
+    if not state.is_decided(series, number) {
+      fail error.conflict("That hearing is still open.", code: "not_decided")
+    }
+
+    reopening = Reopening { reason: grounds.reason, reopened_at: tx.now }
+    state.reopenings.insert((series, number, state.hearing(series, number) + 1), reopening)
+    http.json_of(200, protests.view(state, series, number))
   })
 }

@@ -1,3 +1,4 @@
+import tasks
 import server/scenarios { anonymous }
 import server/two_worlds
 import ./regatta { Regatta, operator, totals_in, with_server }
@@ -42,6 +43,77 @@ test "a draft is for a protest, and names boats and penalties that exist" with s
     expect spring.draft(1, `{"type":"redress","boat":"Z"}`).text_at("error") == "unknown_boat"
     expect spring.draft(1, `{"type":"penalty","boat":"B","code":"SCP"}`).text_at("error")
       == "unknown_penalty"
+  })
+}
+
+test "publishing gives the standings that were previewed, and shows the ruling to all"
+    with scenarios {
+  with_server(() => {
+    spring = with_protest()
+    draft = spring.draft(1, disqualify_b)
+    previewed = spring.jury.get("{spring.path}/protests/1/preview").json_at("standings")
+    expect spring.publish(1, draft).text_at("status") == "decided"
+    expect spring.competitor.get("{spring.path}/standings").json_at("standings") == previewed
+    expect spring.competitor.get("{spring.path}/protests/1").text_at("rulings.0.decisions.0.boat")
+      == "B"
+    expect spring.jury.get("{spring.path}/protests/1/draft").status() == 404
+  })
+}
+
+test "correcting a race updates the average that was given as redress" with scenarios {
+  with_server(() => {
+    spring = with_protest()
+    _ = spring.enter_race(2, "A B C")
+    _ = spring.rule(1, `{"type":"redress","boat":"A"}`)
+    expect spring.totals() == "A 2.0, B 3.0, C 6.0"
+    _ = spring.enter_race(2, "C B A")
+    expect spring.totals() == "B 3.0, C 4.0, A 6.0"
+    _ = spring.enter_race(3, "B A C")
+    expect spring.totals() == "B 4.0, C 7.0, A 7.5"
+  })
+}
+
+test "a ruling stands while its hearing is reopened, until the next one replaces it"
+    with scenarios {
+  with_server(() => {
+    spring = with_protest()
+    expect spring.reopen(1).text_at("error") == "not_decided"
+    _ = spring.rule(1, disqualify_b)
+    dismissal = spring.draft(1, "")
+    expect spring.preview(1) == "B 1.0, A 2.0, C 3.0"
+    expect spring.publish(1, dismissal).text_at("error") == "already_decided"
+
+    expect spring.reopen(1).text_at("status") == "reopened"
+    expect spring.totals() == "A 1.0, C 2.0, B 4.0"
+    expect spring.publish(1, dismissal).int_at("rulings.size") == 2
+    expect spring.totals() == "B 1.0, A 2.0, C 3.0"
+  })
+}
+
+test "a draft isn't published if it has been edited, or its boat has been removed" with scenarios {
+  with_server(() => {
+    spring = with_protest()
+    boat = "{spring.path}/boats/D"
+    _ = spring.organizer.put(boat, `{"name":"Dunlin"}`)
+    (first, second) = (spring.draft(1, ""), spring.draft(1, `{"type":"redress","boat":"D"}`))
+    expect spring.publish(1, first).text_at("error") == "stale_revision"
+
+    expect spring.organizer.delete(boat).status() == 204
+    expect spring.publish(1, second).text_at("error") == "unknown_boat"
+    _ = spring.organizer.put(boat, `{"name":"Dunlin"}`)
+    expect spring.publish(1, second).status() == 200
+    expect spring.organizer.delete(boat).text_at("error") == "boat_in_use"
+  })
+}
+
+test "when two jurors publish at once, a penalty is only given once" with scenarios {
+  with_server(() => {
+    spring = with_protest()
+    _ = spring.organizer.put("{spring.path}/penalties/SCP", `{"value":{"points":1.5}}`)
+    draft = spring.draft(1, `{"type":"penalty","boat":"B","code":"SCP"}`)
+    statuses = simulate(only: [], () => tasks.map_index(2, _ => spring.publish(1, draft).status()))
+    expect statuses.sorted() == [200, 404]
+    expect spring.totals() == "A 2.0, B 2.5, C 3.0"
   })
 }
 

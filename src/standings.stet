@@ -11,6 +11,20 @@ pub fn add_routes(edit router: http.Router<Text>) {
   router.read("GET /series/:series/standings", show)
 }
 
+// Each protest's latest ruling replaces its earlier ones, and stands while a hearing is reopened.
+pub fn decisions_in_force(state: State, series: Str) -> Map<Int, Decisions> {
+  var by_protest = Map<Int, Decisions>()
+  for row in state.rulings.all().under(series) {
+    by_protest[row.key().1] = row.value().findings.decisions
+  }
+
+  by_protest
+}
+
+pub fn published(state: State, series: Str) -> List<Standing> {
+  under(state, series, decisions_in_force(state, series))
+}
+
 // The standings from the stored finishes, under these decisions for each protest.
 pub fn under(state: State, series: Str, by_protest: Map<Int, Decisions>) -> List<Standing> {
   var book = Scorebook { boats: [], races: [], discards: state.series_of(series).discards }
@@ -34,6 +48,6 @@ data StandingsView is Json { series: Text, standings: List<Standing> }
 fn show(caller: SignedIn<Text>, request: Request, series: Str) -> StandingsView {
   database.read(request, state => {
     access.permit(state, caller.id, series, :view)
-    StandingsView { series: state.series_of(series).name, standings: under(state, series, Map()) }
+    StandingsView { series: state.series_of(series).name, standings: published(state, series) }
   })
 }

@@ -52,6 +52,9 @@ pub type Decisions = List<Decision> where it.size <= max_boats
 // What a jury has concluded about a protest. With no decisions, the protest is dismissed.
 pub data Findings { reasons: Statement, decisions: Decisions }
 
+pub data Ruling { findings: Findings, published_at: Moment }
+pub data Reopening { reason: Statement, reopened_at: Moment }
+
 // Someone who holds a token for one series. Their role never changes, and only a competitor has a
 // boat.
 pub data Member { name: Name, role: Role, boat: Sail? = none, token_hash: Text }
@@ -73,6 +76,11 @@ pub type State {
   pub protests: store.Table<(Text, Int), Protest, store.InMemory, ProtestIndexes> = store.Table(),
   pub penalties: store.Table<(Text, PenaltyCode), PenaltyValue> = store.Table(),
   drafts: store.Table<(Text, Int), Draft> = store.Table(),  // by protest
+
+  // These are keyed by protest and hearing. A protest's first hearing is number 1, each reopening
+  // begins the next, and each hearing ends with a ruling.
+  pub rulings: store.Table<(Text, Int, Int), Ruling> = store.Table(),
+  pub reopenings: store.Table<(Text, Int, Int), Reopening> = store.Table(),
 }
 
 pub State is store.Tables
@@ -82,6 +90,15 @@ pub const database = saved_state.Database<State>.new()
 // Call this once the caller is known to be a member of the series.
 pub fn State.series_of(self, id: Str) -> Series {
   @series.get(id) else panic("a series that has members exists")
+}
+
+// The number of a protest's latest hearing.
+pub fn State.hearing(self, series: Str, protest: Int) -> Int {
+  @reopenings.count_under((series, protest)) + 1
+}
+
+pub fn State.is_decided(self, series: Str, protest: Int) -> Bool {
+  @rulings.has((series, protest, @hearing(series, protest)))
 }
 
 pub fn State.member_with_token(self, token_hash: Str) -> Text? {
@@ -99,7 +116,8 @@ pub State is saved_state.Stored {
   // This runs after every change, whichever route made it. If a rule is broken, nothing is saved.
   fn rules(before: State, after: State, edit tx: Tx) {
     // A new table won't compile until it's listed here.
-    State { series, members, boats, races, protests, penalties, drafts } = after
+    State { series, members, boats, races, protests, penalties, drafts, rulings, reopenings } =
+      after
     is_operator = tx.role == operator_role
 
     series_by_organizer = series.all_changes(before.series, (id, was, _) => {
@@ -155,5 +173,24 @@ pub State is saved_state.Stored {
     })
 
     tx.guard_rule("only the jury changes a draft", drafts_by_jury)
+
+    published_by_jury = rulings.all_changes(before.rulings, ((id, protest, _), was, now) => {
+      was is none
+        and access.allows(before, tx.user_id, id, :judge)
+        and now is some(ruling)
+        and before.drafts.get((id, protest)) is some(draft)
+        and ruling.findings == draft.findings
+    })
+
+    tx.guard_rule(
+      "a ruling is the jury's draft, published by the jury and never changed",
+      published_by_jury,
+    )
+
+    reopened_by_jury = reopenings.all_changes(before.reopenings, ((id, _, _), was, _) => {
+      was is none and access.allows(before, tx.user_id, id, :judge)
+    })
+
+    tx.guard_rule("only the jury reopens a hearing, and that stays on the record", reopened_by_jury)
   }
 }
