@@ -52,6 +52,8 @@ fn set_up_series(name: Str) -> Customer {
   _ = jury.put("{path}/protests/1/draft", findings(name))
   _ = jury.get("{path}/protests/1/draft")
   _ = jury.get("{path}/protests/1/preview")
+  _ = organizer.put("{path}/boats/D", `{"name":"A mistake"}`)
+  _ = organizer.delete("{path}/boats/D")
   spare = organizer.post("{path}/tokens", official("{name} spare", "organizer"))
   revocation = organizer.new_request("DELETE", "{path}/tokens/{spare.text_at("id")}", "")
   Customer {
@@ -65,8 +67,23 @@ fn set_up_series(name: Str) -> Customer {
 
 test "each route keeps series and roles apart" with scenarios {
   set_time_limit(5m)
+  access_test.run(with_server, set_up_series)
+}
 
-  // With a removal in the set-up, no request to the routes that name a boat is found. So
-  // boats.tests checks who may remove one.
-  access_test.run(with_server, set_up_series, [:untested("DELETE /series/:series/boats/:sail")])
+// The access test notes that it can't make these two routes work, so they're tried here.
+test "only the series' own committee enters finishes, and only its own jury drafts" with scenarios {
+  with_server(() => {
+    (spring, fall) = (Regatta("Spring"), Regatta("Fall"))
+    _ = spring.enter_race(1, "A B C")
+    _ = spring.protest(1, "B")
+    insiders = [spring.organizer, spring.committee, spring.jury, spring.competitor]
+    outsiders = [fall.organizer, fall.committee, fall.jury, fall.competitor, operator()]
+    clients = insiders[..] + outsiders
+
+    expect clients.map(
+      client => Regatta { ..spring, committee: client }.enter_race(1, "B").status()
+    ) == [403, 200, 403, 403, 404, 404, 404, 404, 404]
+    expect clients.map(client => Regatta { ..spring, jury: client }.draft(1, "").status())
+      == [403, 403, 200, 403, 404, 404, 404, 404, 404]
+  })
 }
