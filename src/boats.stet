@@ -5,6 +5,7 @@ import server/http { Request, Response, SignedIn }
 import server/verbs { Verbs }
 import ./access
 import ./api
+import ./history
 import ./scoring/terms { Sail, max_boats }
 import ./state { database, Boat, Name, State }
 
@@ -38,6 +39,7 @@ fn enter(
     if is_new { api.check_quota(state.boats.count_under(series), max_boats) }
 
     state.boats.put((series, sail), Boat { name: new.name })
+    history.record(edit state, series, :boat(sail), tx.now)
     http.json_of(if is_new { 201 } else { 200 }, Entry { sail, name: new.name })
   })
 }
@@ -74,6 +76,7 @@ fn remove(caller: SignedIn<Text>, request: Request, series: Str, sail: Sail) -> 
     }
 
     state.boats.remove((series, sail))
+    history.record(edit state, series, :boat(sail), tx.now)
     http.empty(204)
   })
 }

@@ -7,7 +7,9 @@ import server/auth
 import server/config
 import server/http
 import server/saved_state
+import server/saved_state_disk
 import ./boats
+import ./history
 import ./penalties
 import ./protests
 import ./races
@@ -26,6 +28,7 @@ fn add_routes(edit router: http.Router<Text>) {
   protests.add_routes(edit router)
   penalties.add_routes(edit router)
   rulings.add_routes(edit router)
+  history.add_routes(edit router)
   router.health("/healthz", () => true)
 }
 
@@ -49,7 +52,7 @@ fn main() {
 
   // Check the settings first, since opening the data may upgrade it, and that can't be undone.
   http_config.validate(host)
-  with saved_state.Store = database.open() {
+  with saved_state.Store = saved_state_disk.open(database) {
     cores.each(config.core_count(port), _ => {
       http.serve(
         host,

@@ -5,6 +5,7 @@ import server/http { Request, Response, SignedIn }
 import server/verbs { Verbs }
 import ./access
 import ./api
+import ./history
 import ./scoring/decisions { PenaltyValue }
 import ./scoring/terms { PenaltyCode }
 import ./state { database }
@@ -35,6 +36,7 @@ fn set(
     }
 
     state.penalties.put((series, code), new.value)
+    history.record(edit state, series, :penalty(code), tx.now)
     http.json_of(if is_new { 201 } else { 200 }, PenaltyView { code, value: new.value })
   })
 }

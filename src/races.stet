@@ -5,6 +5,7 @@ import server/http { Request, Response, SignedIn }
 import server/verbs { Verbs }
 import ./access
 import ./boats
+import ./history
 import ./scoring/finishes { Finishes, has_places_in_order, has_repeated_boat }
 import ./scoring/terms { RaceNumber }
 import ./state { database, Race, Series }
@@ -63,6 +64,7 @@ fn enter(
     protest_deadline = deadline(state.series_of(series), earlier, tx.now)
     race = Race { finishes: sheet.finishes, protest_deadline }
     state.races.put((series, number), race)
+    history.record(edit state, series, :race(number), tx.now)
     http.json_of(if earlier is none { 201 } else { 200 }, view(number, race))
   })
 }
@@ -73,6 +75,7 @@ fn abandon(caller: SignedIn<Text>, request: Request, series: Str, number: RaceNu
     access.permit(state, tx.user_id, series, :enter_finishes)
     race = Race { ..error.found(state.races.get((series, number))), is_abandoned: true }
     state.races.put((series, number), race)
+    history.record(edit state, series, :race(number), tx.now)
     http.json_of(200, view(number, race))
   })
 }

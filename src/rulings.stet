@@ -6,6 +6,7 @@ import server/verbs { Verbs }
 import ./access
 import ./api
 import ./boats
+import ./history
 import ./protests
 import ./scoring/ranking { Standing }
 import ./standings
@@ -115,6 +116,7 @@ fn publish(
     ruling = Ruling { findings: draft.findings, published_at: tx.now }
     state.rulings.insert((series, number, state.hearing(series, number)), ruling)
     state.discard_draft(juror, number)
+    history.record(edit state, series, :protest(number), tx.now)
     http.json_of(200, protests.view(state, series, number))
   })
 }

@@ -4,6 +4,7 @@ import server/http { Created, Reply, Request, Response, SignedIn, Staff }
 import server/verbs { Verbs }
 import ./access
 import ./api { Page, Paging }
+import ./history
 import ./scoring/scorebook { Discards }
 import ./state { database, Name, ProtestMinutes, Series }
 
@@ -70,6 +71,7 @@ fn change(
     access.permit(state, tx.user_id, series, :organize)
     changed = patched(state.series_of(series), patch)
     state.series.put(series, changed)
+    history.record(edit state, series, :discards, tx.now)
     http.json_of(200, view(series, changed))
   })
 }

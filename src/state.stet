@@ -2,11 +2,13 @@
 part jury_room
 
 import error
+import json { Json }
 import server/saved_state { Tx }
 import server/store
 import ./access { Juror, Role }
 import ./scoring/decisions { Decision, PenaltyValue }
 import ./scoring/finishes { Finishes }
+import ./scoring/ranking { Standing }
 import ./scoring/scorebook { Discards }
 import ./scoring/terms { PenaltyCode, RaceNumber, Sail, max_boats }
 
@@ -55,6 +57,12 @@ pub data Findings { reasons: Statement, decisions: Decisions }
 pub data Ruling { findings: Findings, published_at: Moment }
 pub data Reopening { reason: Statement, reopened_at: Moment }
 
+// What was changed to make an edition of the standings.
+pub type Cause = race(Int) | protest(Int) | boat(Text) | penalty(Text) | discards
+pub Cause is Json
+
+pub data Edition { cause: Cause, published_at: Moment }
+
 // Someone who holds a token for one series. Their role never changes, and only a competitor has a
 // boat.
 pub data Member { name: Name, role: Role, boat: Sail? = none, token_hash: Text }
@@ -81,6 +89,10 @@ pub type State {
   // begins the next, and each hearing ends with a ruling.
   pub rulings: store.Table<(Text, Int, Int), Ruling> = store.Table(),
   pub reopenings: store.Table<(Text, Int, Int), Reopening> = store.Table(),
+
+  // These are keyed by edition, from 1. The standings are large, and there are ever more of them.
+  pub editions: store.Table<(Text, Int), Edition> = store.Table(),
+  pub past_standings: store.Table<(Text, Int), List<Standing>, store.OnDisk> = store.Table(),
 }
 
 pub State is store.Tables
@@ -116,8 +128,20 @@ pub State is saved_state.Stored {
   // This runs after every change, whichever route made it. If a rule is broken, nothing is saved.
   fn rules(before: State, after: State, edit tx: Tx) {
     // A new table won't compile until it's listed here.
-    State { series, members, boats, races, protests, penalties, drafts, rulings, reopenings } =
-      after
+    State {
+      series,
+      members,
+      boats,
+      races,
+      protests,
+      penalties,
+      drafts,
+      rulings,
+      reopenings,
+      editions,
+      past_standings,
+    } = after
+
     is_operator = tx.role == operator_role
 
     series_by_organizer = series.all_changes(before.series, (id, was, _) => {
@@ -192,5 +216,9 @@ pub State is saved_state.Stored {
     })
 
     tx.guard_rule("only the jury reopens a hearing, and that stays on the record", reopened_by_jury)
+
+    history_is_fixed = editions.all_old_rows(before.editions, _ => false)
+      and past_standings.all_old_rows(before.past_standings, _ => false)
+    tx.guard_rule("an edition of the standings is never changed or removed", history_is_fixed)
   }
 }

@@ -1,0 +1,52 @@
+import server/scenarios
+import ./regatta { Regatta, totals_in, with_server }
+
+fn Regatta.editions(self) -> List<Text> {
+  count = @competitor.get("{@path}/history").int_at("items.size")
+  List.filled_by(Size(count), at => {
+    edition = @competitor.get("{@path}/history/{at + 1}")
+    "{edition.json_at("cause")} {totals_in(edition)}"
+  })
+}
+
+test "each change to the standings is kept, with its cause" with scenarios {
+  with_server(() => {
+    spring = Regatta("Spring")
+    Regatta { path, organizer, committee, .. } = spring
+    _ = organizer.put("{path}/penalties/SCP", `{"value":{"points":0.5}}`)
+    _ = spring.enter_race(1, "B A")
+    _ = spring.protest(1, "B")
+    _ = spring.rule(1, `{"type":"penalty","boat":"B","code":"SCP"}`)
+    _ = organizer.put("{path}/penalties/SCP", `{"value":{"points":2}}`)
+    _ = organizer.delete("{path}/boats/C")
+    _ = spring.enter_race(2, "A B")
+    _ = organizer.patch(path, `{"discards":[{"races":2,"count":1}]}`)
+    _ = committee.post("{path}/races/1/abandon", "")
+    _ = organizer.put("{path}/boats/D", `{"name":"Dunlin"}`)
+
+    expect spring.editions() == [
+      `{"race":1} B 1.0, A 2.0, C 4.0`,
+      `{"protest":1} B 1.5, A 2.0, C 4.0`,
+      `{"penalty":"SCP"} A 2.0, B 3.0, C 4.0`,
+      `{"boat":"C"} A 2.0, B 3.0`,
+      `{"race":2} A 3.0, B 5.0`,
+      `"discards" A 1.0, B 2.0`,
+      `{"race":1} A 1.0, B 2.0`,
+      `{"boat":"D"} A 1.0, B 2.0, D 4.0`,
+    ]
+  })
+}
+
+test "what leaves the standings as they were adds no edition" with scenarios {
+  with_server(() => {
+    spring = Regatta("Spring")
+    for _ in 0..2 { _ = spring.enter_race(1, "A B C") }
+    _ = spring.protest(1, "B")
+    _ = spring.rule(1, "")
+    _ = spring.reopen(1)
+    _ = spring.draft(1, `{"type":"disqualification","boat":"B"}`)
+    _ = spring.organizer.patch(spring.path, `{"name":"Summer"}`)
+    expect spring.editions().size == 1
+    expect spring.competitor.get("{spring.path}/history/2").status() == 404
+  })
+}
