@@ -1,4 +1,5 @@
-import server/scenarios
+import tasks
+import server/scenarios { kill, start }
 import ./regatta { Regatta, totals_in, with_server }
 
 fn Regatta.editions(self) -> List<Text> {
@@ -48,5 +49,41 @@ test "what leaves the standings as they were adds no edition" with scenarios {
     _ = spring.organizer.patch(spring.path, `{"name":"Summer"}`)
     expect spring.editions().size == 1
     expect spring.competitor.get("{spring.path}/history/2").status() == 404
+  })
+}
+
+// The faults are a crash, a power loss, a full disk or a failed sync, at each write in turn.
+test "whatever fails while a ruling and a correction are saved, the history matches the standings"
+    with scenarios {
+  set_time_limit(5m)
+  with_server(() => {
+    spring = Regatta("Spring")
+    _ = spring.enter_race(1, "B A C")
+    _ = spring.protest(1, "B")
+    draft = spring.draft(1, `{"type":"disqualification","boat":"B"}`)
+    replies = simulate(() => tasks.map_index(2, task => {
+      if task == 0 { spring.publish(1, draft) } else { spring.enter_race(1, "B C A") }
+    }))
+
+    kill()
+    start([])
+    is_published = spring.competitor.get("{spring.path}/protests/1").text_at("status") == "decided"
+    is_corrected = spring.competitor.get("{spring.path}/races/1").text_at("finishes.1.boat") == "C"
+    if replies[0].end is :status(200) { expect is_published }
+    if replies[1].end is :status(200) { expect is_corrected }
+    expect spring.jury.get("{spring.path}/protests/1/draft").status()
+      == if is_published { 404 } else { 200 }
+
+    expected = match (is_published, is_corrected) {
+      (false, false) => "B 1.0, A 2.0, C 3.0"
+      (false, true) => "B 1.0, C 2.0, A 3.0"
+      (true, false) => "A 1.0, C 2.0, B 4.0"
+      (true, true) => "C 1.0, A 2.0, B 4.0"
+    }
+
+    editions = spring.editions()
+    expect spring.totals() == expected
+    expect editions.size == 1 + [is_published, is_corrected].count(is_saved => is_saved)
+    expect editions[editions.size - 1].ends_with(expected)
   })
 }

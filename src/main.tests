@@ -1,6 +1,7 @@
 // Tests that find every route by themselves, including any that's added later.
 import json
 import server/access_test { Customer }
+import server/request_search
 import server/scenarios { TestClient }
 import ./regatta { Regatta, holder_of, official, operator, with_server }
 
@@ -86,4 +87,11 @@ test "only the series' own committee enters finishes, and only its own jury draf
     expect clients.map(client => Regatta { ..spring, jury: client }.draft(1, "").status())
       == [403, 403, 200, 403, 404, 404, 404, 404, 404]
   })
+}
+
+// This sends thousands of generated requests, and fails if one breaks a rule in state.stet, causes
+// a panic or gets a 500.
+test "no sequence of requests breaks a rule" (seed: request_search.Seed) with scenarios {
+  set_time_limit(5m)
+  request_search.run(with_server, seed, set_up_series)
 }

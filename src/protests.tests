@@ -1,3 +1,4 @@
+import tasks
 import server/scenarios { wait }
 import ./regatta { Regatta, holder_of, sailor, with_server }
 
@@ -55,5 +56,19 @@ test "a boat that has used up its protests doesn't stop anyone else's" with scen
 
     rival = holder_of(spring.organizer.post("{spring.path}/tokens", sailor("Spring", "B")))
     expect rival.post("{spring.path}/protests", `{"race":1,"description":"x"}`).status() == 201
+  })
+}
+
+test "protests that are filed at once each get a number, and a retry gets the same one"
+    with scenarios {
+  with_server(() => {
+    spring = Regatta("Spring")
+    _ = spring.enter_race(1, "A B C")
+    numbers = simulate(only: [], () => tasks.map_index(4, task => {
+      sailor = spring.competitor.with_header("idempotency-key", "key-{task % 3}")
+      sailor.post("{spring.path}/protests", `{"race":1,"description":"A wave"}`).int_at("number")
+    }))
+
+    expect numbers[3] == numbers[0] and numbers[..3].sorted() == [1, 2, 3]
   })
 }

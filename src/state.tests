@@ -1,0 +1,105 @@
+// These break each of `State.rules` on purpose. No route does, so nothing else would notice if a
+// rule were weakened.
+import ./scoring/decisions { Redress }
+import ./scoring/finishes { Finish }
+
+const start = Moment.epoch()
+const dismissal = Findings { reasons: "No rule was broken", decisions: [] }
+
+fn member(role: Role, hash: Str) -> Member {
+  Member { name: "Sam", role, boat: if role is :competitor { "A" } else { none }, token_hash: hash }
+}
+
+fn race() -> Race {
+  Race { finishes: [Finish { boat: "A", place: 1 }], protest_deadline: start + 1h }
+}
+
+fn protest_by(by: Sail?, filed_at: Moment) -> Protest {
+  Protest { race: 1, by, against: none, description: "A wave", filed_at }
+}
+
+// The series "s" has a row in each table. It and "other" have a member in each role.
+fn sample() -> State {
+  var state = State {}
+  for id in ["s", "other"] {
+    state.series.put(id, Series { name: id })
+    for role in Role.all {
+      state.members.put((id, "{id} {role}"), member(role, "{id} {role}"))
+    }
+  }
+
+  state.races.put(("s", 1), race())
+  state.penalties.put(("s", "SCP"), :percent(20))
+  state.protests.put(("s", 1), protest_by("A", start))
+  state.drafts.put(("s", 1), Draft { revision: "r", findings: dismissal })
+  state.rulings.put(("s", 1, 1), Ruling { findings: dismissal, published_at: start })
+  state.reopenings.put(("s", 1, 2), Reopening { reason: "A video", reopened_at: start })
+  state.editions.put(("s", 1), Edition { cause: :race(1), published_at: start })
+  state.past_standings.put(("s", 1), [])
+  state
+}
+
+// Returns the members whom the rules let make this edit.
+fn who_may(make_edit: fn(edit State), now: Moment = start) -> List<Text> {
+  before = sample()
+  var after = copy before
+  make_edit(edit after)
+  before.members.all().keys().map(key => key.1).filter(user => {
+    var tx = saved_state.fake_tx(user, now)
+    saved_state.run_rules(before, after, edit tx)
+    tx.broken_rule is none
+  })
+}
+
+test "each table is changed only by the role that it belongs to" {
+  expect who_may(state => state.series.put("new", Series { name: "New" })) == []
+  expect who_may(state => state.series.put("s", Series { name: "New" })) == ["s organizer"]
+  expect who_may(state => state.members.put(("s", "new"), member(:jury, "new"))) == ["s organizer"]
+  expect who_may(state => state.boats.put(("s", "B"), Boat { name: "Tern" })) == ["s organizer"]
+  expect who_may(state => state.penalties.put(("s", "SCP"), :points(1))) == ["s organizer"]
+  expect who_may(state => state.races.put(("s", 2), race())) == ["s committee"]
+  expect who_may(state => state.drafts.remove(("s", 1))) == ["s jury"]
+
+  reopening = Reopening { reason: "A witness", reopened_at: start }
+  expect who_may(state => state.reopenings.put(("s", 1, 3), reopening)) == ["s jury"]
+}
+
+fn who_may_file(by: Sail?, filed_at: Moment, now: Moment) -> List<Text> {
+  who_may(state => state.protests.put(("s", 2), protest_by(by, filed_at)), now)
+}
+
+test "a protest is filed in its filer's name, and by a competitor only up to the deadline" {
+  (deadline, late) = (start + 1h, start + 1h + 1ms)
+  expect who_may_file("A", deadline, deadline) == ["s competitor"]
+  expect who_may_file("B", deadline, deadline) == []
+  expect who_may_file("A", late, late) == []
+  expect who_may_file("A", deadline, late) == []
+  expect who_may_file(none, late, late) == ["s jury"]
+}
+
+test "only what the jury drafted is published" {
+  drafted = Ruling { findings: dismissal, published_at: start }
+  other = Ruling {
+    ..drafted,
+    findings: Findings { ..dismissal, decisions: [:redress(Redress { boat: "A" })] },
+  }
+
+  expect who_may(state => state.rulings.put(("s", 1, 2), drafted)) == ["s jury"]
+  expect who_may(state => state.rulings.put(("s", 1, 2), other)) == []
+}
+
+test "nobody rewrites the record" {
+  later = start + 1m
+  expect who_may(state => state.penalties.remove(("s", "SCP"))) == []
+  expect who_may(state => state.protests.remove(("s", 1))) == []
+  expect who_may(state => state.protests.put(("s", 1), protest_by(none, start))) == []
+  expect who_may(state => state.rulings.remove(("s", 1, 1))) == []
+  expect who_may(state => state.rulings.put(("s", 1, 1), Ruling {
+    findings: dismissal,
+    published_at: later,
+  })) == []
+
+  expect who_may(state => state.reopenings.remove(("s", 1, 2))) == []
+  expect who_may(state => state.editions.remove(("s", 1))) == []
+  expect who_may(state => state.past_standings.remove(("s", 1))) == []
+}
