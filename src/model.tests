@@ -3,6 +3,10 @@
 import json
 import server/scenarios
 import ./regatta { Regatta, with_server }
+import ./scoring/decisions { Decision }
+import ./scoring/finishes { Finishes }
+import ./scoring/scorebook { DiscardStep, Scorebook }
+import ./scoring/terms { Points }
 
 const sails: [Str] = ["A", "B", "C", "D"]
 const no_place = 50
@@ -207,8 +211,10 @@ fn Model.follow(edit self, step: Step, series: Regatta) {
   expect reply.status() is 200 | 201
 }
 
+// Each run begins with every race sailed and several rulings, so that they often overlap.
 test "the standings, previews and history agree with the model" (
   first: [[Sailing; 4]; 4],
+  first_rulings: [[Call; 3]; 5],
   discards: Index,
   steps: Steps,
 ) with scenarios {
@@ -220,10 +226,12 @@ test "the standings, previews and history agree with the model" (
     _ = organizer.put("{path}/penalties/PCT", `{"value":{"percent":25}}`)
     var model = Model {}, opening: List<Step> = [:set_penalty(10), :set_discards(discards)]
     for race, sailings in first { opening.push(:sail(race, sailings)) }
+    racing_steps = opening.size
+    for slot, calls in first_rulings { opening.push(:rule(slot, copy calls[..])) }
 
     var editions: List<List<Text>> = [[]]
     for at, step in opening + steps {
-      if at == opening.size {
+      if at == racing_steps {
         for slot in 0..=5 { _ = series.protest(slot % 4 + 1, "B") }
       }
 
@@ -242,4 +250,40 @@ test "the standings, previews and history agree with the model" (
     saved.dedup()
     expect saved == editions
   })
+}
+
+// This needs no server, so it tries far more cases.
+test "a scorebook agrees with the model" (
+  races: [[Sailing; 4]; 4],
+  rulings: [[Call; 2]; 6],
+  discards: Index,
+  penalty: Tenths,
+) {
+  var model = Model { discards, penalty }
+  var book = Scorebook {
+    boats: ["A", "B", "C", "D"],
+    races: [],
+    discards: [DiscardStep { races: 4, count: discards }],
+  }
+
+  book.penalties["FIX"] = :points(Points.units(penalty))
+  book.penalties["PCT"] = :percent(25)
+  for race, sailings in races {
+    model.races[race] = sailings
+    book.races.push((race + 1, json.parse(sheet_json(sailings)).at("finishes").decode<Finishes>()))
+  }
+
+  for slot, calls in rulings {
+    model.rulings[slot] = copy calls[..]
+    for call in calls {
+      book.decisions.push((slot % 4 + 1, json.decode<Decision>(call_json(call))))
+    }
+  }
+
+  lines = book.standings().map(row => {
+    scores = row.scores.map(score => "{score.race}:{score.points}:{score.discarded}")
+    "{row.rank} {row.boat} {row.total} {scores.join(" ")}"
+  })
+
+  expect lines == model.lines()
 }
