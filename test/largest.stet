@@ -1,0 +1,108 @@
+// Runs the largest series through the built server, and kills it to see that all of it was saved.
+// PROGRAM is the server, and URL is where it will listen. To reach the quota on rulings too, which
+// takes some minutes, set RULINGS to 2000.
+import exec
+import json
+import settings
+import web
+
+const operator_token = "an-operators-token-for-tests"
+const boats = 500
+const races = 100
+
+fn start() -> exec.Child {
+  program = settings.program("PROGRAM") else panic("PROGRAM isn't set")
+  options = exec.Start {
+    output: :pipe,
+    error: :inherit,
+    env: [exec.Variable { name: "OPERATOR_TOKENS", value: "operator:{operator_token}" }],
+    overrides: exec.any_environment(),
+  }
+
+  :started(server) = exec.start(program, options) else panic("the server didn't start")
+  if Exec.stream(server, :output)?.next() is none { panic("the server didn't start") }
+  server
+}
+
+fn signed_in(token: Str) -> web.Client {
+  url = settings.url("URL") else panic("URL isn't set")
+  web.Client { site: web.site(url), auth: web.bearer_from_secret(copy token, url) }
+}
+
+// This fails unless the status is 2xx.
+fn send(client: web.Client, method: Str, path: Url, body: Str) -> json.Doc {
+  json.parse(
+    client.request(path, web.Request { method, body: :bytes("application/json", body) }).body
+  )
+}
+
+fn sail(boat: Int) -> Text { "LONGEST-SAIL-NO-{(boat % boats).zero_pad(4)}" }
+
+fn sheet(race: Int) -> Text {
+  finishes = List.filled_by(
+    boats,
+    at => json.object().put("boat", sail(at + race)).put("place", at + 1).finish(),
+  )
+  "\{\"finishes\":[{finishes.join(",")}]}"
+}
+
+fn findings(protest: Int) -> Text {
+  decisions = List.filled_by(boats, boat => {
+    decision = json.object().put("boat", sail(boat))
+    match (boat + protest) % 100 {
+      0 => decision.put("type", "disqualification").put("nondiscardable", true).finish()
+      1..=9 => decision.put("type", "redress").finish()
+      else =>
+        decision.put("type", "penalty").put("code", "SCP").put("nondiscardable", false).finish()
+    }
+  })
+
+  "\{\"reasons\":\"{"⛵".repeat(4_000)}\",\"decisions\":[{decisions.join(",")}]}"
+}
+
+fn main() {
+  rulings = (Env.get("RULINGS") else "20").to_int() else panic("RULINGS isn't a number")
+  var server = start()
+  operator = signed_in(operator_token)
+  id = send(operator, "POST", "/series", `{"name":"Worlds"}`).at("id").text()
+  organizer = signed_in(
+    send(operator, "POST", "/series/{id}/organizers", `{"name":"Olga"}`).at("token").text()
+  )
+  [committee, jury] = ["committee", "jury"].map(role => {
+    holder = json.object().put("name", role).put("role", role).finish()
+    signed_in(send(organizer, "POST", "/series/{id}/tokens", holder).at("token").text())
+  }) else panic("there are two roles")
+
+  _ = send(organizer, "PATCH", "/series/{id}", `{"discards":[{"races":100,"count":99}]}`)
+  _ = send(organizer, "PUT", "/series/{id}/penalties/SCP", `{"value":{"points":0.1}}`)
+  for boat in 0..boats {
+    _ = send(organizer, "PUT", "/series/{id}/boats/{sail(boat)}", `{"name":"Tern"}`)
+  }
+
+  for race in 1..=races {
+    _ = send(committee, "PUT", "/series/{id}/races/{race}", sheet(race))
+  }
+
+  for protest in 1..=rulings {
+    filing = json.object().put("race", protest % races + 1).put("description", "A squall").finish()
+    _ = send(jury, "POST", "/series/{id}/protests", filing)
+    draft = send(jury, "PUT", "/series/{id}/protests/{protest}/draft", findings(protest))
+    if protest == rulings { _ = jury.get("/series/{id}/protests/{protest}/preview") }
+    approval = json.object().put("revision", draft.at("revision").text()).finish()
+    _ = send(jury, "POST", "/series/{id}/protests/{protest}/publish", approval)
+  }
+
+  _ = jury.get("/series/{id}/races")
+  _ = jury.get("/series/{id}/protests?limit=200")
+  standings = jury.get("/series/{id}/standings").body
+
+  _ = exec.stop(server, :kill, 0s)
+  server = start()
+  if jury.get("/series/{id}/standings").body != standings { panic("the standings have changed") }
+  edition = json.parse(jury.get("/series/{id}/history/{races + rulings}").body)
+  if edition.at("standings").json() != json.parse(standings).at("standings").json() {
+    panic("the last edition isn't the standings")
+  }
+
+  if exec.stop(server, :term, 10s) is not :exited(0) { panic("the server didn't stop cleanly") }
+}
