@@ -22,16 +22,18 @@ pub fn add_routes(edit router: http.Router<Text>) {
 pub fn record(edit state: State, series: Str, cause: Cause, now: Moment) {
   current = standings.published(state, series)
   count = state.editions.count_under(series)
-  latest = if count == 0 { List<Standing>() } else { standings_in(state, series, count) }
-  if current == latest { return }
+  if current == standings_in(state, series, count) { return }
 
   api.check_quota(count, max_editions)
   state.editions.insert((series, count + 1), Edition { cause, published_at: now })
-  state.past_standings.insert((series, count + 1), current)
+  for line, standing in current {
+    state.past_standings.insert((series, count + 1, line), standing)
+  }
 }
 
+// Before the first edition, there are none.
 fn standings_in(state: State, series: Str, edition: Int) -> List<Standing> {
-  state.past_standings.get((series, edition)) else panic("an edition is saved with its standings")
+  state.past_standings.all().under((series, edition)).values()
 }
 
 data EditionSummary is Json { edition: Int, published_at: Moment, cause: Cause }

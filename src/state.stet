@@ -90,9 +90,10 @@ pub type State {
   pub rulings: store.Table<(Text, Int, Int), Ruling> = store.Table(),
   pub reopenings: store.Table<(Text, Int, Int), Reopening> = store.Table(),
 
-  // These are keyed by edition, from 1. The standings are large, and there are ever more of them.
+  // These are keyed by edition, from 1, and its standings then by line. Those are on disk, since
+  // they are large and keep growing.
   pub editions: store.Table<(Text, Int), Edition> = store.Table(),
-  pub past_standings: store.Table<(Text, Int), List<Standing>, store.OnDisk> = store.Table(),
+  pub past_standings: store.Table<(Text, Int, Int), Standing, store.OnDisk> = store.Table(),
 }
 
 pub State is store.Tables

@@ -35,7 +35,7 @@ fn sample() -> State {
   state.rulings.put(("s", 1, 1), Ruling { findings: dismissal, published_at: start })
   state.reopenings.put(("s", 1, 2), Reopening { reason: "A video", reopened_at: start })
   state.editions.put(("s", 1), Edition { cause: :race(1), published_at: start })
-  state.past_standings.put(("s", 1), [])
+  state.past_standings.put(("s", 1, 0), Standing { rank: 1, boat: "A", total: 0, scores: [] })
   state
 }
 
@@ -101,5 +101,5 @@ test "nobody rewrites the record" {
 
   expect who_may(state => state.reopenings.remove(("s", 1, 2))) == []
   expect who_may(state => state.editions.remove(("s", 1))) == []
-  expect who_may(state => state.past_standings.remove(("s", 1))) == []
+  expect who_may(state => state.past_standings.remove(("s", 1, 0))) == []
 }
