@@ -19,6 +19,15 @@ table may(role: Role, action: Action) -> Bool {
 }
 
 pub fn allows(state: State, user: Str, series: Str, action: Action) -> Bool {
+  spec role = state.members.row((series, user))?.role
+  claim result == match action {
+    :view => role is not none
+    :organize => role == :organizer
+    :enter_finishes => role == :committee
+    :protest => role == :competitor or role == :jury
+    :judge => role == :jury
+  }
+
   state.members.get((series, user)) is some(member) and may(member.role, action)
 }
 
@@ -34,6 +43,8 @@ pub fn permit(state: State, user: Str, series: Str, action: Action) {
 
 // Returns none for anyone but a competitor.
 pub fn boat_of(state: State, user: Str, series: Str) -> Sail? {
+  claim if state.members.row((series, user)) is some(member) { result == member.boat }
+
   (try state.members.get((series, user))).boat
 }
 

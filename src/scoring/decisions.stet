@@ -24,7 +24,7 @@ pub data Redress { boat: Sail }
 pub type Decision = penalty(Penalty) | disqualification(Disqualification) | redress(Redress)
 pub Decision is Json { tag = :member("type") }
 
-pub fn Decision.boat(self) -> Str {
+pub fn Decision.boat(self) -> read Sail {
   match self {
     :penalty(penalty) => penalty.boat
     :disqualification(disqualification) => disqualification.boat

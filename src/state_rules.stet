@@ -1,0 +1,126 @@
+// The rules that every change to the stored data follows.
+part of state
+
+pub State is saved_state.Stored {
+  // A token may be revoked while a request that used it is waiting for its turn.
+  fn check_caller(self, user: saved_state.AppUser, _now: Moment) {
+    hash = user.key_hash else return
+    if @member_with_token(hash) is none { fail error.new(401, code: "token_revoked") }
+  }
+
+  // This runs after every change, whichever route made it. If a rule is broken, nothing is saved.
+  fn rules(before: State, after: State, edit tx: Tx) {
+    // A new table won't compile until it's listed here.
+    State {
+      series,
+      members,
+      boats,
+      races,
+      protests,
+      penalties,
+      drafts,
+      rulings,
+      reopenings,
+      editions,
+      past_standings,
+    } = after
+
+    is_operator = tx.role >= operator_role
+
+    series_by_organizer = series.all_changes(before.series, (id, was, _) => {
+      if was is none { is_operator } else { access.allows(before, tx.user_id, id, :organize) }
+    })
+
+    kept_series_by_organizer = tx.keeps_rule(
+      "an operator creates a series, and only an organizer changes it",
+      series_by_organizer,
+    )
+    proved require kept_series_by_organizer
+
+    tokens_by_organizer = members.all_changes(before.members, ((id, _), _, _) => {
+      is_operator or access.allows(before, tx.user_id, id, :organize)
+    })
+
+    kept_tokens_by_organizer = tx.keeps_rule(
+      "only an organizer or an operator issues and revokes tokens",
+      tokens_by_organizer,
+    )
+    proved require kept_tokens_by_organizer
+
+    boats_by_organizer = boats.all_changes(before.boats, ((id, _), _, _) => {
+      access.allows(before, tx.user_id, id, :organize)
+    })
+
+    kept_boats_by_organizer = tx.keeps_rule("only an organizer enters boats", boats_by_organizer)
+    proved require kept_boats_by_organizer
+
+    races_by_committee = races.all_changes(before.races, ((id, _), _, _) => {
+      access.allows(before, tx.user_id, id, :enter_finishes)
+    })
+
+    kept_races_by_committee =
+      tx.keeps_rule("only the race committee enters finishes", races_by_committee)
+    proved require kept_races_by_committee
+
+    filed_fairly = protests.all_changes(before.protests, ((id, _), was, now) => {
+      if was is not none { return false }
+      now is some(protest)
+        and access.allows(before, tx.user_id, id, :protest)
+        and protest.by == access.boat_of(before, tx.user_id, id)
+        and protest.filed_at == tx.now
+        and races.get((id, protest.race)) is some(race)
+        and protest.is_in_time(race)
+    })
+
+    kept_filed_fairly = tx.keeps_rule(
+      "a protest is filed in time and in its filer's name, and stays as it is",
+      filed_fairly,
+    )
+    proved require kept_filed_fairly
+
+    penalties_by_organizer = penalties.all_changes(before.penalties, ((id, _), _, now) => {
+      now is not none and access.allows(before, tx.user_id, id, :organize)
+    })
+
+    kept_penalties_by_organizer =
+      tx.keeps_rule("only an organizer sets a penalty, and none is removed", penalties_by_organizer)
+    proved require kept_penalties_by_organizer
+
+    drafts_by_jury = drafts.all_changes(before.drafts, ((id, _), _, _) => {
+      access.allows(before, tx.user_id, id, :judge)
+    })
+
+    kept_drafts_by_jury = tx.keeps_rule("only the jury changes a draft", drafts_by_jury)
+    proved require kept_drafts_by_jury
+
+    published_by_jury = rulings.all_changes(before.rulings, ((id, protest, _), was, now) => {
+      was is none
+        and access.allows(before, tx.user_id, id, :judge)
+        and now is some(ruling)
+        and before.drafts.get((id, protest)) is some(draft)
+        and ruling.findings == draft.findings
+    })
+
+    kept_published_by_jury = tx.keeps_rule(
+      "a ruling is the jury's draft, published by the jury and never changed",
+      published_by_jury,
+    )
+    proved require kept_published_by_jury
+
+    reopened_by_jury = reopenings.all_changes(before.reopenings, ((id, _, _), was, _) => {
+      was is none and access.allows(before, tx.user_id, id, :judge)
+    })
+
+    kept_reopened_by_jury = tx.keeps_rule(
+      "only the jury reopens a hearing, and that stays on the record",
+      reopened_by_jury,
+    )
+    proved require kept_reopened_by_jury
+
+    history_is_fixed = editions.all_old_rows(before.editions, _ => false)
+      and past_standings.all_old_rows(before.past_standings, _ => false)
+    kept_history_is_fixed =
+      tx.keeps_rule("an edition of the standings is never changed or removed", history_is_fixed)
+    proved require kept_history_is_fixed
+  }
+}
