@@ -44,7 +44,17 @@ pub Verdict is Json
 
 pub type Verdicts = Map<(RaceNumber, Text), Verdict>
 
+pub spec fn is_nondiscardable(decision: Decision) -> Bool {
+  match decision {
+    :penalty(penalty) => penalty.nondiscardable
+    :disqualification(disqualification) => disqualification.nondiscardable
+    :redress(_) => false
+  }
+}
+
 fn Verdict.add(edit self, decision: Decision, costs: Map<PenaltyCode, Points>) {
+  claim @nondiscardable == (old @nondiscardable or is_nondiscardable(decision))
+
   match decision {
     :penalty(penalty) => {
       @penalty += costs.get(penalty.code)
@@ -59,9 +69,21 @@ fn Verdict.add(edit self, decision: Decision, costs: Map<PenaltyCode, Points>) {
   }
 }
 
+pub spec fn keeps_marks(verdicts: Verdicts, decisions: [(RaceNumber, Decision)]) -> Bool {
+  every (race, decision) in decisions {
+    if is_nondiscardable(decision) {
+      verdicts.get((race, decision.boat()))?.nondiscardable == true
+    }
+  }
+}
+
 pub fn add_up(decisions: [(RaceNumber, Decision)], costs: Map<PenaltyCode, Points>) -> Verdicts {
+  claim keeps_marks(result, decisions)
+
   var verdicts: Verdicts = Map()
-  for (race, decision) in decisions {
+  for at, (race, decision) in decisions {
+    invariant keeps_marks(verdicts, decisions[..at])
+
     verdicts.get_or_insert((race, decision.boat()), Verdict {}).add(decision, costs)
   }
 

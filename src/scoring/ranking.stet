@@ -14,20 +14,62 @@ data Merit { total: Points, best_first: List<Points>, latest_first: List<Points>
 Merit is Ordered
 
 fn merit_of(scores: [Score]) -> Merit {
-  counted = scores.filter(score => not score.discarded).map(score => score.points)
+  claim result.total.units == total_of(scores) and result.best_first == counted(scores).sorted()
+  claim result.latest_first == scores.map(score => score.points).reversed()
+
+  kept = scores.filter(score => not score.discarded).map(score => score.points)
   Merit {
-    total: counted.sum(),
-    best_first: counted.sorted(),
+    total: kept.sum(),
+    best_first: kept.sorted(),
     latest_first: scores.map(score => score.points).reversed(),
   }
 }
 
+spec fn counted(scores: [Score]) -> [Points] {
+  scores.filter(score => not score.discarded).map(score => score.points)
+}
+
+pub spec fn total_of(scores: [Score]) -> Int { counted(scores).sum(points => points.units) }
+
+// Lists are compared by the first item in which they differ.
+pub spec fn beats(a: [Score], b: [Score]) -> Bool {
+  if total_of(a) != total_of(b) { return total_of(a) < total_of(b) }
+  (sorted_a, sorted_b) = (counted(a).sorted(), counted(b).sorted())
+  if sorted_a != sorted_b { return sorted_a < sorted_b }
+  a.map(score => score.points).reversed() < b.map(score => score.points).reversed()
+}
+
+pub spec fn is_ranked(row: Standing, cards: [Card]) -> Bool {
+  row.total.units == total_of(row.scores)
+    and row.rank == 1 + cards.count(card => beats(card.scores, row.scores))
+}
+
 // Boats that nothing separates share a rank, and stay in the order of `cards`.
 pub fn rank(cards: [Card]) -> List<Standing> {
+  claim result.size == cards.size
+  claim every row in result {
+    any card in cards { card.boat == row.boat and card.scores == row.scores }
+  }
+
+  claim every row in result { is_ranked(row, cards) }
+  claim every at in 1..result.size { result[at - 1].rank <= result[at].rank }
+
   merits = cards.map(card => merit_of(card.scores))
   var standings = List<Standing>()
   for at, card in cards {
+    invariant standings.size == at
+    invariant every done in 0..at {
+      standings[done].boat == cards[done].boat
+        and standings[done].scores == cards[done].scores
+        and is_ranked(standings[done], cards)
+    }
+
     ahead = merits.count(other => other < merits[at])
+    prove every other in 0..cards.size {
+      (merits[other] < merits[at]) == beats(cards[other].scores, card.scores)
+    }
+
+    prove ahead == cards.count(other => beats(other.scores, card.scores))
     standings.push(Standing {
       rank: ahead + 1,
       boat: card.boat,

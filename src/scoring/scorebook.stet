@@ -1,10 +1,13 @@
 // Works out a series' standings from scratch, so that nothing can be left over from before a
 // correction.
 import json { Json }
-import ./decisions { Decision, PenaltyValue, Verdict, Verdicts, add_up }
+import ./decisions { Decision, PenaltyValue, Verdict, Verdicts, add_up, is_nondiscardable }
 import ./finishes { Finish, Finishes }
-import ./ranking { Card, Standing, rank }
-import ./scores { Score, apply_verdicts, discard_worst, points_for_place, points_without_place }
+import ./ranking { Card, Standing, rank, total_of }
+import ./scores {
+  Score, apply_verdicts, discard_worst, discards_are_used, discards_are_worst, points_for_place,
+  points_without_place,
+}
 import ./terms { PenaltyCode, RaceNumber, Sail, max_races }
 
 type DiscardCount = Int where 0 <= it <= max_races
@@ -27,12 +30,22 @@ pub data Scorebook {
 }
 
 pub fn discards_allowed(steps: [DiscardStep], races: Size) -> Size {
+  claim every step in steps {
+    if step.races <= races { step.count <= result }
+  }
+
+  claim result == 0 or any step in steps { step.races <= races and step.count == result }
+
   var allowed: Size = 0
   for step in steps {
     if step.races <= races { allowed = max(allowed, step.count) }
   }
 
   allowed
+}
+
+spec fn is_fresh(score: Score, boat: Sail, verdicts: Verdicts) -> Bool {
+  not score.discarded and score.verdict == verdicts.get((score.race, boat))
 }
 
 // Returns a score for each of `boats`, in their order, before penalties and redress. A disqualified
@@ -43,6 +56,9 @@ fn score_race(
   boats: [Sail],
   verdicts: Verdicts,
 ) -> List<Score> {
+  claim result.size == boats.size
+  claim every at, score in result { is_fresh(score, boats[at], verdicts) }
+
   by_boat = Map.of(finishes, finish => (finish.boat, finish))
   places = finishes.filter_map(finish => place_kept(finish, verdicts.get((race, finish.boat))))
   boats.map(boat => {
@@ -61,20 +77,61 @@ fn place_kept(finish: Finish, verdict: Verdict?) -> Int? {
   if verdict?.disqualified == true { none } else { finish.place }
 }
 
-pub fn Scorebook.standings(self) -> List<Standing> {
-  if @races.is_empty() { return [] }
+// No race in which the jury marked this boat's result nondiscardable is discarded.
+spec fn counts_marked_races(
+  boat: Sail,
+  scores: [Score],
+  decisions: [(RaceNumber, Decision)],
+) -> Bool {
+  every (race, decision) in decisions {
+    if is_nondiscardable(decision) and decision.boat() == boat {
+      every score in scores {
+        if score.race == race { not score.discarded }
+      }
+    }
+  }
+}
+
+spec fn Scorebook.discards_fairly(self, boat: Sail, scores: [Score], allowed: Int) -> Bool {
+  scores.size == @races.size
+    and counts_marked_races(boat, scores, @decisions)
+    and discards_are_worst(scores)
+    and discards_are_used(scores, allowed)
+}
+
+fn Scorebook.cards(self, allowed: Size) -> List<Card> {
+  claim result.size == @boats.size
+  claim every card in result { @discards_fairly(card.boat, card.scores, allowed) }
 
   without_place = points_without_place(@boats.size)
   costs = Map.of_pairs(@penalties.map((code, value) => (code, value.cost(without_place))))
   verdicts = add_up(@decisions, costs)
   races = @races.map(((race, finishes)) => score_race(race, finishes, @boats, verdicts))
-  allowed = discards_allowed(@discards, races.size)
   var cards = List<Card>()
   for at, boat in @boats {
-    var scores = apply_verdicts(races.map(race => race[at]), without_place)
+    invariant cards.size == at
+    invariant every card in cards { @discards_fairly(card.boat, card.scores, allowed) }
+
+    sailed = races.map(race => race[at])
+    prove every score in sailed { is_fresh(score, boat, verdicts) }
+    var scores = apply_verdicts(sailed, without_place)
+    prove every score in scores { is_fresh(score, boat, verdicts) }
     discard_worst(edit scores, allowed)
+    prove every score in scores { score.verdict == verdicts.get((score.race, boat)) }
+    prove counts_marked_races(boat, scores, @decisions)
     cards.push(Card { boat, scores })
   }
 
-  rank(cards)
+  cards
+}
+
+pub fn Scorebook.standings(self) -> List<Standing> {
+  claim result.size == if @races.is_empty() { 0 } else { @boats.size }
+  claim every row in result { row.total.units == total_of(row.scores) }
+  claim every row in result {
+    @discards_fairly(row.boat, row.scores, discards_allowed(@discards, @races.size))
+  }
+
+  if @races.is_empty() { return [] }
+  rank(@cards(discards_allowed(@discards, @races.size)))
 }

@@ -36,17 +36,59 @@ fn Score.with_penalty(self, points: Points, without_place: Points) -> Points {
   min(points + (@verdict?.penalty else 0), without_place)
 }
 
+spec fn has_redress(score: Score) -> Bool {
+  score.verdict is some(verdict) and verdict.redress and not verdict.disqualified
+}
+
+// What these tenths of a point come to with the score's penalty.
+spec fn penalized(tenths: Int, score: Score, without_place: Points) -> Int {
+  min(tenths + (score.verdict?.penalty.units else 0), without_place.units)
+}
+
+// The whole number that's nearest to `sum / count`, with a half rounded away from zero.
+spec fn nearest(sum: Int, count: Int) -> Int {
+  if count <= 0 { return 0 }
+  if sum >= 0 { (2 * sum + count) / (2 * count) } else { -((count - 2 * sum) / (2 * count)) }
+}
+
+// The mean of the other races, in tenths.
+spec fn mean_of_others(sailed: [Score], without_place: Points) -> Int? {
+  others = sailed.filter(score => not has_redress(score))
+  if others.size == 0 { return none }
+  sum = others.sum(score => penalized(score.points.units, score, without_place))
+  nearest(sum, others.size)
+}
+
+fn rounded_mean(tenths: Int, count: Int) -> Points {
+  require count > 0
+  claim result.units == nearest(tenths, count)
+
+  Points.units(tenths).div(count, :half_up)
+}
+
 // Races with redress are all left out, so that no average depends on another. Returns none if that
 // leaves nothing.
 fn average_for_redress(sailed: [Score], without_place: Points) -> Points? {
+  claim result?.units == mean_of_others(sailed, without_place)
+
   others = sailed.filter(score => not score.takes_average())
   if others.is_empty() { return none }
-  others.sum(score => score.with_penalty(score.points, without_place)).div(others.size, :half_up)
+  tenths = others.sum(score => score.with_penalty(score.points, without_place).units)
+  prove others == sailed.filter(score => not has_redress(score))
+  prove tenths == others.sum(score => penalized(score.points.units, score, without_place))
+  rounded_mean(tenths, others.size)
 }
 
 // `sailed` has the points for where the boat was placed. They stand until there's a race to
 // average.
 pub fn apply_verdicts(sailed: [Score], without_place: Points) -> List<Score> {
+  claim result.size == sailed.size
+  claim every at, score in sailed { result[at] == Score { ..score, points: result[at].points } }
+  claim every at, score in sailed {
+    mean = if has_redress(score) { mean_of_others(sailed, without_place) } else { none }
+    result[at].points.units == penalized(mean else score.points.units, score, without_place)
+  }
+
   average = average_for_redress(sailed, without_place)
   sailed.map(score => {
     points = if score.takes_average() { average else score.points } else { score.points }
@@ -54,12 +96,30 @@ pub fn apply_verdicts(sailed: [Score], without_place: Points) -> List<Score> {
   })
 }
 
+pub spec fn must_count(score: Score) -> Bool {
+  score.verdict is some(verdict) and verdict.nondiscardable
+}
+
 fn Score.can_be_discarded(self) -> Bool { not @discarded and @verdict?.nondiscardable != true }
 
 // Of equally bad scores, this finds the earliest.
 fn find_next_discard(scores: [Score]) -> Size? {
+  claim (result is none) == every score in scores { score.discarded or must_count(score) }
+  claim if result is some(found) {
+    found < scores.size and scores[found].can_be_discarded() and every score in scores {
+      if score.can_be_discarded() { score.points <= scores[found].points }
+    }
+  }
+
   var worst: Size? = none
   for at, score in scores {
+    invariant if worst is some(so_far) { so_far < at and scores[so_far].can_be_discarded() }
+    invariant every earlier in scores[..at] {
+      if earlier.can_be_discarded() {
+        worst is some(so_far) and earlier.points <= scores[so_far].points
+      }
+    }
+
     if not score.can_be_discarded() { continue }
     if worst is some(so_far) and scores[so_far].points >= score.points { continue }
     worst = at
@@ -68,8 +128,38 @@ fn find_next_discard(scores: [Score]) -> Size? {
   worst
 }
 
+spec fn differ_only_in_discards(a: [Score], b: [Score]) -> Bool {
+  a.size == b.size
+    and every at, score in a { b[at] == Score { ..score, discarded: b[at].discarded } }
+}
+
+// Nothing that has to count is discarded, and nothing is kept that's worse than what was.
+pub spec fn discards_are_worst(scores: [Score]) -> Bool {
+  every dropped in scores {
+    if dropped.discarded {
+      not must_count(dropped) and every kept in scores {
+        kept.discarded or must_count(kept) or kept.points <= dropped.points
+      }
+    }
+  }
+}
+
+// The allowance is used up, unless all that's left has to count.
+pub spec fn discards_are_used(scores: [Score], allowed: Int) -> Bool {
+  used = scores.count(score => score.discarded)
+  used == allowed
+    or used < allowed and every score in scores { score.discarded or must_count(score) }
+}
+
 pub fn discard_worst(edit scores: List<Score>, allowed: Size) {
-  for _ in 0..allowed {
+  require scores.all(score => not score.discarded)
+  claim differ_only_in_discards(old scores, scores)
+  claim discards_are_worst(scores) and discards_are_used(scores, allowed)
+
+  for used in 0..allowed {
+    invariant differ_only_in_discards(old scores, scores) and discards_are_worst(scores)
+    invariant scores.count(score => score.discarded) == used
+
     worst = find_next_discard(scores) else return
     scores[worst].discarded = true
   }
