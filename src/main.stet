@@ -11,6 +11,7 @@ import server/saved_state_disk
 import ./boats
 import ./history
 import ./penalties
+import ./privacy
 import ./protests
 import ./races
 import ./rulings

@@ -39,9 +39,20 @@ pub spec fn beats(a: [Score], b: [Score]) -> Bool {
   a.map(score => score.points).reversed() < b.map(score => score.points).reversed()
 }
 
+spec fn ahead_of(scores: [Score], cards: [Card]) -> Int {
+  cards.count(card => beats(card.scores, scores))
+}
+
+proof fn fewer_ahead(a: [Score], b: [Score], cards: [Card]) {
+  claim if total_of(a) < total_of(b) {
+    ahead_of(a, cards) + cards.count(card => card.scores == a) <= ahead_of(b, cards)
+  }
+
+  if cards.size > 0 { fewer_ahead(a, b, cards[..cards.size - 1]) }
+}
+
 pub spec fn is_ranked(row: Standing, cards: [Card]) -> Bool {
-  row.total.units == total_of(row.scores)
-    and row.rank == 1 + cards.count(card => beats(card.scores, row.scores))
+  row.total.units == total_of(row.scores) and row.rank == 1 + ahead_of(row.scores, cards)
 }
 
 // Boats that nothing separates share a rank, and stay in the order of `cards`.
@@ -53,6 +64,15 @@ pub fn rank(cards: [Card]) -> List<Standing> {
 
   claim every row in result { is_ranked(row, cards) }
   claim every at in 1..result.size { result[at - 1].rank <= result[at].rank }
+
+  // Whatever the tie-breaks do, nobody is ranked with or above a boat that has a lower total.
+  claim every a in result {
+    every b in result {
+      if a.total < b.total { a.rank < b.rank }
+    }
+  } by {
+    fewer_ahead(a.scores, b.scores, cards)
+  }
 
   merits = cards.map(card => merit_of(card.scores))
   var standings = List<Standing>()
