@@ -13,6 +13,7 @@ import ./standings
 import ./state { database, Decisions, Draft, Findings, Reopening, Ruling, State, Statement }
 
 const max_rulings = 2_000
+const max_hearings = 50  // for one protest, which is always sent with all of its rulings
 
 pub fn add_routes(edit router: http.Router<Text>) {
   router.write("PUT /series/:series/protests/:number/draft", save_draft)
@@ -137,8 +138,10 @@ fn reopen(
       fail error.conflict("That hearing is still open.", code: "not_decided")
     }
 
+    hearing = state.hearing(series, number)
+    api.check_quota(hearing, max_hearings)
     reopening = Reopening { reason: grounds.reason, reopened_at: tx.now }
-    state.reopenings.insert((series, number, state.hearing(series, number) + 1), reopening)
+    state.reopenings.insert((series, number, hearing + 1), reopening)
     http.json_of(200, protests.view(state, series, number))
   })
 }

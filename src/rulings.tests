@@ -90,6 +90,20 @@ test "a ruling stands while its hearing is reopened, until the next one replaces
   })
 }
 
+test "a protest that has used up its hearings is left decided" with scenarios {
+  with_server(() => {
+    spring = with_protest()
+    for _ in 1..max_hearings {
+      _ = spring.rule(1, "")
+      expect spring.reopen(1).status() == 200
+    }
+
+    expect spring.rule(1, disqualify_b).int_at("rulings.size") == max_hearings
+    expect spring.reopen(1).text_at("error") == "quota"
+    expect spring.totals() == "A 1.0, C 2.0, B 4.0"
+  })
+}
+
 test "a draft isn't published if it has been edited, or its boat has been removed" with scenarios {
   with_server(() => {
     spring = with_protest()
