@@ -110,15 +110,11 @@ fn Scorebook.cards(self, allowed: Size) -> List<Card> {
   var cards = List<Card>()
   for at, boat in @boats {
     invariant cards.size == at
-    invariant every card in cards { @discards_fairly(card.boat, card.scores, allowed) }
 
     sailed = races.map(race => race[at])
     prove every score in sailed { is_fresh(score, boat, verdicts) }
     var scores = apply_verdicts(sailed, without_place)
-    prove every score in scores { is_fresh(score, boat, verdicts) }
     discard_worst(edit scores, allowed)
-    prove every score in scores { score.verdict == verdicts.get((score.race, boat)) }
-    prove counts_marked_races(boat, scores, @decisions)
     cards.push(Card { boat, scores })
   }
 

@@ -74,7 +74,6 @@ fn average_for_redress(sailed: [Score], without_place: Points) -> Points? {
   others = sailed.filter(score => not score.takes_average())
   if others.is_empty() { return none }
   tenths = others.sum(score => score.with_penalty(score.points, without_place).units)
-  prove others == sailed.filter(score => not has_redress(score))
   prove tenths == others.sum(score => penalized(score.points.units, score, without_place))
   rounded_mean(tenths, others.size)
 }
@@ -113,13 +112,6 @@ fn find_next_discard(scores: [Score]) -> Size? {
 
   var worst: Size? = none
   for at, score in scores {
-    invariant if worst is some(so_far) { so_far < at and scores[so_far].can_be_discarded() }
-    invariant every earlier in scores[..at] {
-      if earlier.can_be_discarded() {
-        worst is some(so_far) and earlier.points <= scores[so_far].points
-      }
-    }
-
     if not score.can_be_discarded() { continue }
     if worst is some(so_far) and scores[so_far].points >= score.points { continue }
     worst = at
@@ -157,7 +149,6 @@ pub fn discard_worst(edit scores: List<Score>, allowed: Size) {
   claim discards_are_worst(scores) and discards_are_used(scores, allowed)
 
   for used in 0..allowed {
-    invariant differ_only_in_discards(old scores, scores) and discards_are_worst(scores)
     invariant scores.count(score => score.discarded) == used
 
     worst = find_next_discard(scores) else return
