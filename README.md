@@ -1,3 +1,121 @@
 # Regatta Protest Scorer
 
-An HTTP service that scores sailing series from race finishes and jury rulings.
+An HTTP service that scores sailing series. Race committees enter finishes, competitors file
+protests, and juries draft, preview and publish rulings. The standings are worked out from the
+stored finishes and the published rulings, and nobody outside the jury can tell that a draft exists.
+
+## Running it
+
+    stet build
+    export OPERATOR=$(python3 -c 'import secrets; print(secrets.token_hex(16))')
+    OPERATOR_TOKENS=me:$OPERATOR tmp/main &
+
+`OPERATOR_TOKENS` has a `name:token` pair for each person who runs the server, with commas between
+them. `HOST`, `PORT` and `DATA` default to 127.0.0.1, 8080 and the folder `data`.
+
+Once it's listening, this takes a protest from start to finish:
+
+    call() { curl -s -X "$2" "127.0.0.1:8080$3" -H "Authorization: Bearer $1" ${4:+--json "$4"}; echo; }
+    field() { python3 -c "import json, sys; print(json.load(sys.stdin)['$1'])"; }
+
+    S=/series/$(call $OPERATOR POST /series '{"name": "Spring"}' | field id)
+    OLGA=$(call $OPERATOR POST $S/organizers '{"name": "Olga"}' | field token)
+    call $OLGA PATCH $S '{"discards": [{"races": 4, "count": 1}], "protest_minutes": 60}'
+    call $OLGA PUT $S/penalties/SCP '{"value": {"percent": 50}}'
+    call $OLGA PUT $S/boats/GBR-1 '{"name": "Tern"}'
+    call $OLGA PUT $S/boats/FRA-2 '{"name": "Mouette"}'
+    RAY=$(call $OLGA POST $S/tokens '{"name": "Ray", "role": "committee"}' | field token)
+    JO=$(call $OLGA POST $S/tokens '{"name": "Jo", "role": "jury"}' | field token)
+    CY=$(call $OLGA POST $S/tokens '{"name": "Cy", "role": "competitor", "boat": "FRA-2"}' | field token)
+
+    call $RAY PUT $S/races/1 '{"finishes": [{"boat": "GBR-1", "place": 1}, {"boat": "FRA-2", "place": 2}]}'
+    call $CY POST $S/protests '{"race": 1, "against": "GBR-1", "description": "Port and starboard"}'
+    REVISION=$(call $JO PUT $S/protests/1/draft '{"reasons": "GBR-1 broke rule 10",
+      "decisions": [{"type": "penalty", "boat": "GBR-1", "code": "SCP"}]}' | field revision)
+    call $JO GET $S/protests/1/preview    # FRA-2 would lead
+    call $CY GET $S/standings             # GBR-1 still leads
+    call $JO POST $S/protests/1/publish "{\"revision\": \"$REVISION\"}"
+    call $CY GET $S/standings             # FRA-2 leads, with 2.0 to 2.5
+    call $CY GET $S/history
+
+## Routes
+
+A token is for one role in one series, and is shown once. Paths that begin with `…` are under
+`/series/:series`, and "everyone" is everyone in that series.
+
+| Route | Who | Body or reply |
+|-|-|-|
+| `POST /series`, `GET /series` | operator | `{name}` |
+| `POST …/organizers` | operator | `{name}`, for an organizer's token |
+| `PATCH …` | organizer | Any of `{name, discards, protest_minutes}` |
+| `POST …/tokens`, `GET …/tokens`, `DELETE …/tokens/:id` | organizer | `{name, role, boat?}`. The role is `organizer`, `committee`, `jury` or `competitor` |
+| `PUT …/boats/:sail`, `DELETE …/boats/:sail` | organizer | `{name}` |
+| `PUT …/penalties/:code` | organizer | `{"value": {"points": 2}}` or `{"value": {"percent": 20}}` |
+| `PUT …/races/:number` | committee | `{finishes}`, each a `{boat, place}` or a `{boat, status}`. The status is `dnc`, `dns`, `ocs`, `dnf` or `ret`. Send it all again to correct it |
+| `POST …/races/:number/abandon` | committee | |
+| `POST …/protests` | competitor, jury | `{race, against?, description}`. Leave out `against` to ask for redress |
+| `PUT`, `GET` and `DELETE …/protests/:number/draft` | jury | `{reasons, decisions}` |
+| `GET …/protests/:number/preview` | jury | The standings if that draft were published now |
+| `POST …/protests/:number/publish` | jury | `{revision}`, from the draft or its preview |
+| `POST …/protests/:number/reopen` | jury | `{reason}` |
+| `GET …`, `…/boats`, `…/penalties`, `…/races`, `…/races/:number` | everyone | |
+| `GET …/protests`, `…/protests/:number` | everyone | Each has its published rulings |
+| `GET …/standings`, `…/history`, `…/history/:edition` | everyone | |
+| `GET /healthz` | anyone | |
+
+A decision is `{"type": "penalty", boat, code, nondiscardable?}`, `{"type": "disqualification",
+boat, nondiscardable?}` or `{"type": "redress", boat}`, and applies to the protest's race. A ruling
+with no decisions dismisses the protest.
+
+Series, tokens, protests and history are listed in pages: pass `limit`, and the reply's `next` as
+`from`. An error is `{error, message}`. A write may be retried under an `Idempotency-Key` header.
+
+## Scoring
+
+- **Places.** A boat scores its place, and boats in a dead heat (1, 2, 2, 4) share the points. One
+  that isn't listed, doesn't finish or is disqualified scores the number of entries plus one. Those
+  behind a disqualified boat move up. Nobody moves for a penalty or redress.
+- **Penalties** add up, but never to more than the score for not finishing. A percentage is of that
+  score.
+- **Redress** is the average of the boat's races that don't have redress, with their penalties,
+  whether or not they're discarded. Until there is such a race, the result stands as sailed. In the
+  same race, a penalty is added to the average, and a disqualification stands.
+- **Rounding** of averages and percentages is to the nearest tenth, with a half going up.
+- **Discards.** Once `races` races are scored, a boat discards its `count` worst, and of equal ones
+  the earliest. A race with a nondiscardable mark is passed over.
+- **Ties** go to the better counted scores, from best to worst, and then to the latest race in
+  which the boats differ, even if it's discarded.
+- **Protests** are due within `protest_minutes` (90 at first) of when the finishes are first
+  entered. The jury can file one at any time, which is how a late one is heard.
+- **A reopened hearing** leaves its ruling in force until a new one is published, which replaces
+  it. Both stay on the record.
+- **History** gets a new edition, with its time and cause, whenever the standings change.
+
+## What's proved, and what's tested
+
+Proved, for all inputs, and taking the store and sign-in on trust:
+
+- Saving or discarding a draft doesn't change the published standings, and only a juror of its
+  series gets the permission that reading a draft takes.
+- No route lets the wrong role change a series' settings, tokens, boats, penalties, finishes or
+  drafts, or reopen a hearing. A protest is saved in its filer's name, and a competitor's only up to
+  the race's deadline. A ruling is saved only by the jury, and says what its draft said. No protest,
+  ruling or edition is ever changed or removed. These are also checked on every write.
+- Given the decisions in force, a race that one of them marks nondiscardable is never discarded. Of
+  the other races, a boat discards its worst, and as many as are allowed. Its total is the sum of
+  the rest.
+- Given a boat's points as sailed and the jury's verdict on each race, its points after penalties
+  and redress are as described above.
+- Given the boats' scores, their ranks follow the totals and tie-breaks above, and a boat with a
+  lower total is always ranked higher.
+
+Only tested:
+
+- That no other reply gives away a draft. Everyone but the jury tries the routes with a draft and
+  without, and has to get the same bytes. How long a reply takes isn't compared.
+- Gathering the finishes and the rulings in force, the points for places, what penalties cost and
+  add up to, previews, and when an edition is added. These are compared with a plain model, over
+  generated corrections and rulings.
+- Setting the deadline, who may read anything other than a draft, simultaneous requests, and that
+  what's acknowledged survives a crash or a failing disk.
+- A series of 500 boats and 100 races, on the built server.
