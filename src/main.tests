@@ -66,12 +66,20 @@ fn set_up_series(name: Str) -> Customer {
   }
 }
 
+// To fill in a `boat`, the access test copies one from an earlier reply, and later repeats that
+// request to get it again. Two replies can't be had twice: the list of tokens, which is in the
+// order of their random ids, and a ruling, which ends its hearing. So the routes that name boats
+// get a run without those, and every route is in at least one run.
 test "each route keeps series and roles apart" with scenarios {
   set_time_limit(5m)
-  access_test.run(with_server, set_up_series)
+  left_out = each(
+    ["PUT /series/:series/races/:number", "PUT /series/:series/protests/:number/draft"],
+    ["GET /series/:series/tokens", "POST /series/:series/protests/:number/*"],
+  )
+
+  access_test.run(with_server, set_up_series, left_out.map(routes => :untested(routes)))
 }
 
-// The access test notes that it can't make these two routes work, so they're tried here.
 test "only the series' own committee enters finishes, and only its own jury drafts" with scenarios {
   with_server(() => {
     (spring, fall) = (Regatta("Spring"), Regatta("Fall"))
@@ -94,4 +102,37 @@ test "only the series' own committee enters finishes, and only its own jury draf
 test "no sequence of requests breaks a rule" (seed: request_search.Seed) with scenarios {
   set_time_limit(5m)
   request_search.run(with_server, seed, set_up_series)
+}
+
+// Each series' path, with a new organizer who can read it.
+fn auditors() -> List<(Text, TestClient)> {
+  json.parse(operator().get("/series?limit=200").body).at("items").items().map(series => {
+    path = "/series/{series.at("id").text()}"
+    (path, holder_of(operator().post("{path}/organizers", `{"name":"Auditor"}`)))
+  })
+}
+
+// The search would pass if it only ever got refusals. The set-up gives each series one edition for
+// a race and two rulings, so any more are the search's own. One seed in six publishes nothing.
+test "the search gets as far as scoring races and publishing rulings" with scenarios {
+  set_time_limit(5m)
+  var rescored = 0, published = 0
+  for seed in 0..4 {
+    request_search.run(
+      scene => with_server(() => {
+        scene()
+        for (path, auditor) in auditors() {
+          rescored += max(auditor.get("{path}/history?limit=200").body.count(`"race"`) - 1, 0)
+          published += max(
+            auditor.get("{path}/protests?limit=200").body.count("published_at") - 2,
+            0,
+          )
+        }
+      }),
+      request_search.Seed(seed),
+      set_up_series,
+    )
+  }
+
+  expect rescored > 0 and published > 0
 }
