@@ -1,4 +1,4 @@
-// A slow, plain scorer for four boats and four races, written from the words of SPEC.md and
+// A slow, plain scorer for up to six boats and four races, written from the words of SPEC.md and
 // README.md. It calls nothing of the program's, and counts in tenths of a point.
 import json
 import server/scenarios
@@ -6,36 +6,71 @@ import ./regatta { Regatta, with_server }
 import ./scoring/decisions { Decision }
 import ./scoring/finishes { Finishes }
 import ./scoring/scorebook { DiscardStep, Scorebook }
-import ./scoring/terms { Points }
+import ./scoring/terms { Points, Sail }
 
-const sails: [Str] = ["A", "B", "C", "D"]
-const no_place = 50
+const sails: [Str] = ["A", "B", "C", "D", "E", "F"]
 
-type Index = Int where 0 <= it <= 3  // of a boat or a race
-type Slot = Int where 0 <= it <= 5   // of a protest, which is about the race `slot % 4`
+type Index = Int where 0 <= it <= 3  // of a race, or a time
+type Boat = Int where 0 <= it <= 5
+type Slot = Int where 0 <= it <= 5  // of a protest, which is about the race `slot % 4`
 type Tenths = Int where 1 <= it <= 30
+type Percent = Int where 1 <= it <= 100
 
 // Boats that take equally long are in a dead heat.
 type Sailing = took(Index) | retired | absent
+type Sheet = [Sailing; 6]
 type Kind = fixed_penalty | percent_penalty | disqualify | redress
-data Call { boat: Index, kind: Kind, is_marked: Bool }
+data Call { boat: Boat, kind: Kind, is_marked: Bool }
 type Calls = List<Call> where it.size <= 4
 
+// Once more than `after` races are scored, a boat discards `count` of them.
+data Allowance { after: Index, count: Index } where count <= after
+type Allowances = List<Allowance> where it.size <= 4
+
 type Step =
-  | sail(Index, [Sailing; 4])
+  | enter(Boat)
+  | remove(Boat)
+  | sail(Index, Sheet)
   | abandon(Index)
   | draft(Slot, Calls)
   | rule(Slot, Calls)
-  | set_discards(Index)
+  | set_discards(Allowances)
   | set_penalty(Tenths)
+  | set_percent(Percent)
 
-type Steps = List<Step> where it.size <= 25
+type Steps = List<Step> where it.size <= 30
 
 data Model {
-  races: List<[Sailing; 4]?> = List.filled(4, none),
+  fleet: List<Boat> = [0, 1, 2],
+  races: List<Sheet?> = List.filled(4, none),
+  abandoned: Set<Int> = Set(),
   rulings: Map<Int, Calls> = Map(),
-  discards: Int = 0,
+  ever_ruled_on: Set<Int> = Set(),
+  discards: Allowances = [],
   penalty: Int = 10,
+  percent: Int = 25,
+}
+
+fn Model.no_place(self) -> Int { 10 * (@fleet.size + 1) }
+
+// A has a token, and B is protested.
+fn Model.is_named(self, boat: Boat) -> Bool {
+  boat <= 1
+    or @ever_ruled_on.has(boat)
+    or @races.any(race => race is some(sheet) and sheet[boat] is not :absent)
+}
+
+// These two fit what was generated to the boats that are entered.
+fn Model.fleet_sheet(self, take sheet: Sheet) -> Sheet {
+  for boat in 0..=5 {
+    if not @fleet.has(boat) { sheet[boat] = :absent }
+  }
+
+  sheet
+}
+
+fn Model.fleet_calls(self, calls: [Call]) -> Calls {
+  calls.map(call => Call { ..call, boat: @fleet[call.boat % @fleet.size] })
 }
 
 fn Model.calls(self, race: Int, boat: Int) -> List<Call> {
@@ -51,7 +86,9 @@ fn Model.has(self, race: Int, boat: Int, kind: Kind) -> Bool {
   @calls(race, boat).any(call => call.kind == kind)
 }
 
-fn Model.scored_races(self) -> List<Int> { [0, 1, 2, 3].filter(race => @races[race] is not none) }
+fn Model.scored_races(self) -> List<Int> {
+  [0, 1, 2, 3].filter(race => @races[race] is not none and not @abandoned.has(race))
+}
 
 fn Model.time(self, race: Int, boat: Int) -> Int? {
   :took(time) = (try @races[race])[boat] else return none
@@ -60,9 +97,9 @@ fn Model.time(self, race: Int, boat: Int) -> Int? {
 
 // The mean of the places in which the boat's time appears on the sorted list.
 fn Model.placing(self, race: Int, boat: Int) -> Int {
-  own = @time(race, boat) else return no_place
+  own = @time(race, boat) else return @no_place()
   var shared_places = List<Int>()
-  for at, time in [0, 1, 2, 3].filter_map(other => @time(race, other)).sorted() {
+  for at, time in @fleet.filter_map(other => @time(race, other)).sorted() {
     if time == own { shared_places.push(10 * (at + 1)) }
   }
 
@@ -83,10 +120,10 @@ fn Model.points(self, race: Int, boat: Int) -> Int {
 
   for call in @calls(race, boat) {
     if call.kind is :fixed_penalty { points += @penalty }
-    if call.kind is :percent_penalty { points += 13 }  // 25% of 5 points, rounded
+    if call.kind is :percent_penalty { points += (@percent * @no_place() + 50) / 100 }
   }
 
-  min(points, no_place)
+  min(points, @no_place())
 }
 
 fn Model.discarded(self, boat: Int) -> List<Int> {
@@ -94,7 +131,7 @@ fn Model.discarded(self, boat: Int) -> List<Int> {
   free = races.filter(
     race => not @calls(race, boat).any(call => call.is_marked and call.kind is not :redress)
   )
-  allowed = if races.size > @discards { @discards } else { 0 }
+  allowed = @discards.filter(step => races.size > step.after).map(step => step.count).max() else 0
   copy free.sorted_by(race => (-@points(race, boat), race)).first_items(Size(allowed))
 }
 
@@ -125,9 +162,9 @@ fn decimal(tenths: Int) -> Text { "{tenths / 10}.{tenths % 10}" }
 // discarded.
 fn Model.lines(self) -> List<Text> {
   if @scored_races().is_empty() { return [] }
-  [0, 1, 2, 3]
+  @fleet
     .map(boat => {
-      rank = 1 + [0, 1, 2, 3].count(rival => @beats(rival, boat))
+      rank = 1 + @fleet.count(rival => @beats(rival, boat))
       scores = @scored_races().map(race => {
         "{race + 1}:{decimal(@points(race, boat))}:{@discarded(boat).has(race)}"
       })
@@ -150,7 +187,7 @@ fn lines_in(reply: scenarios.Reply) -> List<Text> {
   })
 }
 
-fn sheet_json(sailings: [Sailing; 4]) -> Text {
+fn sheet_json(sailings: Sheet) -> Text {
   var finishes = List<Text>()
   for boat, sailing in sailings {
     finish = json.object().put("boat", sails[boat])
@@ -178,103 +215,169 @@ fn call_json(call: Call) -> Text {
     .finish()
 }
 
+fn discards_json(allowances: [Allowance]) -> Text {
+  steps = allowances.map(
+    step => json.object().put("races", step.after + 1).put("count", step.count).finish()
+  )
+  "\{\"discards\":[{steps.join(",")}]}"
+}
+
 // Takes the step both on the server and in the model.
 fn Model.follow(edit self, step: Step, series: Regatta) {
   Regatta { path, organizer, committee, .. } = series
   reply = match step {
+    :enter(boat) => {
+      _ = @fleet.push_unique(boat)
+      organizer.put("{path}/boats/{sails[boat]}", `{"name":"Dunlin"}`)
+    }
+    :remove(boat) => {
+      expected = if not @fleet.has(boat) { 404 } else if @is_named(boat) { 409 } else { 204 }
+      expect organizer.delete("{path}/boats/{sails[boat]}").status() == expected
+      if expected == 204 { @fleet.retain(other => other != boat) }
+      return
+    }
     :sail(race, sailings) => {
-      @races[race] = sailings
-      committee.put("{path}/races/{race + 1}", sheet_json(sailings))
+      sheet = @fleet_sheet(sailings)
+      @races[race] = sheet
+      _ = @abandoned.swap_remove(race)
+      committee.put("{path}/races/{race + 1}", sheet_json(sheet))
     }
     :abandon(race) => {
-      @races[race] = none
+      @abandoned.add(race)
       committee.post("{path}/races/{race + 1}/abandon", "")
     }
-    :draft(slot, calls) => series.draft(slot + 1, calls.map(call_json).join(","))
-    :rule(slot, calls) => {
+    :draft(slot, calls) => series.draft(slot + 1, @fleet_calls(calls).map(call_json).join(","))
+    :rule(slot, generated) => {
       if @rulings.has(slot) { expect series.reopen(slot + 1).status() == 200 }
+      calls = @fleet_calls(generated)
       @rulings[slot] = calls
+      for call in calls { @ever_ruled_on.add(call.boat) }
       draft = series.draft(slot + 1, calls.map(call_json).join(","))
       expect lines_in(series.jury.get("{path}/protests/{slot + 1}/preview")) == @lines()
       series.publish(slot + 1, draft)
     }
-    :set_discards(count) => {
-      @discards = count
-      organizer.patch(path, "\{\"discards\":[\{\"races\":{count + 1},\"count\":{count}}]}")
+    :set_discards(allowances) => {
+      @discards = allowances
+      organizer.patch(path, discards_json(allowances))
     }
     :set_penalty(tenths) => {
       @penalty = tenths
       organizer.put("{path}/penalties/FIX", "\{\"value\":\{\"points\":{decimal(tenths)}}}")
+    }
+    :set_percent(percent) => {
+      @percent = percent
+      organizer.put("{path}/penalties/PCT", "\{\"value\":\{\"percent\":{percent}}}")
     }
   }
 
   expect reply.status() is 200 | 201
 }
 
-// Each run begins with every race sailed and several rulings, so that they often overlap.
+// Boats A to D sail the `first` races, and each protest is filed. The server and the model then
+// take the steps, and are compared after each one. Returns the model as it ends up.
+fn compare(first: [Sheet; 4], steps: [Step]) -> Model {
+  series = Regatta("Spring")
+  Regatta { path, competitor, .. } = series
+  var model = Model {}, opening: List<Step> = [:enter(3), :set_penalty(10), :set_percent(25)]
+  for race, sailings in first { opening.push(:sail(race, sailings)) }
+
+  var editions: List<List<Text>> = [[]]
+  for at, step in opening + steps {
+    if at == opening.size {
+      for slot in 0..=5 { _ = series.protest(slot % 4 + 1, "B") }
+    }
+
+    model.follow(step, series)
+    expected = model.lines()
+    expect lines_in(competitor.get("{path}/standings")) == expected
+    if editions.last() != expected { editions.push(expected) }
+  }
+
+  // The server also has an edition for a change that these lines don't show, such as a status.
+  var saved: List<List<Text>> = [[]]
+  for edition in 1..=competitor.get("{path}/history").int_at("items.size") {
+    saved.push(lines_in(competitor.get("{path}/history/{edition}")))
+  }
+
+  saved.dedup()
+  expect saved == editions
+  model
+}
+
+// Each run begins with several rulings, so that they often overlap. Then E is entered late, and is
+// taken out again at the end, unless something has named it.
 test "the standings, previews and history agree with the model" (
-  first: [[Sailing; 4]; 4],
+  first: [Sheet; 4],
   first_rulings: [[Call; 3]; 5],
-  discards: Index,
+  discards: [Allowance; 2],
   steps: Steps,
 ) with scenarios {
   set_time_limit(120s)
+  var opening: List<Step> = [:set_discards(copy discards[..])]
+  for slot, calls in first_rulings { opening.push(:rule(slot, copy calls[..])) }
+  opening.push(:enter(4))
+  with_server(() => _ = compare(first, opening + steps + [Step.remove(4)]))
+}
+
+// Generated steps seldom remove a boat that has sailed, since every sheet has to drop it first.
+test "a change of fleet moves percentages, averages and discards as it does in the model"
+    with scenarios {
+  all: Sheet = [:took(0), :took(1), :took(1), :took(3), :took(2), :retired]
+  without_d: Sheet = [:retired, :took(1), :took(0), :absent, :took(2), :absent]
   with_server(() => {
-    series = Regatta("Spring")
-    Regatta { path, organizer, competitor, .. } = series
-    _ = organizer.put("{path}/boats/D", `{"name":"Dunlin"}`)
-    _ = organizer.put("{path}/penalties/PCT", `{"value":{"percent":25}}`)
-    var model = Model {}, opening: List<Step> = [:set_penalty(10), :set_discards(discards)]
-    for race, sailings in first { opening.push(:sail(race, sailings)) }
-    racing_steps = opening.size
-    for slot, calls in first_rulings { opening.push(:rule(slot, copy calls[..])) }
+    model = compare(
+      [without_d, without_d, all, without_d],
+      [
+        :set_discards([Allowance { after: 3, count: 2 }, Allowance { after: 1, count: 1 }]),
+        :rule(0, [Call { boat: 0, kind: :redress, is_marked: false }]),
+        :rule(1, [Call { boat: 2, kind: :percent_penalty, is_marked: true }]),
+        :enter(4),
+        :enter(5),
+        :sail(3, without_d),
+        :abandon(2),
+        :remove(3),  // This is refused, since the abandoned race still names D.
+        :sail(2, without_d),
+        :remove(3),
+        :remove(5),
+        :remove(4),  // So is this, since E has sailed.
+        :enter(3),
+        :remove(3),
+      ],
+    )
 
-    var editions: List<List<Text>> = [[]]
-    for at, step in opening + steps {
-      if at == racing_steps {
-        for slot in 0..=5 { _ = series.protest(slot % 4 + 1, "B") }
-      }
-
-      model.follow(step, series)
-      expected = model.lines()
-      expect lines_in(competitor.get("{path}/standings")) == expected
-      if editions.last() != expected { editions.push(expected) }
-    }
-
-    // The server also has an edition for a change that these lines don't show, such as a status.
-    var saved: List<List<Text>> = [[]]
-    for edition in 1..=competitor.get("{path}/history").int_at("items.size") {
-      saved.push(lines_in(competitor.get("{path}/history/{edition}")))
-    }
-
-    saved.dedup()
-    expect saved == editions
+    expect model.fleet == [0, 1, 2, 4]
   })
 }
 
 // This needs no server, so it tries far more cases.
 test "a scorebook agrees with the model" (
-  races: [[Sailing; 4]; 4],
+  races: [Sheet; 4],
   rulings: [[Call; 2]; 6],
-  discards: Index,
+  discards: [Allowance; 3],
   penalty: Tenths,
+  percent: Percent,
+  abandoned: Index?,
 ) {
-  var model = Model { discards, penalty }
+  fleet = List.filled_by(each(1..=6), boat => Boat(boat))
+  var model = Model { fleet, discards: copy discards[..], penalty, percent }
   var book = Scorebook {
-    boats: ["A", "B", "C", "D"],
+    boats: fleet.map(boat => Sail(sails[boat])),
     races: [],
-    discards: [DiscardStep { races: 4, count: discards }],
+    discards: discards.map(step => DiscardStep { races: step.after + 1, count: step.count }),
   }
 
   book.penalties["FIX"] = :points(Points.units(penalty))
-  book.penalties["PCT"] = :percent(25)
+  book.penalties["PCT"] = :percent(percent)
   for race, sailings in races {
-    model.races[race] = sailings
-    book.races.push((race + 1, json.parse(sheet_json(sailings)).at("finishes").decode<Finishes>()))
+    if race == abandoned { continue }
+    sheet = model.fleet_sheet(sailings)
+    model.races[race] = sheet
+    book.races.push((race + 1, json.parse(sheet_json(sheet)).at("finishes").decode<Finishes>()))
   }
 
-  for slot, calls in rulings {
-    model.rulings[slot] = copy calls[..]
+  for slot, generated in rulings {
+    calls = model.fleet_calls(generated)
+    model.rulings[slot] = calls
     for call in calls {
       book.decisions.push((slot % 4 + 1, json.decode<Decision>(call_json(call))))
     }
