@@ -32,7 +32,8 @@
 ## Other rules that a user would notice
 
 - Someone from another series gets 404, and someone in the wrong role gets 403.
-- An operator can't read a series' results, but can appoint a new organizer at any time.
+- An operator can't read a series' results, but can appoint a new organizer at any time, even past
+  the quota on tokens.
 - Revoking an organizer's token leaves the tokens that they issued working.
 - The standings are empty until a race is scored. Races count as later by their number, and not by
   when they were entered.
@@ -40,6 +41,8 @@
   finishing.
 - A boat can be removed only while no token, finish, protest or published ruling names it. A draft
   doesn't hold it back, and can't then be previewed or published until it's mended.
+- Of several discard steps, the largest count that has been reached applies, in whatever order they
+  are listed.
 - A penalty can't be removed. Changing its value, or the discards, rescores what's been published.
 - An abandoned race isn't scored or averaged. Entering its finishes again restores it, with its
   rulings and a new protest deadline, so give a resailed race a new number.
@@ -54,4 +57,5 @@
 - Races are numbered from 1 to 100, and a ruling has up to 500 decisions.
 - A series may have 500 boats, 200 penalties, 5,000 tokens, 2,000 rulings and 10,000 editions. Each
   boat may file 200 protests and the jury 2,000, and a protest may have 50 hearings. A write that
-  would go past one of those gets 409 `quota`.
+  would go past one of those gets 409 `quota`. So after 10,000 editions, nothing that would change
+  the standings can be saved.

@@ -32,7 +32,6 @@ fn view(id: Str, member: Member) -> TokenView {
 
 // Only the token's hash is saved, so this response is the one place where the token is shown.
 fn add_member(edit state: State, series: Str, holder: Holder) -> Response {
-  api.check_quota(state.members.count_under(series), max_tokens)
   (id, token) = (api.random_id(), auth.new_token())
   Holder { name, role, boat } = holder
   member = Member { name, role, boat, token_hash: codec.hex(token.hash) }
@@ -42,7 +41,8 @@ fn add_member(edit state: State, series: Str, holder: Holder) -> Response {
 
 data NewOrganizer is Json { name: Name }
 
-// This gives a series its first organizer, or a new one if the tokens have been lost.
+// This gives a series its first organizer, or a new one if the tokens have been lost. It has no
+// quota, or an organizer who had used that up could never be replaced.
 fn appoint_organizer(
   operator: Staff<Text>,
   request: Request,
@@ -59,6 +59,7 @@ fn issue(caller: SignedIn<Text>, request: Request, series: Str, holder: Holder) 
   database.write(request, caller, (state, tx) => {
     access.permit(state, tx.user_id, series, :organize)
     if holder.boat is some(sail) { boats.check_entered(state, series, sail) }
+    api.check_quota(state.members.count_under(series), max_tokens)
     add_member(edit state, series, holder)
   })
 }

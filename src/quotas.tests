@@ -1,0 +1,108 @@
+// Each quota is reached by real requests. The numbers are those in NOTES.md, and not the program's
+// constants. Protests by a boat and hearings are tested beside their routes.
+import server/scenarios { Reply }
+import ./regatta { Regatta, holder_of, official, operator, with_server }
+
+with scenarios
+
+fn is_over_quota(reply: Reply) -> Bool {
+  reply.status() == 409 and reply.text_at("error") == "quota"
+}
+
+fn Regatta.file_as_jury(self) -> Reply {
+  @jury.post("{@path}/protests", `{"race":1,"description":"A squall"}`)
+}
+
+test "a series has 500 boats, and a full one can still rename or replace one" {
+  with_server(() => {
+    (spring, fall) = (Regatta("Spring"), Regatta("Fall"))
+    (boats, entry) = ("{spring.path}/boats", `{"name":"Tern"}`)
+    for sail in 4..=500 {
+      expect spring.organizer.put("{boats}/{sail}", entry).status() == 201
+    }
+
+    expect is_over_quota(spring.organizer.put("{boats}/501", entry))
+    expect fall.organizer.put("{fall.path}/boats/501", entry).status() == 201
+
+    expect spring.organizer.put("{boats}/A", entry).status() == 200
+    expect spring.organizer.delete("{boats}/C").status() == 204
+    expect spring.organizer.put("{boats}/501", entry).status() == 201
+  })
+}
+
+test "a series has 200 penalties, and a full one can still change their values" {
+  with_server(() => {
+    (spring, fall) = (Regatta("Spring"), Regatta("Fall"))
+    (penalties, value) = ("{spring.path}/penalties", `{"value":{"points":1}}`)
+    for code in 1..=200 {
+      expect spring.organizer.put("{penalties}/{code}", value).status() == 201
+    }
+
+    expect is_over_quota(spring.organizer.put("{penalties}/201", value))
+    expect fall.organizer.put("{fall.path}/penalties/201", value).status() == 201
+    expect spring.organizer.put("{penalties}/1", `{"value":{"percent":20}}`).status() == 200
+  })
+}
+
+test "a series has 5,000 tokens, and a full one can still be given a new organizer" {
+  set_time_limit(5m)
+  with_server(() => {
+    (spring, fall) = (Regatta("Spring"), Regatta("Fall"))
+    (tokens, juror) = ("{spring.path}/tokens", official("Spare", "jury"))
+    for _ in 5..5_000 { expect spring.organizer.post(tokens, juror).status() == 201 }
+    last = spring.organizer.post(tokens, juror).text_at("id")
+    expect is_over_quota(spring.organizer.post(tokens, juror))
+    expect fall.organizer.post("{fall.path}/tokens", juror).status() == 201
+
+    expect spring.organizer.delete("{tokens}/{last}").status() == 204
+    expect spring.organizer.post(tokens, juror).status() == 201
+
+    // Otherwise whoever had filled it could keep everyone else from taking the series back.
+    appointed = operator().post("{spring.path}/organizers", `{"name":"Olga"}`)
+    expect appointed.status() == 201
+    expect is_over_quota(holder_of(appointed).post(tokens, juror))
+  })
+}
+
+test "the jury files 2,000 protests and publishes 2,000 rulings" {
+  set_time_limit(5m)
+  with_server(() => {
+    (spring, fall) = (Regatta("Spring"), Regatta("Fall"))
+    _ = spring.enter_race(1, "B A C")
+    for _ in 1..=2_000 { expect spring.file_as_jury().status() == 201 }
+    expect is_over_quota(spring.file_as_jury())
+    expect spring.protest(1, "B").int_at("number") == 2_001
+
+    for protest in 1..=2_000 { expect spring.rule(protest, "").status() == 200 }
+    expect is_over_quota(spring.rule(2_001, `{"type":"disqualification","boat":"B"}`))
+    expect spring.totals() == "B 1.0, A 2.0, C 3.0"
+    expect spring.competitor.get("{spring.path}/protests/2001").text_at("status") == "open"
+    expect spring.jury.get("{spring.path}/protests/2001/draft").status() == 200
+
+    _ = fall.enter_race(1, "B A C")
+    expect fall.rule(fall.file_as_jury().int_at("number"), "").status() == 200
+  })
+}
+
+test "a series has 10,000 editions, and then nothing that would change its standings is saved" {
+  set_time_limit(5m)
+  with_server(() => {
+    (spring, fall) = (Regatta("Spring"), Regatta("Fall"))
+    Regatta { path, competitor, .. } = spring
+    for _ in 0..5_000 {
+      for order in ["A B C", "B A C"] { expect spring.enter_race(1, order).status() is 200 | 201 }
+    }
+
+    expect is_over_quota(spring.enter_race(1, "C B A"))
+    expect competitor.get("{path}/races/1").text_at("finishes.0.boat") == "B"
+    _ = spring.protest(1, "B")
+    expect is_over_quota(spring.rule(1, `{"type":"disqualification","boat":"B"}`))
+    expect competitor.get("{path}/protests/1").text_at("status") == "open"
+    expect competitor.get("{path}/history/10000").json_at("standings")
+      == competitor.get("{path}/standings").json_at("standings")
+    expect competitor.get("{path}/history/10001").status() == 404
+
+    expect spring.rule(1, "").status() == 200
+    expect fall.enter_race(1, "A").status() == 201
+  })
+}
