@@ -55,24 +55,32 @@ pub spec fn is_ranked(row: Standing, cards: [Card]) -> Bool {
   row.total.units == total_of(row.scores) and row.rank == 1 + ahead_of(row.scores, cards)
 }
 
+// Each row's rank is one more than the number of rows that beat it, and the best comes first.
+pub spec fn is_in_rank_order(rows: [Standing]) -> Bool {
+  (every row in rows {
+    row.rank == 1 + rows.count(other => beats(other.scores, row.scores))
+  }) and every at in 1..rows.size { rows[at - 1].rank <= rows[at].rank }
+}
+
+// Whatever the tie-breaks do, nobody is ranked with or above a boat that has a lower total.
+pub spec fn favors_lower_totals(rows: [Standing]) -> Bool {
+  every a in rows {
+    every b in rows {
+      if a.total < b.total { a.rank < b.rank }
+    }
+  }
+}
+
 // Boats that nothing separates share a rank, and stay in the order of `cards`.
 pub fn rank(cards: [Card]) -> List<Standing> {
   claim result.size == cards.size
+  claim is_permutation(result.map(row => row.boat), cards.map(card => card.boat))
   claim every row in result {
     any card in cards { card.boat == row.boat and card.scores == row.scores }
   }
 
   claim every row in result { is_ranked(row, cards) }
-  claim every at in 1..result.size { result[at - 1].rank <= result[at].rank }
-
-  // Whatever the tie-breaks do, nobody is ranked with or above a boat that has a lower total.
-  claim every a in result {
-    every b in result {
-      if a.total < b.total { a.rank < b.rank }
-    }
-  } by {
-    fewer_ahead(a.scores, b.scores, cards)
-  }
+  claim is_in_rank_order(result) and favors_lower_totals(result)
 
   merits = cards.map(card => merit_of(card.scores))
   var standings = List<Standing>()
@@ -96,6 +104,19 @@ pub fn rank(cards: [Card]) -> List<Standing> {
       total: merits[at].total,
       scores: card.scores,
     })
+  }
+
+  prove standings.map(row => row.boat) == cards.map(card => card.boat)
+  prove every row in standings {
+    standings.count(other => beats(other.scores, row.scores)) == ahead_of(row.scores, cards)
+  }
+
+  prove every a in standings {
+    every b in standings {
+      if a.total < b.total { a.rank < b.rank }
+    }
+  } by {
+    fewer_ahead(a.scores, b.scores, cards)
   }
 
   standings.sorted_by(standing => standing.rank)

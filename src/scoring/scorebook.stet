@@ -3,7 +3,7 @@
 import json { Json }
 import ./decisions { Decision, PenaltyValue, Verdict, Verdicts, add_up, is_nondiscardable }
 import ./finishes { Finish, Finishes }
-import ./ranking { Card, Standing, rank, total_of }
+import ./ranking { Card, Standing, favors_lower_totals, is_in_rank_order, rank, total_of }
 import ./scores {
   Score, apply_verdicts, discard_worst, discards_are_used, discards_are_worst, points_for_place,
   points_without_place,
@@ -100,7 +100,7 @@ spec fn Scorebook.discards_fairly(self, boat: Sail, scores: [Score], allowed: In
 }
 
 fn Scorebook.cards(self, allowed: Size) -> List<Card> {
-  claim result.size == @boats.size
+  claim result.map(card => card.boat) == @boats
   claim every card in result { @discards_fairly(card.boat, card.scores, allowed) }
 
   without_place = points_without_place(@boats.size)
@@ -109,7 +109,7 @@ fn Scorebook.cards(self, allowed: Size) -> List<Card> {
   races = @races.map(((race, finishes)) => score_race(race, finishes, @boats, verdicts))
   var cards = List<Card>()
   for at, boat in @boats {
-    invariant cards.size == at
+    invariant cards.map(card => card.boat) == @boats[..at]
 
     sailed = races.map(race => race[at])
     prove every score in sailed { is_fresh(score, boat, verdicts) }
@@ -123,10 +123,17 @@ fn Scorebook.cards(self, allowed: Size) -> List<Card> {
 
 pub fn Scorebook.standings(self) -> List<Standing> {
   claim result.size == if @races.is_empty() { 0 } else { @boats.size }
+
+  // Each boat has one row, and no other boat has any.
+  claim @races.is_empty() or is_permutation(result.map(row => row.boat), @boats)
+  claim is_in_rank_order(result) and favors_lower_totals(result)
   claim every row in result { row.total.units == total_of(row.scores) }
   claim every row in result {
     @discards_fairly(row.boat, row.scores, discards_allowed(@discards, @races.size))
   }
+
+  // No allowance lets a boat discard everything, and so win with no points.
+  claim every row in result { row.scores.any(score => not score.discarded) }
 
   if @races.is_empty() { return [] }
   rank(@cards(discards_allowed(@discards, @races.size)))
