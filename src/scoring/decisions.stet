@@ -9,7 +9,18 @@ pub type Percent = Int where 1 <= it <= 100
 pub type PenaltyValue = points(PenaltyPoints) | percent(Percent)
 pub PenaltyValue is Json
 
+// In tenths of a point, with a half going up.
+pub spec fn tenths_charged(value: PenaltyValue, without_place: Int) -> Int {
+  match value {
+    :points(points) => points.units
+    :percent(percent) => (without_place * percent + 50) / 100
+  }
+}
+
 pub fn PenaltyValue.cost(self, without_place: Points) -> Points {
+  require without_place >= 0
+  claim result.units == tenths_charged(self, without_place.units)
+
   match self {
     :points(points) => points
     :percent(percent) =>
@@ -52,7 +63,14 @@ pub spec fn is_nondiscardable(decision: Decision) -> Bool {
   }
 }
 
+spec fn cost_of(decision: Decision, costs: Map<PenaltyCode, Points>) -> Int {
+  if decision is :penalty(penalty) { costs.get(penalty.code)?.units else 0 } else { 0 }
+}
+
 fn Verdict.add(edit self, decision: Decision, costs: Map<PenaltyCode, Points>) {
+  claim @penalty.units == (old @penalty).units + cost_of(decision, costs)
+  claim @disqualified == (old @disqualified or decision is :disqualification(_))
+  claim @redress == (old @redress or decision is :redress(_))
   claim @nondiscardable == (old @nondiscardable or is_nondiscardable(decision))
 
   match decision {
@@ -77,12 +95,46 @@ pub spec fn keeps_marks(verdicts: Verdicts, decisions: [(RaceNumber, Decision)])
   }
 }
 
+pub spec fn decisions_on(decisions: [(RaceNumber, Decision)], race: Int, boat: Str) -> [Decision] {
+  decisions
+    .filter(((of, decision)) => of == race and decision.boat() == boat)
+    .map(((_, decision)) => decision)
+}
+
+// The verdict is what these decisions come to. With no decisions, there is none.
+pub spec fn sums_up(
+  verdict: Verdict?,
+  decisions: [Decision],
+  costs: Map<PenaltyCode, Points>,
+) -> Bool {
+  found = verdict else return decisions.size == 0
+  decisions.size > 0
+    and found.penalty.units == decisions.sum(decision => cost_of(decision, costs))
+    and found.disqualified == decisions.any(decision => decision is :disqualification(_))
+    and found.redress == decisions.any(decision => decision is :redress(_))
+    and found.nondiscardable == decisions.any(decision => is_nondiscardable(decision))
+}
+
+pub spec fn sums_up_all(
+  verdicts: Verdicts,
+  decisions: [(RaceNumber, Decision)],
+  costs: Map<PenaltyCode, Points>,
+) -> Bool {
+  every race: RaceNumber {
+    every boat: Text {
+      sums_up(verdicts.get((race, boat)), decisions_on(decisions, race, boat), costs)
+    }
+  }
+}
+
 pub fn add_up(decisions: [(RaceNumber, Decision)], costs: Map<PenaltyCode, Points>) -> Verdicts {
   claim keeps_marks(result, decisions)
+  claim sums_up_all(result, decisions, costs)
 
   var verdicts: Verdicts = Map()
   for at, (race, decision) in decisions {
     invariant keeps_marks(verdicts, decisions[..at])
+    invariant sums_up_all(verdicts, decisions[..at], costs)
 
     verdicts.get_or_insert((race, decision.boat()), Verdict {}).add(decision, costs)
   }
