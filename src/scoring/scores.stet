@@ -16,14 +16,35 @@ pub data Score {
 pub Score is Json
 
 // A boat that has no place scores one more than the number of boats in the series.
-pub fn points_without_place(entries: Size) -> Points { Points.units(10 * (entries + 1)) }
+pub fn points_without_place(entries: Size) -> Points {
+  claim result.units == 10 * entries + 10
+
+  Points.units(10 * (entries + 1))
+}
+
+// The mean, in tenths, of the places from `first` to `last`.
+pub spec fn mean_of_places(first: Int, last: Int) -> Int { 10 * (first + last) / 2 }
 
 // `places` has every boat that was placed, including this one. Boats in a dead heat share the
 // points for the places that they use up.
 pub fn points_for_place(place: Int, places: [Int]) -> Points {
+  claim result.units == mean_of_places(
+    1 + places.count(other => other < place),
+    places.count(other => other <= place),
+  )
+
+  // Nobody does better than winning, or worse than coming last.
+  claim if places.has(place) { 10 <= result.units <= 10 * places.size }
+
   ahead = places.count(other => other < place)
   level = places.count(other => other == place)
   Points.units(10 * ahead + 5 * (level + 1))
+}
+
+// Finishing ahead of another boat always scores fewer points than it does.
+pub proof fn better_place_scores_less(better: Int, worse: Int, places: [Int]) {
+  require better < worse and places.has(better) and places.has(worse)
+  claim points_for_place(better, places) < points_for_place(worse, places)
 }
 
 // Redress doesn't lift a disqualification. That takes a reopened hearing.
@@ -78,15 +99,20 @@ fn average_for_redress(sailed: [Score], without_place: Points) -> Points? {
   rounded_mean(tenths, others.size)
 }
 
+// Each score is the one that was sailed, or the average if it has redress, and then its penalty.
+pub spec fn follows_verdicts(scores: [Score], sailed: [Score], without_place: Points) -> Bool {
+  scores.size == sailed.size and every at, score in sailed {
+    mean = if has_redress(score) { mean_of_others(sailed, without_place) } else { none }
+    scores[at].points.units == penalized(mean else score.points.units, score, without_place)
+  }
+}
+
 // `sailed` has the points for where the boat was placed. They stand until there's a race to
 // average.
 pub fn apply_verdicts(sailed: [Score], without_place: Points) -> List<Score> {
   claim result.size == sailed.size
   claim every at, score in sailed { result[at] == Score { ..score, points: result[at].points } }
-  claim every at, score in sailed {
-    mean = if has_redress(score) { mean_of_others(sailed, without_place) } else { none }
-    result[at].points.units == penalized(mean else score.points.units, score, without_place)
-  }
+  claim follows_verdicts(result, sailed, without_place)
 
   average = average_for_redress(sailed, without_place)
   sailed.map(score => {
