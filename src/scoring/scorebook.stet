@@ -1,14 +1,20 @@
 // Works out a series' standings from scratch, so that nothing can be left over from before a
 // correction.
+part rulebook
+
 import json { Json }
-import ./decisions { Decision, PenaltyValue, Verdict, Verdicts, add_up, is_nondiscardable }
+import ./decisions {
+  Decision, PenaltyValue, Verdict, Verdicts, add_up, decisions_on, is_nondiscardable, keeps_marks,
+  tenths_charged,
+}
 import ./finishes { Finish, Finishes }
 import ./ranking { Card, Standing, favors_lower_totals, is_in_rank_order, rank, total_of }
 import ./scores {
-  Score, apply_verdicts, discard_worst, discards_are_used, discards_are_worst, points_for_place,
+  Score, apply_verdicts, discard_worst, discards_are_used, discards_are_worst, follows_verdicts,
+  has_redress, mean_of_others, penalized, mean_of_places, must_count, nearest, points_for_place,
   points_without_place,
 }
-import ./terms { PenaltyCode, RaceNumber, Sail, max_races }
+import ./terms { PenaltyCode, Points, RaceNumber, Sail, max_races }
 
 type DiscardCount = Int where 0 <= it <= max_races
 
@@ -48,25 +54,65 @@ spec fn is_fresh(score: Score, boat: Sail, verdicts: Verdicts) -> Bool {
   not score.discarded and score.verdict == verdicts.get((score.race, boat))
 }
 
-// Returns a score for each of `boats`, in their order, before penalties and redress. A disqualified
-// boat loses its place, so those behind it move up.
-fn score_race(
+// These say just what the jury decided, and what it costs.
+spec fn Scorebook.has_verdicts(self, verdicts: Verdicts) -> Bool {
+  every race: RaceNumber {
+    every boat: Text {
+      verdict = verdicts.get((race, boat))
+      decisions = decisions_on(@decisions, race, boat)
+      (verdict?.penalty.units else 0) == decisions.sum(decision => @charge(decision))
+        and (verdict?.disqualified else false) == @is_disqualified(race, boat)
+        and (verdict?.redress else false) == decisions.any(decision => decision is :redress(_))
+        and (verdict?.nondiscardable else false) == @is_marked(race, boat)
+    }
+  }
+}
+
+fn Scorebook.costs(self) -> Map<PenaltyCode, Points> {
+  claim every code: PenaltyCode {
+    result.get(code)?.units
+      == @penalties.get(code).map(value => tenths_charged(value, @tenths_without_place()))
+  }
+
+  without_place = points_without_place(@boats.size)
+  Map.of_pairs(@penalties.map((code, value) => (code, value.cost(without_place))))
+}
+
+fn Scorebook.verdicts(self) -> Verdicts {
+  claim @has_verdicts(result) and keeps_marks(result, @decisions)
+
+  add_up(@decisions, @costs())
+}
+
+// Returns a score for each boat, in their order, before penalties and redress. A disqualified boat
+// loses its place, so those behind it move up.
+fn Scorebook.score_race(
+  self,
   race: RaceNumber,
   finishes: [Finish],
-  boats: [Sail],
   verdicts: Verdicts,
 ) -> List<Score> {
-  claim result.size == boats.size
-  claim every at, score in result { is_fresh(score, boats[at], verdicts) }
+  claim result.size == @boats.size
+  claim every at, score in result { score.race == race and is_fresh(score, @boats[at], verdicts) }
+  claim if @has_verdicts(verdicts) {
+    every at, score in result {
+      score.points.units == @tenths_as_sailed(race, finishes, @boats[at])
+    }
+  }
 
   by_boat = Map.of(finishes, finish => (finish.boat, finish))
   places = finishes.filter_map(finish => place_kept(finish, verdicts.get((race, finish.boat))))
-  boats.map(boat => {
+  prove every boat: Sail {
+    by_boat.get(boat) == finishes.last_where(finish => finish.boat == boat)
+  }
+
+  prove if @has_verdicts(verdicts) { places == finishes.filter_map(other => @place(race, other)) }
+  @boats.map(boat => {
     finish = by_boat.get(boat) else Finish { boat, status: :dnc }
     verdict = verdicts.get((race, boat))
     points = match place_kept(finish, verdict) {
       some(place) => points_for_place(place, places)
-      none => points_without_place(boats.size)
+      none => points_without_place(@boats.size)
     }
 
     Score { race, status: finish.status, points, verdict }
@@ -102,19 +148,23 @@ spec fn Scorebook.discards_fairly(self, boat: Sail, scores: [Score], allowed: In
 fn Scorebook.cards(self, allowed: Size) -> List<Card> {
   claim result.map(card => card.boat) == @boats
   claim every card in result { @discards_fairly(card.boat, card.scores, allowed) }
+  claim every card in result { @scores_rightly(card.boat, card.scores) }
 
   without_place = points_without_place(@boats.size)
-  costs = Map.of_pairs(@penalties.map((code, value) => (code, value.cost(without_place))))
-  verdicts = add_up(@decisions, costs)
-  races = @races.map(((race, finishes)) => score_race(race, finishes, @boats, verdicts))
+  verdicts = @verdicts()
+  races = @races.map(((race, finishes)) => @score_race(race, finishes, verdicts))
   var cards = List<Card>()
   for at, boat in @boats {
     invariant cards.map(card => card.boat) == @boats[..at]
 
     sailed = races.map(race => race[at])
     prove every score in sailed { is_fresh(score, boat, verdicts) }
+    prove @is_as_sailed(boat, sailed)
     var scores = apply_verdicts(sailed, without_place)
+    proof verdicts_give_due(self, boat, sailed, scores, without_place)
+    prove @scores_rightly(boat, scores)
     discard_worst(edit scores, allowed)
+    prove @scores_rightly(boat, scores)
     cards.push(Card { boat, scores })
   }
 
@@ -127,6 +177,7 @@ pub fn Scorebook.standings(self) -> List<Standing> {
   // Each boat has one row, and no other boat has any.
   claim @races.is_empty() or is_permutation(result.map(row => row.boat), @boats)
   claim is_in_rank_order(result) and favors_lower_totals(result)
+  claim every row in result { @scores_rightly(row.boat, row.scores) }
   claim every row in result { row.total.units == total_of(row.scores) }
   claim every row in result {
     @discards_fairly(row.boat, row.scores, discards_allowed(@discards, @races.size))

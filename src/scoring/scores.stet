@@ -57,23 +57,23 @@ fn Score.with_penalty(self, points: Points, without_place: Points) -> Points {
   min(points + (@verdict?.penalty else 0), without_place)
 }
 
-spec fn has_redress(score: Score) -> Bool {
+pub spec fn has_redress(score: Score) -> Bool {
   score.verdict is some(verdict) and verdict.redress and not verdict.disqualified
 }
 
 // What these tenths of a point come to with the score's penalty.
-spec fn penalized(tenths: Int, score: Score, without_place: Points) -> Int {
+pub spec fn penalized(tenths: Int, score: Score, without_place: Points) -> Int {
   min(tenths + (score.verdict?.penalty.units else 0), without_place.units)
 }
 
 // The whole number that's nearest to `sum / count`, with a half rounded away from zero.
-spec fn nearest(sum: Int, count: Int) -> Int {
+pub spec fn nearest(sum: Int, count: Int) -> Int {
   if count <= 0 { return 0 }
   if sum >= 0 { (2 * sum + count) / (2 * count) } else { -((count - 2 * sum) / (2 * count)) }
 }
 
 // The mean of the other races, in tenths.
-spec fn mean_of_others(sailed: [Score], without_place: Points) -> Int? {
+pub spec fn mean_of_others(sailed: [Score], without_place: Points) -> Int? {
   others = sailed.filter(score => not has_redress(score))
   if others.size == 0 { return none }
   sum = others.sum(score => penalized(score.points.units, score, without_place))
