@@ -2,6 +2,7 @@
 import error
 import json { Json }
 import server/http { Request, SignedIn }
+import server/store
 import server/verbs { Verbs }
 import ./access
 import ./api { Page, Paging }
@@ -11,23 +12,64 @@ import ./state { database, Cause, Edition, State }
 
 const max_editions = 10_000
 
+type PastStandings = store.Table<(Text, Int, Int), Standing, store.OnDisk>
+
 pub fn add_routes(edit router: http.Router<Text>) {
   router.read("GET /series/:series/history", list)
   router.read("GET /series/:series/history/:edition", show)
 }
 
-// Call this at the end of any change to what the standings depend on. It adds an edition if they
-// are now different. The standings are saved whole, so that an edition stays as it was even if a
-// later version of this program scores differently.
-pub fn record(edit state: State, series: Str, cause: Cause, now: Moment) {
+// The edition has these lines, and no others. Before the first one, edition 0 has none.
+spec fn edition_is(lines: PastStandings, series: Str, edition: Int, rows: [Standing]) -> Bool {
+  lines.count_in(:under((series, edition))) == rows.size
+    and every line, row in rows { lines.row((series, edition, line)) == row }
+}
+
+// The series' latest edition is its published standings.
+pub spec fn is_up_to_date(state: State, series: Str) -> Bool {
+  latest = state.editions.count_in(:under(series))
+  edition_is(state.past_standings, series, latest, standings.published(state, series))
+}
+
+// Call this at the end of any change to what the standings depend on, or `State.rules` won't be
+// proved. It adds an edition if they are now different. The standings are saved whole, so that an
+// edition stays as it was even if a later version of this program scores differently.
+pub inline fn record(edit state: State, series: Str, cause: Cause, now: Moment) {
   current = standings.published(state, series)
   count = state.editions.count_under(series)
-  if current == standings_in(state, series, count) { return }
+  if is_saved_as(state.past_standings, series, count, current) { return }
 
   api.check_quota(count, max_editions)
   state.editions.insert((series, count + 1), Edition { cause, published_at: now })
-  for line, standing in current {
-    state.past_standings.insert((series, count + 1, line), standing)
+  save_as(edit state.past_standings, series, count + 1, current)
+}
+
+fn is_saved_as(lines: PastStandings, series: Str, edition: Int, rows: [Standing]) -> Bool {
+  claim result == edition_is(lines, series, edition, rows)
+
+  if lines.count_under((series, edition)) != rows.size { return false }
+  for line, row in rows {
+    if lines.get((series, edition, line)) != row { return false }
+  }
+
+  true
+}
+
+spec fn only_adds_to(before: PastStandings, after: PastStandings, series: Str) -> Bool {
+  after.has_same_origin(before) and every key: (Text, Int, Int) {
+    identical(after.row(key), before.row(key)) or key.0 == series and before.row(key) is none
+  }
+}
+
+fn save_as(edit lines: PastStandings, series: Str, edition: Int, rows: [Standing]) {
+  claim edition_is(lines, series, edition, rows) and only_adds_to(old lines, lines, series)
+
+  if lines.count_under((series, edition)) > 0 { panic("an edition is only saved once") }
+  for line, row in rows {
+    invariant edition_is(lines, series, edition, rows[..line])
+    invariant only_adds_to(old lines, lines, series)
+
+    lines.insert((series, edition, line), row)
   }
 }
 

@@ -97,19 +97,36 @@ test "only the series' own committee enters finishes, and only its own jury draf
   })
 }
 
-// This sends thousands of generated requests, and fails if one breaks a rule in state.stet, causes
-// a panic or gets a 500.
-test "no sequence of requests breaks a rule" (seed: request_search.Seed) with scenarios {
-  set_time_limit(5m)
-  request_search.run(with_server, seed, set_up_series)
-}
-
 // Each series' path, with a new organizer who can read it.
 fn auditors() -> List<(Text, TestClient)> {
   json.parse(operator().get("/series?limit=200").body).at("items").items().map(series => {
     path = "/series/{series.at("id").text()}"
     (path, holder_of(operator().post("{path}/organizers", `{"name":"Auditor"}`)))
   })
+}
+
+// Before the first edition, the standings are empty.
+fn latest_edition(path: Str, auditor: TestClient) -> Text {
+  history = auditor.get("{path}/history?limit=200")
+  expect history.json_at("next") == "null"
+  count = history.int_at("items.size")
+  if count == 0 { "[]" } else { auditor.get("{path}/history/{count}").json_at("standings") }
+}
+
+fn with_audited_server(scene: fn()) {
+  with_server(() => {
+    scene()
+    for (path, auditor) in auditors() {
+      expect latest_edition(path, auditor) == auditor.get("{path}/standings").json_at("standings")
+    }
+  })
+}
+
+// This sends thousands of generated requests, and fails if one breaks a rule in state.stet, causes
+// a panic or gets a 500, or if a run ends with a history that's behind the standings.
+test "no sequence of requests breaks a rule" (seed: request_search.Seed) with scenarios {
+  set_time_limit(5m)
+  request_search.run(with_audited_server, seed, set_up_series)
 }
 
 // The search would pass if it only ever got refusals. The set-up gives each series one edition for

@@ -6,6 +6,7 @@ import json { Json }
 import server/saved_state { Tx }
 import server/store
 import ./access { Juror, Role }
+import ./history
 import ./scoring/decisions { Decision, PenaltyValue }
 import ./scoring/finishes { Finishes }
 import ./scoring/ranking { Standing }

@@ -10,7 +10,8 @@ pub State is saved_state.Stored {
 
   // This runs after every change, whichever route made it. If a rule is broken, nothing is saved.
   fn rules(before: State, after: State, edit tx: Tx) {
-    // A new table won't compile until it's listed here.
+    // A new table won't compile until it's listed here. If scoring reads it, also list it in
+    // `touches_standings`.
     State {
       series,
       members,
@@ -122,5 +123,37 @@ pub State is saved_state.Stored {
     kept_history_is_fixed =
       tx.keeps_rule("an edition of the standings is never changed or removed", history_is_fixed)
     proved require kept_history_is_fixed
+
+    // This one is only proved, since checking it would score the series a second time. If a
+    // route leaves out `history.record`, the rules above are reported as unproved for it too.
+    if not tx.skips_proof {
+      proved require keeps_history_up_to_date(before, after)
+    }
+  }
+}
+
+// Whether the change edits a row that the series' standings or history are made from. A new series
+// has neither, and a new protest can't move the standings until it has a ruling.
+spec fn touches_standings(before: State, after: State, id: Text) -> Bool {
+  (before.series.row(id) is some(was) and after.series.row(id) != was)
+    or (any sail: Sail { after.boats.row((id, sail)) != before.boats.row((id, sail)) })
+    or (any race: RaceNumber { after.races.row((id, race)) != before.races.row((id, race)) })
+    or (any code: PenaltyCode {
+      after.penalties.row((id, code)) != before.penalties.row((id, code))
+    })
+    or (any key: (Int, Int) {
+      after.rulings.row((id, key.0, key.1)) != before.rulings.row((id, key.0, key.1))
+    })
+    or (any edition: Int {
+      after.editions.row((id, edition)) != before.editions.row((id, edition))
+    })
+    or (any key: (Int, Int) {
+      after.past_standings.row((id, key.0, key.1)) != before.past_standings.row((id, key.0, key.1))
+    })
+}
+
+spec fn keeps_history_up_to_date(before: State, after: State) -> Bool {
+  every id: Text {
+    if touches_standings(before, after, id) { history.is_up_to_date(after, id) }
   }
 }
