@@ -6,16 +6,55 @@ import ./access
 import ./scoring/ranking { Standing }
 import ./scoring/scorebook { Scorebook }
 import ./state { database, Decisions, State }
+import ./scoring/terms { PenaltyCode, RaceNumber, Sail }
+import ./scoring/finishes { Finishes }
+import ./scoring/decisions { Decision, PenaltyValue }
 
 pub fn add_routes(edit router: http.Router<Text>) {
   router.read("GET /series/:series/standings", show)
 }
 
+// Each protest that has a ruling, with the last of its hearings to have one.
+fn last_ruled(state: State, series: Str) -> Map<Int, Int> {
+  claim every protest, hearing in result {
+    state.rulings.row((series, protest, hearing)) is not none
+  }
+
+  claim every key: (Int, Int) {
+    if state.rulings.row((series, key.0, key.1)) is not none {
+      result.get(key.0) is some(last) and key.1 <= last
+    }
+  }
+
+  var hearings = Map<Int, Int>()
+  keys = state.rulings.all().under(series).keys()
+  for at, (_, protest, hearing) in keys {
+    invariant every number, last in hearings {
+      state.rulings.row((series, number, last)) is not none
+    }
+
+    invariant every key in keys[..at] { hearings.get(key.1) is some(last) and key.2 <= last }
+
+    hearings[protest] = max(hearing, hearings.get(protest) else hearing)
+  }
+
+  hearings
+}
+
 // Each protest's latest ruling replaces its earlier ones, and stands while a hearing is reopened.
 pub fn decisions_in_force(state: State, series: Str) -> Map<Int, Decisions> {
+  claim every protest: Int {
+    match last_ruled(state, series).get(protest) {
+      some(hearing) =>
+        result.get(protest) == state.rulings.row((series, protest, hearing))?.findings.decisions
+      none => not result.has(protest)
+    }
+  }
+
   var by_protest = Map<Int, Decisions>()
-  for row in state.rulings.all().under(series) {
-    by_protest[row.key().1] = row.value().findings.decisions
+  for protest, hearing in last_ruled(state, series) {
+    ruling = state.rulings.get((series, protest, hearing)) else panic("that key was just listed")
+    by_protest[protest] = ruling.findings.decisions
   }
 
   by_protest
@@ -27,20 +66,73 @@ pub fn published(state: State, series: Str) -> List<Standing> {
 
 // The standings from the stored finishes, under these decisions for each protest.
 pub fn under(state: State, series: Str, by_protest: Map<Int, Decisions>) -> List<Standing> {
-  var book = Scorebook { boats: [], races: [], discards: state.series_of(series).discards }
-  for row in state.boats.all().under(series) { book.boats.push(row.key().1) }
-  for row in state.penalties.all().under(series) { book.penalties[row.key().1] = row.value() }
-  for row in state.races.all().under(series) {
-    race = row.value()
-    if not race.is_abandoned { book.races.push((row.key().1, race.finishes)) }
+  Scorebook {
+    boats: boats_of(state, series),
+    races: scored_races(state, series),
+    discards: state.series_of(series).discards,
+    penalties: penalties_of(state, series),
+    decisions: by_race(state, series, by_protest),
+  }.standings()
+}
+
+fn boats_of(state: State, series: Str) -> List<Sail> {
+  claim every sail: Sail {
+    result.has(sail) == (state.boats.row((series, sail)) is not none)
   }
 
+  claim result.all_distinct(sail => sail)
+
+  state.boats.all().under(series).keys().map(key => key.1)
+}
+
+fn scored_races(state: State, series: Str) -> List<(RaceNumber, Finishes)> {
+  claim every (number, finishes) in result {
+    state.races.row((series, number)) is some(race)
+      and not race.is_abandoned
+      and race.finishes == finishes
+  }
+
+  claim every number: RaceNumber {
+    if state.races.row((series, number))?.is_abandoned == false {
+      result.any(race => race.0 == number)
+    }
+  }
+
+  claim every at in 1..result.size { result[at - 1].0 < result[at].0 }
+
+  rows = state.races.all().under(series).to_list()
+  prove every b in 0..rows.size {
+    every a in 0..b { rows[a].0.1 < rows[b].0.1 }
+  }
+
+  rows.filter_map((((_, number), race)) => {
+    if race.is_abandoned { none } else { (number, race.finishes) }
+  })
+}
+
+fn penalties_of(state: State, series: Str) -> Map<PenaltyCode, PenaltyValue> {
+  claim every code: PenaltyCode { result.get(code) == state.penalties.row((series, code)) }
+
+  Map.of(state.penalties.all().under(series).to_list(), (((_, code), value)) => (code, value))
+}
+
+// Each decision applies once, to the race that its protest is about.
+fn by_race(
+  state: State,
+  series: Str,
+  by_protest: Map<Int, Decisions>,
+) -> List<(RaceNumber, Decision)> {
+  claim result == by_protest.entry_list().flat_map(entry => {
+    entry.value.map(decision => (state.protests.row((series, entry.key))?.race else 1, decision))
+  })
+
+  var all = List<(RaceNumber, Decision)>()
   for number, decisions in by_protest {
     protest = state.protests.get((series, number)) else panic("a protest is never removed")
-    for decision in decisions { book.decisions.push((protest.race, decision)) }
+    all.append(decisions.map(decision => (protest.race, decision)))
   }
 
-  book.standings()
+  all
 }
 
 data StandingsView is Json { series: Text, standings: List<Standing> }
