@@ -1,0 +1,71 @@
+// rulings.tests hides a first draft. This hides everything else that a jury does before it
+// publishes.
+import server/scenarios { anonymous }
+import server/two_worlds
+import ./regatta { Regatta, operator, with_server }
+
+const penalize_b = `{"type":"penalty","boat":"B","code":"SCP","nondiscardable":true}`
+const disqualify_c = `{"type":"disqualification","boat":"C"}`
+const redress_d = `{"type":"redress","boat":"D"}`
+
+// The number of the protest that's in each situation.
+const decided = 1
+const reopened = 2
+const replaced = 3
+const discarded = 4
+const thought_better_of = 5
+const published_later = 6
+
+fn with_hearings() -> Regatta {
+  spring = Regatta("Spring")
+  _ = spring.organizer.put("{spring.path}/boats/D", `{"name":"Named only by drafts"}`)
+  _ = spring.organizer.put("{spring.path}/penalties/SCP", `{"value":{"points":1.5}}`)
+  _ = spring.enter_race(1, "B A C")
+  for _ in 1..=published_later { expect spring.protest(1, "B").status() == 201 }
+  for protest in [decided, reopened] { expect spring.rule(protest, penalize_b).status() == 200 }
+  expect spring.reopen(reopened).status() == 200
+  for protest in [replaced, discarded] { expect spring.draft(protest, penalize_b).status() == 200 }
+  spring
+}
+
+fn Regatta.deliberate(self) -> scenarios.Reply {
+  for protest in [decided, reopened, replaced, thought_better_of, published_later] {
+    stale = @draft(protest, disqualify_c)
+    expect @draft(protest, "{disqualify_c},{redress_d}").status() == 200
+    expect @jury.get("{@path}/protests/{protest}/preview").status() == 200
+    expect @publish(protest, stale).text_at("error") == "stale_revision"
+  }
+
+  for protest in [discarded, thought_better_of] {
+    expect @jury.delete("{@path}/protests/{protest}/draft").status() == 204
+  }
+
+  too_soon = @draft(decided, redress_d)
+  expect @publish(decided, too_soon).text_at("error") == "already_decided"
+  too_soon
+}
+
+test "nobody but the jury can tell that drafts were replaced, previewed, refused or discarded"
+    with scenarios {
+  set_time_limit(5m)
+  two_worlds.run(with_server, worlds => {
+    spring = with_hearings()
+    Regatta { path, organizer, committee, jury, competitor } = spring
+    _ = worlds.secretly(
+      owner: jury,
+      outsiders: [competitor, committee, organizer, operator(), anonymous()],
+      () => spring.deliberate(),
+    )
+
+    // Each of these saves something that everyone sees, which could carry a draft out with it.
+    expect spring.rule(published_later, `{"type":"redress","boat":"A"}`).status() == 200
+    expect spring.enter_race(1, "C B A").status() == 200
+    expect spring.protest(1, "C").status() == 201
+    expect organizer.put("{path}/penalties/SCP", `{"value":{"points":0.5}}`).status() == 200
+    expect organizer.delete("{path}/boats/D").status() == 204
+    for protest in 1..=published_later {
+      _ = competitor.get("{path}/protests/{protest}/draft")
+      _ = competitor.get("{path}/protests/{protest}/preview")
+    }
+  })
+}
