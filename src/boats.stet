@@ -23,8 +23,8 @@ pub fn check_entered(state: State, series: Str, sail: Sail) {
 }
 
 data NewBoat is Json { name: Name }
-data Entry is Json { sail: Sail, name: Name }
-data Entries is Json { items: List<Entry> }
+pub data Entry is Json { sail: Sail, name: Name }
+pub data Entries is Json { items: List<Entry> }
 
 fn enter(
   caller: SignedIn<Text>,
@@ -45,11 +45,13 @@ fn enter(
 }
 
 fn list(caller: SignedIn<Text>, request: Request, series: Str) -> Entries {
-  database.read(request, state => {
-    access.permit(state, caller.id, series, :view)
-    boats = state.boats.all().under(series).to_list()
-    Entries { items: boats.map((((_, sail), boat)) => Entry { sail, name: boat.name }) }
-  })
+  database.read(request, state => list_reply(state, caller.id, series))
+}
+
+pub fn list_reply(state: State, user: Str, series: Str) -> Entries {
+  access.permit(state, user, series, :view)
+  boats = state.boats.all().under(series).to_list()
+  Entries { items: boats.map((((_, sail), boat)) => Entry { sail, name: boat.name }) }
 }
 
 fn is_in_use(state: State, series: Str, sail: Sail) -> Bool {

@@ -78,9 +78,9 @@ fn standings_in(state: State, series: Str, edition: Int) -> List<Standing> {
   state.past_standings.all().under((series, edition)).values()
 }
 
-data EditionSummary is Json { edition: Int, published_at: Moment, cause: Cause }
+pub data EditionSummary is Json { edition: Int, published_at: Moment, cause: Cause }
 
-data EditionView is Json {
+pub data EditionView is Json {
   edition: Int,
   published_at: Moment,
   cause: Cause,
@@ -93,21 +93,25 @@ fn list(
   series: Str,
   paging: Paging,
 ) -> Page<EditionSummary> {
-  database.read(request, state => {
-    access.permit(state, caller.id, series, :view)
-    editions = state.editions.all().under(series)
-    page = editions.page(paging.from, paging.limit, ((_, edition), row) => {
-      EditionSummary { edition, published_at: row.published_at, cause: row.cause }
-    })
+  database.read(request, state => list_reply(state, caller.id, series, paging))
+}
 
-    Page { items: page.items, next: page.next }
+pub fn list_reply(state: State, user: Str, series: Str, paging: Paging) -> Page<EditionSummary> {
+  access.permit(state, user, series, :view)
+  editions = state.editions.all().under(series)
+  page = editions.page(paging.from, paging.limit, ((_, edition), row) => {
+    EditionSummary { edition, published_at: row.published_at, cause: row.cause }
   })
+
+  Page { items: page.items, next: page.next }
 }
 
 fn show(caller: SignedIn<Text>, request: Request, series: Str, edition: Int) -> EditionView {
-  database.read(request, state => {
-    access.permit(state, caller.id, series, :view)
-    Edition { cause, published_at } = error.found(state.editions.get((series, edition)))
-    EditionView { edition, published_at, cause, standings: standings_in(state, series, edition) }
-  })
+  database.read(request, state => show_reply(state, caller.id, series, edition))
+}
+
+pub fn show_reply(state: State, user: Str, series: Str, edition: Int) -> EditionView {
+  access.permit(state, user, series, :view)
+  Edition { cause, published_at } = error.found(state.editions.get((series, edition)))
+  EditionView { edition, published_at, cause, standings: standings_in(state, series, edition) }
 }

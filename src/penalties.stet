@@ -8,7 +8,7 @@ import ./api
 import ./history
 import ./scoring/decisions { PenaltyValue }
 import ./scoring/terms { PenaltyCode }
-import ./state { database }
+import ./state { database, State }
 
 const max_penalties = 200
 
@@ -18,8 +18,8 @@ pub fn add_routes(edit router: http.Router<Text>) {
 }
 
 data NewValue is Json { value: PenaltyValue }
-data PenaltyView is Json { code: Text, value: PenaltyValue }
-data Penalties is Json { items: List<PenaltyView> }
+pub data PenaltyView is Json { code: Text, value: PenaltyValue }
+pub data Penalties is Json { items: List<PenaltyView> }
 
 fn set(
   caller: SignedIn<Text>,
@@ -42,9 +42,11 @@ fn set(
 }
 
 fn list(caller: SignedIn<Text>, request: Request, series: Str) -> Penalties {
-  database.read(request, state => {
-    access.permit(state, caller.id, series, :view)
-    penalties = state.penalties.all().under(series).to_list()
-    Penalties { items: penalties.map((((_, code), value)) => PenaltyView { code, value }) }
-  })
+  database.read(request, state => list_reply(state, caller.id, series))
+}
+
+pub fn list_reply(state: State, user: Str, series: Str) -> Penalties {
+  access.permit(state, user, series, :view)
+  penalties = state.penalties.all().under(series).to_list()
+  Penalties { items: penalties.map((((_, code), value)) => PenaltyView { code, value }) }
 }

@@ -114,17 +114,21 @@ fn list(
   series: Str,
   paging: Paging,
 ) -> Page<ProtestView> {
-  database.read(request, state => {
-    access.permit(state, caller.id, series, :view)
-    protests = state.protests.all().under(series)
-    page = protests.page(paging.from, paging.limit, ((_, number), _) => view(state, series, number))
-    Page { items: page.items, next: page.next }
-  })
+  database.read(request, state => list_reply(state, caller.id, series, paging))
+}
+
+pub fn list_reply(state: State, user: Str, series: Str, paging: Paging) -> Page<ProtestView> {
+  access.permit(state, user, series, :view)
+  protests = state.protests.all().under(series)
+  page = protests.page(paging.from, paging.limit, ((_, number), _) => view(state, series, number))
+  Page { items: page.items, next: page.next }
 }
 
 fn show(caller: SignedIn<Text>, request: Request, series: Str, number: Int) -> ProtestView {
-  database.read(request, state => {
-    access.permit(state, caller.id, series, :view)
-    view(state, series, number)
-  })
+  database.read(request, state => show_reply(state, caller.id, series, number))
+}
+
+pub fn show_reply(state: State, user: Str, series: Str, number: Int) -> ProtestView {
+  access.permit(state, user, series, :view)
+  view(state, series, number)
 }

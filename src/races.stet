@@ -8,7 +8,7 @@ import ./boats
 import ./history
 import ./scoring/finishes { Finishes, has_places_in_order, has_repeated_boat }
 import ./scoring/terms { RaceNumber }
-import ./state { database, Race, Series }
+import ./state { database, Race, Series, State }
 
 pub fn add_routes(edit router: http.Router<Text>) {
   router.write("PUT /series/:series/races/:number", enter)
@@ -17,8 +17,14 @@ pub fn add_routes(edit router: http.Router<Text>) {
   router.read("GET /series/:series/races", list)
 }
 
-data RaceView is Json { number: Int, abandoned: Bool, protest_deadline: Moment, finishes: Finishes }
-data Races is Json { items: List<RaceView> }
+pub data RaceView is Json {
+  number: Int,
+  abandoned: Bool,
+  protest_deadline: Moment,
+  finishes: Finishes,
+}
+
+pub data Races is Json { items: List<RaceView> }
 
 fn view(number: RaceNumber, race: Race) -> RaceView {
   RaceView {
@@ -81,16 +87,20 @@ fn abandon(caller: SignedIn<Text>, request: Request, series: Str, number: RaceNu
 }
 
 fn show(caller: SignedIn<Text>, request: Request, series: Str, number: RaceNumber) -> RaceView {
-  database.read(request, state => {
-    access.permit(state, caller.id, series, :view)
-    view(number, error.found(state.races.get((series, number))))
-  })
+  database.read(request, state => show_reply(state, caller.id, series, number))
+}
+
+pub fn show_reply(state: State, user: Str, series: Str, number: RaceNumber) -> RaceView {
+  access.permit(state, user, series, :view)
+  view(number, error.found(state.races.get((series, number))))
 }
 
 fn list(caller: SignedIn<Text>, request: Request, series: Str) -> Races {
-  database.read(request, state => {
-    access.permit(state, caller.id, series, :view)
-    races = state.races.all().under(series).to_list()
-    Races { items: races.map((((_, number), race)) => view(number, race)) }
-  })
+  database.read(request, state => list_reply(state, caller.id, series))
+}
+
+pub fn list_reply(state: State, user: Str, series: Str) -> Races {
+  access.permit(state, user, series, :view)
+  races = state.races.all().under(series).to_list()
+  Races { items: races.map((((_, number), race)) => view(number, race)) }
 }

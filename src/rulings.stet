@@ -36,7 +36,7 @@ fn check_names(state: State, series: Str, findings: Findings) {
 }
 
 data NewDraft is Json { reasons: Statement, decisions: Decisions }
-data DraftView is Json { revision: Text, reasons: Text, decisions: Decisions }
+pub data DraftView is Json { revision: Text, reasons: Text, decisions: Decisions }
 
 fn view(draft: Draft) -> DraftView {
   Findings { reasons, decisions } = draft.findings
@@ -63,9 +63,11 @@ fn save_draft(
 }
 
 fn show_draft(caller: SignedIn<Text>, request: Request, series: Str, number: Int) -> DraftView {
-  database.read(request, state => {
-    view(error.found(state.draft(access.juror(state, caller.id, series), number)))
-  })
+  database.read(request, state => show_draft_reply(state, caller.id, series, number))
+}
+
+pub fn show_draft_reply(state: State, user: Str, series: Str, number: Int) -> DraftView {
+  view(error.found(state.draft(access.juror(state, user, series), number)))
 }
 
 fn discard_draft(caller: SignedIn<Text>, request: Request, series: Str, number: Int) -> Response {
@@ -77,18 +79,20 @@ fn discard_draft(caller: SignedIn<Text>, request: Request, series: Str, number: 
   })
 }
 
-data Preview is Json { revision: Text, standings: List<Standing> }
+pub data Preview is Json { revision: Text, standings: List<Standing> }
 
 // The standings as they would be if this draft, and no other, were published now.
 fn preview(caller: SignedIn<Text>, request: Request, series: Str, number: Int) -> Preview {
-  database.read(request, state => {
-    draft = error.found(state.draft(access.juror(state, caller.id, series), number))
-    check_names(state, series, draft.findings)
+  database.read(request, state => preview_reply(state, caller.id, series, number))
+}
 
-    var by_protest = standings.decisions_in_force(state, series)
-    by_protest[number] = draft.findings.decisions
-    Preview { revision: draft.revision, standings: standings.under(state, series, by_protest) }
-  })
+pub fn preview_reply(state: State, user: Str, series: Str, number: Int) -> Preview {
+  draft = error.found(state.draft(access.juror(state, user, series), number))
+  check_names(state, series, draft.findings)
+
+  var by_protest = standings.decisions_in_force(state, series)
+  by_protest[number] = draft.findings.decisions
+  Preview { revision: draft.revision, standings: standings.under(state, series, by_protest) }
 }
 
 data Approval is Json { revision: Text }

@@ -6,7 +6,7 @@ import ./access
 import ./api { Page, Paging }
 import ./history
 import ./scoring/scorebook { Discards }
-import ./state { database, Name, ProtestMinutes, Series }
+import ./state { database, Name, ProtestMinutes, Series, State }
 
 pub fn add_routes(edit router: http.Router<Text>) {
   router.write("POST /series", create)
@@ -17,7 +17,7 @@ pub fn add_routes(edit router: http.Router<Text>) {
 
 data NewSeries is Json { name: Name }
 data Settings is Json { name: Name, discards: Discards, protest_minutes: ProtestMinutes }
-data SeriesView is Json { id: Text, name: Text, discards: Discards, protest_minutes: Int }
+pub data SeriesView is Json { id: Text, name: Text, discards: Discards, protest_minutes: Int }
 
 fn view(id: Str, series: Series) -> SeriesView {
   SeriesView {
@@ -37,17 +37,21 @@ fn create(operator: Staff<Text>, request: Request, new: NewSeries) -> Response {
 }
 
 fn list(_: Staff<Text>, request: Request, paging: Paging) -> Page<SeriesView> {
-  database.read(request, state => {
-    page = state.series.all().page(paging.from, paging.limit, (id, series) => view(id, series))
-    Page { items: page.items, next: page.next }
-  })
+  database.read(request, state => list_reply(state, paging))
+}
+
+pub fn list_reply(state: State, paging: Paging) -> Page<SeriesView> {
+  page = state.series.all().page(paging.from, paging.limit, (id, series) => view(id, series))
+  Page { items: page.items, next: page.next }
 }
 
 fn show(caller: SignedIn<Text>, request: Request, series: Str) -> SeriesView {
-  database.read(request, state => {
-    access.permit(state, caller.id, series, :view)
-    view(series, state.series_of(series))
-  })
+  database.read(request, state => show_reply(state, caller.id, series))
+}
+
+pub fn show_reply(state: State, user: Str, series: Str) -> SeriesView {
+  access.permit(state, user, series, :view)
+  view(series, state.series_of(series))
 }
 
 fn patched(series: Series, patch: http.Patch<Settings>) -> Series {

@@ -135,11 +135,13 @@ fn by_race(
   all
 }
 
-data StandingsView is Json { series: Text, standings: List<Standing> }
+pub data StandingsView is Json { series: Text, standings: List<Standing> }
 
 fn show(caller: SignedIn<Text>, request: Request, series: Str) -> StandingsView {
-  database.read(request, state => {
-    access.permit(state, caller.id, series, :view)
-    StandingsView { series: state.series_of(series).name, standings: published(state, series) }
-  })
+  database.read(request, state => show_reply(state, caller.id, series))
+}
+
+pub fn show_reply(state: State, user: Str, series: Str) -> StandingsView {
+  access.permit(state, user, series, :view)
+  StandingsView { series: state.series_of(series).name, standings: published(state, series) }
 }

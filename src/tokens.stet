@@ -24,7 +24,7 @@ data Holder is Json { name: Name, role: Role, boat: Sail? = none }
   where (role is :competitor) == (boat is not none),
     "needs a boat if, and only if, it's a competitor"
 
-data TokenView is Json { id: Text, name: Text, role: Role, boat: Sail? }
+pub data TokenView is Json { id: Text, name: Text, role: Role, boat: Sail? }
 
 fn view(id: Str, member: Member) -> TokenView {
   TokenView { id, name: member.name, role: member.role, boat: member.boat }
@@ -65,12 +65,14 @@ fn issue(caller: SignedIn<Text>, request: Request, series: Str, holder: Holder) 
 }
 
 fn list(caller: SignedIn<Text>, request: Request, series: Str, paging: Paging) -> Page<TokenView> {
-  database.read(request, state => {
-    access.permit(state, caller.id, series, :organize)
-    members = state.members.all().under(series)
-    page = members.page(paging.from, paging.limit, ((_, id), member) => view(id, member))
-    Page { items: page.items, next: page.next }
-  })
+  database.read(request, state => list_reply(state, caller.id, series, paging))
+}
+
+pub fn list_reply(state: State, user: Str, series: Str, paging: Paging) -> Page<TokenView> {
+  access.permit(state, user, series, :organize)
+  members = state.members.all().under(series)
+  page = members.page(paging.from, paging.limit, ((_, id), member) => view(id, member))
+  Page { items: page.items, next: page.next }
 }
 
 fn revoke(caller: SignedIn<Text>, request: Request, series: Str, id: Str) -> Response {
