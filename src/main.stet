@@ -17,8 +17,16 @@ import ./races
 import ./rulings
 import ./series
 import ./standings
-import ./state { database, operator_role }
+import ./state { database, operator_role, State }
 import ./tokens
+
+// No other route reads a draft, so nothing that one sends, refuses or saves can depend on it.
+claim never uses State.draft except [
+  rulings.show_draft,
+  rulings.preview,
+  rulings.discard_draft,
+  rulings.publish,
+]
 
 fn add_routes(edit router: http.Router<Text>) {
   series.add_routes(edit router)

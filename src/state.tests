@@ -88,6 +88,27 @@ test "only what the jury drafted is published" {
   expect who_may(state => state.rulings.put(("s", 1, 2), other)) == []
 }
 
+fn who_may_also_discard(make_edit: fn(edit State)) -> List<Text> {
+  who_may(state => {
+    make_edit(edit state)
+    state.drafts.remove(("s", 1))
+  })
+}
+
+test "a change to a draft saves nothing that others can read, unless it publishes it" {
+  reopening = Reopening { reason: "A witness", reopened_at: start }
+  edition = Edition { cause: :protest(1), published_at: start }
+  line = Standing { rank: 1, boat: "A", total: 0, scores: [] }
+  expect who_may_also_discard(state => state.reopenings.put(("s", 1, 3), reopening)) == []
+  expect who_may_also_discard(state => state.protests.put(("s", 2), protest_by(none, start))) == []
+  expect who_may_also_discard(state => state.editions.put(("s", 2), edition)) == []
+  expect who_may_also_discard(state => state.past_standings.put(("s", 2, 0), line)) == []
+  expect who_may_also_discard(state => {
+    state.rulings.put(("s", 1, 2), Ruling { findings: dismissal, published_at: start })
+    state.editions.put(("s", 2), edition)
+  }) == ["s jury"]
+}
+
 test "nobody rewrites the record" {
   later = start + 1m
   expect who_may(state => state.penalties.remove(("s", "SCP"))) == []

@@ -10,8 +10,8 @@ pub State is saved_state.Stored {
 
   // This runs after every change, whichever route made it. If a rule is broken, nothing is saved.
   fn rules(before: State, after: State, edit tx: Tx) {
-    // A new table won't compile until it's listed here. If scoring reads it, also list it in
-    // `touches_standings`.
+    // A new table won't compile until it's listed here. Also list it in `leaves_no_trace`, and if
+    // scoring reads it, in `touches_standings`.
     State {
       series,
       members,
@@ -93,6 +93,27 @@ pub State is saved_state.Stored {
 
     kept_drafts_by_jury = tx.keeps_rule("only the jury changes a draft", drafts_by_jury)
     proved require kept_drafts_by_jury
+
+    // Others can read the rest of the tables, so even a counter or a time there would tell them.
+    leaves_no_trace = drafts.all_changes(before.drafts, (protest, _, _) => {
+      rulings.count_under(protest) > before.rulings.count_under(protest)
+        or series.all_changes(before.series, (_, _, _) => false)
+          and members.all_changes(before.members, (_, _, _) => false)
+          and boats.all_changes(before.boats, (_, _, _) => false)
+          and races.all_changes(before.races, (_, _, _) => false)
+          and protests.all_changes(before.protests, (_, _, _) => false)
+          and penalties.all_changes(before.penalties, (_, _, _) => false)
+          and rulings.all_changes(before.rulings, (_, _, _) => false)
+          and reopenings.all_changes(before.reopenings, (_, _, _) => false)
+          and editions.all_changes(before.editions, (_, _, _) => false)
+          and past_standings.all_changes(before.past_standings, (_, _, _) => false)
+    })
+
+    kept_leaves_no_trace = tx.keeps_rule(
+      "a change to a draft saves nothing else, unless it publishes it",
+      leaves_no_trace,
+    )
+    proved require kept_leaves_no_trace
 
     published_by_jury = rulings.all_changes(before.rulings, ((id, protest, _), was, now) => {
       was is none
