@@ -55,19 +55,25 @@ fn is_saved_as(lines: PastStandings, series: Str, edition: Int, rows: [Standing]
   true
 }
 
-spec fn only_adds_to(before: PastStandings, after: PastStandings, series: Str) -> Bool {
+spec fn only_adds_to(
+  before: PastStandings,
+  after: PastStandings,
+  series: Str,
+  edition: Int,
+) -> Bool {
   after.has_same_origin(before) and every key: (Text, Int, Int) {
-    identical(after.row(key), before.row(key)) or key.0 == series and before.row(key) is none
+    identical(after.row(key), before.row(key))
+      or key.0 == series and key.1 == edition and before.row(key) is none
   }
 }
 
 fn save_as(edit lines: PastStandings, series: Str, edition: Int, rows: [Standing]) {
-  claim edition_is(lines, series, edition, rows) and only_adds_to(old lines, lines, series)
+  claim edition_is(lines, series, edition, rows) and only_adds_to(old lines, lines, series, edition)
 
   if lines.count_under((series, edition)) > 0 { panic("an edition is only saved once") }
   for line, row in rows {
     invariant edition_is(lines, series, edition, rows[..line])
-    invariant only_adds_to(old lines, lines, series)
+    invariant only_adds_to(old lines, lines, series, edition)
 
     lines.insert((series, edition, line), row)
   }

@@ -64,6 +64,15 @@ test "each table is changed only by the role that it belongs to" {
   expect who_may(state => state.reopenings.put(("s", 1, 3), reopening)) == ["s jury"]
 }
 
+test "a token keeps its role, and only a competitor's has a boat" {
+  (juror, sailor) = (member(:jury, "new"), member(:competitor, "new"))
+  expect who_may(state => state.members.put(("s", "new"), sailor)) == ["s organizer"]
+  expect who_may(state => state.members.remove(("s", "s jury"))) == ["s organizer"]
+  expect who_may(state => state.members.put(("s", "s competitor"), juror)) == []
+  expect who_may(state => state.members.put(("s", "new"), Member { ..sailor, boat: none })) == []
+  expect who_may(state => state.members.put(("s", "new"), Member { ..juror, boat: "A" })) == []
+}
+
 fn who_may_file(by: Sail?, filed_at: Moment, now: Moment) -> List<Text> {
   who_may(state => state.protests.put(("s", 2), protest_by(by, filed_at)), now)
 }
@@ -86,6 +95,7 @@ test "only what the jury drafted is published" {
 
   expect who_may(state => state.rulings.put(("s", 1, 2), drafted)) == ["s jury"]
   expect who_may(state => state.rulings.put(("s", 1, 2), other)) == []
+  expect who_may(state => state.rulings.put(("s", 1, 3), drafted)) == []
 }
 
 fn who_may_also_discard(make_edit: fn(edit State)) -> List<Text> {
@@ -123,4 +133,8 @@ test "nobody rewrites the record" {
   expect who_may(state => state.reopenings.remove(("s", 1, 2))) == []
   expect who_may(state => state.editions.remove(("s", 1))) == []
   expect who_may(state => state.past_standings.remove(("s", 1, 0))) == []
+
+  line = Standing { rank: 2, boat: "B", total: 1, scores: [] }
+  expect who_may(state => state.past_standings.put(("s", 1, 0), line)) == []
+  expect who_may(state => state.past_standings.put(("s", 1, 1), line)) == []
 }

@@ -48,6 +48,18 @@ pub State is saved_state.Stored {
     )
     proved require kept_tokens_by_organizer
 
+    // A competitor with no boat would protest as the jury, which has no deadline.
+    tokens_fit_roles = members.all_changes(before.members, (_, was, now) => {
+      member = now else return true
+      was is none and (member.role is :competitor) == (member.boat is not none)
+    })
+
+    kept_tokens_fit_roles = tx.keeps_rule(
+      "a token is never edited, and has a boat just if it's a competitor's",
+      tokens_fit_roles,
+    )
+    proved require kept_tokens_fit_roles
+
     boats_by_organizer = boats.all_changes(before.boats, ((id, _), _, _) => {
       access.allows(before, tx.user_id, id, :organize)
     })
@@ -115,8 +127,9 @@ pub State is saved_state.Stored {
     )
     proved require kept_leaves_no_trace
 
-    published_by_jury = rulings.all_changes(before.rulings, ((id, protest, _), was, now) => {
+    published_by_jury = rulings.all_changes(before.rulings, ((id, protest, hearing), was, now) => {
       was is none
+        and hearing == before.hearing(id, protest)
         and access.allows(before, tx.user_id, id, :judge)
         and now is some(ruling)
         and before.drafts.get((id, protest)) is some(draft)
@@ -124,7 +137,7 @@ pub State is saved_state.Stored {
     })
 
     kept_published_by_jury = tx.keeps_rule(
-      "a ruling is the jury's draft, published by the jury and never changed",
+      "a ruling is the jury's draft, published by the jury in an open hearing and never changed",
       published_by_jury,
     )
     proved require kept_published_by_jury
@@ -140,9 +153,14 @@ pub State is saved_state.Stored {
     proved require kept_reopened_by_jury
 
     history_is_fixed = editions.all_old_rows(before.editions, _ => false)
-      and past_standings.all_old_rows(before.past_standings, _ => false)
-    kept_history_is_fixed =
-      tx.keeps_rule("an edition of the standings is never changed or removed", history_is_fixed)
+      and past_standings.all_changes(before.past_standings, ((id, edition, _), was, _) => {
+        was is none and editions.has((id, edition)) and not before.editions.has((id, edition))
+      })
+
+    kept_history_is_fixed = tx.keeps_rule(
+      "an edition of the standings is never changed, added to or removed",
+      history_is_fixed,
+    )
     proved require kept_history_is_fixed
 
     // This one is only proved, since checking it would score the series a second time. If a
