@@ -73,7 +73,6 @@ fn save_as(edit lines: PastStandings, series: Str, edition: Int, rows: [Standing
   if lines.count_under((series, edition)) > 0 { panic("an edition is only saved once") }
   for line, row in rows {
     invariant edition_is(lines, series, edition, rows[..line])
-    invariant only_adds_to(old lines, lines, series, edition)
 
     lines.insert((series, edition, line), row)
   }

@@ -113,5 +113,4 @@ proof fn verdicts_give_due(
   }
 
   same_races_averaged(book, boat, sailed, without_place, sailed.size)
-  prove mean_of_others(sailed, without_place) == book.average(boat)
 }

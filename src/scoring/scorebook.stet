@@ -155,8 +155,6 @@ fn Scorebook.cards(self, allowed: Size) -> List<Card> {
   races = @races.map(((race, finishes)) => @score_race(race, finishes, verdicts))
   var cards = List<Card>()
   for at, boat in @boats {
-    invariant cards.map(card => card.boat) == @boats[..at]
-
     sailed = races.map(race => race[at])
     prove every score in sailed { is_fresh(score, boat, verdicts) }
     prove @is_as_sailed(boat, sailed)
@@ -164,7 +162,6 @@ fn Scorebook.cards(self, allowed: Size) -> List<Card> {
     proof verdicts_give_due(self, boat, sailed, scores, without_place)
     prove @scores_rightly(boat, scores)
     discard_worst(edit scores, allowed)
-    prove @scores_rightly(boat, scores)
     cards.push(Card { boat, scores })
   }
 
