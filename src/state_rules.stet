@@ -82,7 +82,7 @@ pub State is saved_state.Stored {
         and protest.by == access.boat_of(before, tx.user_id, id)
         and protest.filed_at == tx.now
         and races.get((id, protest.race)) is some(race)
-        and protest.is_in_time(race)
+        and (protest.by is none or tx.now <= race.protest_deadline)
     })
 
     kept_filed_fairly = tx.keeps_rule(
@@ -129,7 +129,7 @@ pub State is saved_state.Stored {
 
     published_by_jury = rulings.all_changes(before.rulings, ((id, protest, hearing), was, now) => {
       was is none
-        and hearing == before.hearing(id, protest)
+        and hearing == before.reopenings.count_under((id, protest)) + 1
         and access.allows(before, tx.user_id, id, :judge)
         and now is some(ruling)
         and before.drafts.get((id, protest)) is some(draft)
