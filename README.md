@@ -93,29 +93,55 @@ Series, tokens, protests and history are listed in pages: pass `limit`, and the 
 
 ## What's proved, and what's tested
 
-Proved, for all inputs, and taking the store and sign-in on trust:
+The proofs are for all inputs, and take the store and sign-in on trust. They cover the calls that
+return, so they don't rule out a panic or a timeout.
 
-- Saving or discarding a draft doesn't change the published standings, and only a juror of its
-  series gets the permission that reading a draft takes.
+**Drafts**
+
+- Saving, replacing or discarding a draft changes no GET's reply or refusal, except those for the
+  draft and its preview, to a juror of its series. That covers the routes listed in
+  src/privacy.stet, which are all of today's, and trusts each handler to pass on the real caller.
+- Only the routes that show, preview, discard and publish a draft call the function that reads one.
+  That takes a permission that only a juror of the series gets.
+- A change to a draft saves nothing else, unless it publishes that draft. This is also checked on
+  every write.
+
+**Stored data,** for every route, including any that's added later
+
 - No route lets the wrong role change a series' settings, tokens, boats, penalties, finishes or
-  drafts, or reopen a hearing. A protest is saved in its filer's name, and a competitor's only up to
-  the race's deadline. A ruling is saved only by the jury, and says what its draft said. No protest,
-  ruling or edition is ever changed or removed. These are also checked on every write.
-- Given the decisions in force, a race that one of them marks nondiscardable is never discarded. Of
-  the other races, a boat discards its worst, and as many as are allowed. Its total is the sum of
-  the rest.
-- Given a boat's points as sailed and the jury's verdict on each race, its points after penalties
-  and redress are as described above.
-- Given the boats' scores, their ranks follow the totals and tie-breaks above, and a boat with a
+  drafts, or reopen a hearing. A token is never edited, and only a competitor's is for a boat.
+- A protest is saved in its filer's name, and a competitor's only up to the race's deadline.
+- A ruling is saved only by the jury, only in an open hearing, and says what its draft said.
+- No protest, ruling or edition is ever changed or removed, and no line is added to an old edition.
+- A change to a series' settings, boats, penalties, races or rulings ends with a latest edition that
+  equals its standings. This one is only proved, while the other four are also checked on every
+  write.
+
+**Scoring**
+
+- What's gathered for a series is its boats, its penalties, its races that aren't abandoned, in
+  order, and the decisions of each protest's latest ruling, for that protest's race.
+- From those, once a race is scored, the standings have exactly one row for each boat, with a score
+  for each race.
+- Each score has the points that are described above, for places, dead heats, disqualifications,
+  penalties, redress and rounding. Before penalties and redress, a better place always scores less.
+- A race that's marked nondiscardable is never discarded. Of the others, a boat discards its worst,
+  and as many as are allowed. At least one race counts, and the total is the sum of those that do.
+- The ranks follow the totals and tie-breaks above, the rows are in their order, and a boat with a
   lower total is always ranked higher.
 
-Only tested:
+**Only tested**
 
-- That no other reply gives away a draft. Everyone but the jury tries the routes with a draft and
-  without, and has to get the same bytes. How long a reply takes isn't compared.
-- Gathering the finishes and the rulings in force, the points for places, what penalties cost and
-  add up to, previews, and when an edition is added. These are compared with a plain model, over
-  generated corrections and rulings.
-- Setting the deadline, who may read anything other than a draft, simultaneous requests, and that
-  what's acknowledged survives a crash or a failing disk.
+- That the reply to a write doesn't give away a draft. Everyone but the jury tries every route in
+  two worlds, and has to get the same bytes. The worlds differ in a first draft, or in drafts that
+  are replaced, previewed, refused or discarded, on open, decided and reopened protests. How long a
+  reply takes is neither proved nor tested.
+- Handing what's gathered to the scorer and sending its answer, previews, which of equally bad races
+  is discarded, when a boat may be removed, reading an edition back, and that one is added only when
+  the standings change. Most of these are compared with a plain model, over generated corrections,
+  rulings, late entries, removals and discard steps.
+- That valid requests are accepted, and that a sheet with a repeated boat, an unknown one or a gap
+  in its places is refused.
+- Setting the deadline, each quota, who may read anything other than a draft, simultaneous requests,
+  and that what's acknowledged survives a crash or a failing disk.
 - A series of 500 boats and 100 races, on the built server.
