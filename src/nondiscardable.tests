@@ -1,7 +1,10 @@
 // A penalty marked nondiscardable always counts. The scorer's claims say so of the races that it's
 // given, and these tests say so of the whole service.
+import json
+import tasks
 import server/scenarios
 import ./regatta { Regatta, with_server }
+import ./scoring/ranking { Standing }
 
 with scenarios
 
@@ -50,5 +53,77 @@ test "a nondiscardable penalty isn't published while its race is abandoned" {
     _ = spring.enter_race(1, "B A C")
     expect spring.publish(1, draft).status() == 200
     expect spring.totals() == "A 3.0, B 5.0, C 5.0"
+  })
+}
+
+// Every mark that a competitor can read in a ruling in force is on a score that counts.
+fn Regatta.expect_marks_to_count(self) {
+  standings = json.decode<List<Standing>>(@competitor.get("{@path}/standings").json_at("standings"))
+  for protest in json.parse(@competitor.get("{@path}/protests").body).at("items").items() {
+    rulings = protest.at("rulings").items()
+    in_force = rulings.last() else continue
+    for decision in in_force.at("decisions").items() {
+      if not decision.at("nondiscardable").bool() { continue }
+      (boat, race) = (decision.at("boat").text(), protest.at("race").int())
+      expect standings.any(row => {
+        row.boat == boat and row.scores.any(score => score.race == race and not score.discarded)
+      })
+    }
+  }
+}
+
+type Number = Int where 1 <= it <= 2  // of a race, and of the protest about it
+data Call { is_penalty: Bool, is_marked: Bool }
+
+// D never sails, so only a ruling can keep it in the series.
+type Step =
+  | rule(Number, Call)
+  | reopen(Number)
+  | abandon(Number)
+  | sail(Number)
+  | remove_d
+  | enter_d
+
+fn Regatta.follow(self, step: Step) -> scenarios.Reply {
+  match step {
+    :rule(protest, call) => {
+      kind = if call.is_penalty { `"penalty","code":"SCP"` } else { `"disqualification"` }
+      @rule(protest, "\{\"type\":{kind},\"boat\":\"D\",\"nondiscardable\":{call.is_marked}}")
+    }
+    :reopen(protest) => @reopen(protest)
+    :abandon(race) => @abandon(race)
+    :sail(race) => @enter_race(race, "C A B")
+    :remove_d => @organizer.delete("{@path}/boats/D")
+    :enter_d => @organizer.put("{@path}/boats/D", `{"name":"Dunlin"}`)
+  }
+}
+
+// Steps may be refused. The model says which ones have to be accepted.
+test "whatever the officials do, a nondiscardable penalty that's in force counts" (
+  steps: [Step; 40],
+) {
+  set_time_limit(120s)
+  with_server(() => {
+    spring = with_protests()
+    _ = spring.organizer.put("{spring.path}/penalties/SCP", `{"value":{"points":2}}`)
+    _ = spring.organizer.patch(spring.path, `{"discards":[{"races":2,"count":1}]}`)
+    for step in steps {
+      if step is :rule(_, _) { _ = spring.follow(:enter_d) }
+      expect spring.follow(step).status() < 500
+      spring.expect_marks_to_count()
+    }
+  })
+}
+
+test "of a nondiscardable penalty and an abandonment that come at once, only one is saved" {
+  with_server(() => {
+    spring = with_protests()
+    draft = spring.draft(1, exclude_b)
+    statuses = simulate(only: [], () => tasks.map_index(2, task => {
+      if task == 0 { spring.publish(1, draft).status() } else { spring.abandon(1).status() }
+    }))
+
+    spring.expect_marks_to_count()
+    expect statuses.sorted() == [200, 409]
   })
 }
