@@ -12,6 +12,9 @@
   race share a rank.
 - **Who marks a penalty nondiscardable?** Here the jury does, in its ruling. Organizers supply only
   what each penalty is worth.
+- **May a race with a nondiscardable penalty be abandoned?** The spec says that such a penalty always
+  counts, and doesn't mention abandoning. Here it may not until the jury lifts the mark, and no such
+  penalty can be published for an abandoned race. The alternative is that it lapses with its race.
 - **May organizers and race committees see a draft?** The spec only names competitors. Here nobody
   but the jury may. An organizer issues the jury's tokens, though, and so has to be trusted.
 

@@ -52,7 +52,7 @@ A token is for one role in one series, and is shown once. Paths that begin with 
 | `PUT …/boats/:sail`, `DELETE …/boats/:sail` | organizer | `{name}` |
 | `PUT …/penalties/:code` | organizer | `{"value": {"points": 2}}` or `{"value": {"percent": 20}}` |
 | `PUT …/races/:number` | committee | `{finishes}`, each a `{boat, place}` or a `{boat, status}`. The status is `dnc`, `dns`, `ocs`, `dnf` or `ret`. Send it all again to correct it |
-| `POST …/races/:number/abandon` | committee | |
+| `POST …/races/:number/abandon` | committee | Refused while the race has a nondiscardable penalty |
 | `POST …/protests` | competitor, jury | `{race, against?, description}`. Leave out `against` to ask for redress |
 | `PUT`, `GET` and `DELETE …/protests/:number/draft` | jury | `{reasons, decisions}` |
 | `GET …/protests/:number/preview` | jury | The standings if that draft were published now |

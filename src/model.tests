@@ -45,11 +45,14 @@ data Model {
   races: List<Sheet?> = List.filled(4, none),
   abandoned: Set<Int> = Set(),
   rulings: Map<Int, Calls> = Map(),
+  decided: Set<Int> = Set(),
   ever_ruled_on: Set<Int> = Set(),
   discards: Allowances = [],
   penalty: Int = 10,
   percent: Int = 25,
 }
+
+fn Call.must_count(self) -> Bool { @is_marked and @kind is not :redress }
 
 fn Model.no_place(self) -> Int { 10 * (@fleet.size + 1) }
 
@@ -128,9 +131,7 @@ fn Model.points(self, race: Int, boat: Int) -> Int {
 
 fn Model.discarded(self, boat: Int) -> List<Int> {
   races = @scored_races()
-  free = races.filter(
-    race => not @calls(race, boat).any(call => call.is_marked and call.kind is not :redress)
-  )
+  free = races.filter(race => not @calls(race, boat).any(call => call.must_count()))
   allowed = @discards.filter(step => races.size > step.after).map(step => step.count).max() else 0
   copy free.sorted_by(race => (-@points(race, boat), race)).first_items(Size(allowed))
 }
@@ -243,16 +244,28 @@ fn Model.follow(edit self, step: Step, series: Regatta) {
       committee.put("{path}/races/{race + 1}", sheet_json(sheet))
     }
     :abandon(race) => {
+      abandonment = committee.post("{path}/races/{race + 1}/abandon", "")
+      if @fleet.any(boat => @calls(race, boat).any(call => call.must_count())) {
+        expect abandonment.text_at("error") == "must_count"
+        return
+      }
+
       @abandoned.add(race)
-      committee.post("{path}/races/{race + 1}/abandon", "")
+      abandonment
     }
     :draft(slot, calls) => series.draft(slot + 1, @fleet_calls(calls).map(call_json).join(","))
     :rule(slot, generated) => {
-      if @rulings.has(slot) { expect series.reopen(slot + 1).status() == 200 }
+      if @decided.swap_remove(slot) { expect series.reopen(slot + 1).status() == 200 }
       calls = @fleet_calls(generated)
+      draft = series.draft(slot + 1, calls.map(call_json).join(","))
+      if @abandoned.has(slot % 4) and calls.any(call => call.must_count()) {
+        expect series.publish(slot + 1, draft).text_at("error") == "race_abandoned"
+        return
+      }
+
+      @decided.add(slot)
       @rulings[slot] = calls
       for call in calls { @ever_ruled_on.add(call.boat) }
-      draft = series.draft(slot + 1, calls.map(call_json).join(","))
       expect lines_in(series.jury.get("{path}/protests/{slot + 1}/preview")) == @lines()
       series.publish(slot + 1, draft)
     }

@@ -15,6 +15,7 @@ const replaced = 3
 const discarded = 4
 const thought_better_of = 5
 const published_later = 6
+const abandoned_later = 7  // This one is about race 2.
 
 fn with_hearings() -> Regatta {
   spring = Regatta("Spring")
@@ -22,6 +23,8 @@ fn with_hearings() -> Regatta {
   _ = spring.organizer.put("{spring.path}/penalties/SCP", `{"value":{"points":1.5}}`)
   _ = spring.enter_race(1, "B A C")
   for _ in 1..=published_later { expect spring.protest(1, "B").status() == 201 }
+  _ = spring.enter_race(2, "B A C")
+  expect spring.protest(2, "B").int_at("number") == abandoned_later
   for protest in [decided, reopened] { expect spring.rule(protest, penalize_b).status() == 200 }
   expect spring.reopen(reopened).status() == 200
   for protest in [replaced, discarded] { expect spring.draft(protest, penalize_b).status() == 200 }
@@ -40,6 +43,7 @@ fn Regatta.deliberate(self) -> scenarios.Reply {
     expect @jury.delete("{@path}/protests/{protest}/draft").status() == 204
   }
 
+  expect @draft(abandoned_later, penalize_b).status() == 200
   too_soon = @draft(decided, redress_d)
   expect @publish(decided, too_soon).text_at("error") == "already_decided"
   too_soon
@@ -60,10 +64,11 @@ test "nobody but the jury can tell that drafts were replaced, previewed, refused
     // Each of these saves something that everyone sees, which could carry a draft out with it.
     expect spring.rule(published_later, `{"type":"redress","boat":"A"}`).status() == 200
     expect spring.enter_race(1, "C B A").status() == 200
+    expect committee.post("{path}/races/2/abandon", "").status() == 200
     expect spring.protest(1, "C").status() == 201
     expect organizer.put("{path}/penalties/SCP", `{"value":{"points":0.5}}`).status() == 200
     expect organizer.delete("{path}/boats/D").status() == 204
-    for protest in 1..=published_later {
+    for protest in 1..=abandoned_later {
       _ = competitor.get("{path}/protests/{protest}/draft")
       _ = competitor.get("{path}/protests/{protest}/preview")
     }

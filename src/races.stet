@@ -8,6 +8,7 @@ import ./boats
 import ./history
 import ./scoring/finishes { Finishes, has_places_in_order, has_repeated_boat }
 import ./scoring/terms { RaceNumber }
+import ./standings
 import ./state { database, Race, Series, State }
 
 pub fn add_routes(edit router: http.Router<Text>) {
@@ -80,6 +81,13 @@ fn abandon(caller: SignedIn<Text>, request: Request, series: Str, number: RaceNu
   database.write(request, caller, (state, tx) => {
     access.permit(state, tx.user_id, series, :enter_finishes)
     race = Race { ..error.found(state.races.get((series, number))), is_abandoned: true }
+    if standings.must_count(state, series, number) {
+      fail error.conflict(
+        "That race has a nondiscardable penalty, which the jury has to lift first.",
+        code: "must_count",
+      )
+    }
+
     state.races.put((series, number), race)
     history.record(edit state, series, :race(number), tx.now)
     http.json_of(200, view(number, race))

@@ -95,6 +95,18 @@ pub fn preview_reply(state: State, user: Str, series: Str, number: Int) -> Previ
   Preview { revision: draft.revision, standings: standings.under(state, series, by_protest) }
 }
 
+// An abandoned race isn't scored, so nothing in it could count.
+fn check_marks_can_count(state: State, series: Str, number: Int, findings: Findings) {
+  protest = state.protests.get((series, number)) else panic("a draft is for a protest")
+  race = state.races.get((series, protest.race)) else panic("a protest is about an entered race")
+  if race.is_abandoned and findings.decisions.any(decision => decision.must_count()) {
+    fail error.conflict(
+      "A nondiscardable penalty can't count until the committee restores that race.",
+      code: "race_abandoned",
+    )
+  }
+}
+
 data Approval is Json { revision: Text }
 
 fn publish(
@@ -116,6 +128,7 @@ fn publish(
     }
 
     check_names(state, series, draft.findings)
+    check_marks_can_count(state, series, number, draft.findings)
     api.check_quota(state.rulings.count_under(series), max_rulings)
 
     ruling = Ruling { findings: draft.findings, published_at: tx.now }

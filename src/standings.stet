@@ -64,6 +64,12 @@ pub fn published(state: State, series: Str) -> List<Standing> {
   under(state, series, decisions_in_force(state, series))
 }
 
+// Whether a ruling in force has made some boat's result in this race nondiscardable.
+pub fn must_count(state: State, series: Str, race: RaceNumber) -> Bool {
+  decisions = by_race(state, series, decisions_in_force(state, series))
+  decisions.any(((of, decision)) => of == race and decision.must_count())
+}
+
 // The standings from the stored finishes, under these decisions for each protest.
 pub fn under(state: State, series: Str, by_protest: Map<Int, Decisions>) -> List<Standing> {
   Scorebook {

@@ -63,6 +63,13 @@ pub spec fn is_nondiscardable(decision: Decision) -> Bool {
   }
 }
 
+pub fn Decision.must_count(self) -> Bool {
+  claim result == is_nondiscardable(self)
+
+  self is :penalty(Penalty { nondiscardable: true, .. })
+    or self is :disqualification(Disqualification { nondiscardable: true, .. })
+}
+
 spec fn cost_of(decision: Decision, costs: Map<PenaltyCode, Points>) -> Int {
   if decision is :penalty(penalty) { costs.get(penalty.code)?.units else 0 } else { 0 }
 }
