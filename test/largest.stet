@@ -1,21 +1,28 @@
 // Runs the largest series through the built server, and kills it to see that all of it was saved.
-// PROGRAM is the server, and URL is where it will listen. To reach the quota on rulings too, which
-// takes some minutes, set RULINGS to 2000.
+// PROGRAM is the server, and URL is where it will listen.
+import error
 import exec
 import json
 import settings
+import tasks
 import web
 
 const operator_token = "an-operators-token-for-tests"
+const penalty = "LONGEST-PENALTY-CODE"
 const boats = 500
 const races = 100
+const protests_by_jury = 2_000
+const readers = 16
 
 fn start() -> exec.Child {
   program = settings.program("PROGRAM") else panic("PROGRAM isn't set")
   options = exec.Start {
     output: :pipe,
     error: :inherit,
-    env: [exec.Variable { name: "OPERATOR_TOKENS", value: "operator:{operator_token}" }],
+    env: [
+      exec.Variable { name: "OPERATOR_TOKENS", value: "operator:{operator_token}" },
+      exec.Variable { name: "STET_MEMORY", value: "1G" },
+    ],
     overrides: exec.any_environment(),
   }
 
@@ -53,15 +60,32 @@ fn findings(protest: Int) -> Text {
       0 => decision.put("type", "disqualification").put("nondiscardable", true).finish()
       1..=9 => decision.put("type", "redress").finish()
       else =>
-        decision.put("type", "penalty").put("code", "SCP").put("nondiscardable", false).finish()
+        decision.put("type", "penalty").put("code", penalty).put("nondiscardable", false).finish()
     }
   })
 
   "\{\"reasons\":\"{"⛵".repeat(4_000)}\",\"decisions\":[{decisions.join(",")}]}"
 }
 
+// Files a protest and rules on every boat. Returns false if the ruling is refused.
+fn rule(jury: web.Client, id: Str, protest: Int) -> Bool {
+  filing = json.object().put("race", protest % races + 1).put("description", "A squall").finish()
+  _ = send(jury, "POST", "/series/{id}/protests", filing)
+  draft = send(jury, "PUT", "/series/{id}/protests/{protest}/draft", findings(protest))
+  approval = json.object().put("revision", draft.at("revision").text()).finish()
+  _ = send(
+    jury,
+    "POST",
+    "/series/{id}/protests/{protest}/publish",
+    approval,
+  ) catch error.Error { status: 409, .. } {
+    return false
+  }
+
+  true
+}
+
 fn main() {
-  rulings = (Env.get("RULINGS") else "20").to_int() else panic("RULINGS isn't a number")
   var server = start()
   operator = signed_in(operator_token)
   id = send(operator, "POST", "/series", `{"name":"Worlds"}`).at("id").text()
@@ -74,7 +98,7 @@ fn main() {
   }) else panic("there are two roles")
 
   _ = send(organizer, "PATCH", "/series/{id}", `{"discards":[{"races":100,"count":99}]}`)
-  _ = send(organizer, "PUT", "/series/{id}/penalties/SCP", `{"value":{"points":0.1}}`)
+  _ = send(organizer, "PUT", "/series/{id}/penalties/{penalty}", `{"value":{"points":0.1}}`)
   for boat in 0..boats {
     _ = send(organizer, "PUT", "/series/{id}/boats/{sail(boat)}", `{"name":"Tern"}`)
   }
@@ -83,18 +107,19 @@ fn main() {
     _ = send(committee, "PUT", "/series/{id}/races/{race}", sheet(race))
   }
 
-  for protest in 1..=rulings {
-    filing = json.object().put("race", protest % races + 1).put("description", "A squall").finish()
-    _ = send(jury, "POST", "/series/{id}/protests", filing)
-    draft = send(jury, "PUT", "/series/{id}/protests/{protest}/draft", findings(protest))
-    if protest == rulings { _ = jury.get("/series/{id}/protests/{protest}/preview") }
-    approval = json.object().put("revision", draft.at("revision").text()).finish()
-    _ = send(jury, "POST", "/series/{id}/protests/{protest}/publish", approval)
+  var rulings = 0
+  while rulings < protests_by_jury and rule(jury, id, rulings + 1) { rulings += 1 }
+  if rulings < 2 * races {
+    panic("the jury couldn't rule twice on every boat in every race")
   }
 
   _ = jury.get("/series/{id}/races")
   _ = jury.get("/series/{id}/protests?limit=200")
+  _ = send(jury, "PUT", "/series/{id}/protests/1/draft", findings(2))
+  _ = jury.get("/series/{id}/protests/1/preview")
   standings = jury.get("/series/{id}/standings").body
+  read_at_once = tasks.map_index(readers, _ => jury.get("/series/{id}/standings").body)
+  if read_at_once.any(body => body != standings) { panic("readers got different standings") }
 
   _ = exec.stop(server, :kill, 0s)
   server = start()
