@@ -15,9 +15,9 @@ pub data Paging is http.Query { from: Text = "", limit: PageSize = 50 }
 pub data Page<T> { items: List<T>, next: Text? }
 pub Page<T: Json> is Json { writes_null = true }
 
-// Fails unless there's room for one more row beside the `count` that there are.
-pub fn check_quota(count: Int, most: Int) {
-  if count >= most {
+// Fails unless there's room for `added` more beside the `count` that there are.
+pub fn check_quota(count: Int, most: Int, added: Int = 1) {
+  if count + added > most {
     fail error.conflict("There may be at most {most} of those.", code: "quota")
   }
 }

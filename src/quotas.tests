@@ -84,6 +84,35 @@ test "the jury files 2,000 protests and publishes 2,000 rulings" {
   })
 }
 
+fn decisions(count: Size) -> Text {
+  List.filled(count, `{"type":"disqualification","boat":"B"}`).join(",")
+}
+
+test "a series has 100,000 decisions in force, and a full one can still replace a ruling" {
+  set_time_limit(5m)
+  with_server(() => {
+    (spring, fall) = (Regatta("Spring"), Regatta("Fall"))
+    _ = spring.enter_race(1, "B A C")
+    for _ in 1..=202 { _ = spring.file_as_jury() }
+    for protest in 1..=200 { expect spring.rule(protest, decisions(500)).status() == 200 }
+    expect is_over_quota(spring.rule(201, decisions(1)))
+    expect spring.competitor.get("{spring.path}/protests/201").text_at("status") == "open"
+    expect spring.jury.get("{spring.path}/protests/201/draft").status() == 200
+    expect spring.rule(202, "").status() == 200
+
+    for count in [500, 498] {
+      _ = spring.reopen(1)
+      expect spring.rule(1, decisions(count)).status() == 200
+    }
+
+    expect is_over_quota(spring.rule(201, decisions(3)))
+    expect spring.rule(201, decisions(2)).status() == 200
+
+    _ = fall.enter_race(1, "B A C")
+    expect fall.rule(fall.file_as_jury().int_at("number"), decisions(1)).status() == 200
+  })
+}
+
 test "a series has 10,000 editions, and then nothing that would change its standings is saved" {
   set_time_limit(5m)
   with_server(() => {

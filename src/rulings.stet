@@ -15,6 +15,10 @@ import ./state { database, Decisions, Draft, Findings, Reopening, Ruling, State,
 const max_rulings = 2_000
 const max_hearings = 50  // for one protest, which is always sent with all of its rulings
 
+// Each read of the standings works through the decisions that are in force. This is two for every
+// boat in every race of the largest series.
+const max_decisions = 100_000
+
 pub fn add_routes(edit router: http.Router<Text>) {
   router.write("PUT /series/:series/protests/:number/draft", save_draft)
   router.read("GET /series/:series/protests/:number/draft", show_draft)
@@ -107,6 +111,15 @@ fn check_marks_can_count(state: State, series: Str, number: Int, findings: Findi
   }
 }
 
+// A ruling that's no longer than the one that it replaces always fits.
+fn check_room(state: State, series: Str, number: Int, findings: Findings) {
+  in_force = standings.decisions_in_force(state, series)
+  added = findings.decisions.size - (in_force.get(number)?.size else 0)
+  if added > 0 {
+    api.check_quota(in_force.map((_, decisions) => decisions.size).sum(), max_decisions, added)
+  }
+}
+
 data Approval is Json { revision: Text }
 
 fn publish(
@@ -129,6 +142,7 @@ fn publish(
 
     check_names(state, series, draft.findings)
     check_marks_can_count(state, series, number, draft.findings)
+    check_room(state, series, number, draft.findings)
     api.check_quota(state.rulings.count_under(series), max_rulings)
 
     ruling = Ruling { findings: draft.findings, published_at: tx.now }

@@ -1,6 +1,5 @@
 // Runs the largest series through the built server, and kills it to see that all of it was saved.
 // PROGRAM is the server, and URL is where it will listen.
-import error
 import exec
 import json
 import settings
@@ -68,21 +67,17 @@ fn findings(protest: Int) -> Text {
 }
 
 // Files a protest and rules on every boat. Returns false if the ruling is refused.
-fn rule(jury: web.Client, id: Str, protest: Int) -> Bool {
-  filing = json.object().put("race", protest % races + 1).put("description", "A squall").finish()
+fn rule(jury: web.Client, id: Str, protest: Int, race: Int) -> Bool {
+  filing = json.object().put("race", race).put("description", "A squall").finish()
   _ = send(jury, "POST", "/series/{id}/protests", filing)
   draft = send(jury, "PUT", "/series/{id}/protests/{protest}/draft", findings(protest))
   approval = json.object().put("revision", draft.at("revision").text()).finish()
-  _ = send(
-    jury,
-    "POST",
-    "/series/{id}/protests/{protest}/publish",
-    approval,
-  ) catch error.Error { status: 409, .. } {
-    return false
+  request = web.Request { method: "POST", body: :bytes("application/json", approval) }
+  match jury.send("/series/{id}/protests/{protest}/publish", request).status() {
+    some(200) => true
+    some(409) => false
+    else => panic("a ruling was neither published nor refused")
   }
-
-  true
 }
 
 fn main() {
@@ -103,14 +98,18 @@ fn main() {
     _ = send(organizer, "PUT", "/series/{id}/boats/{sail(boat)}", `{"name":"Tern"}`)
   }
 
+  // Every boat gets two decisions in every race, and then as many more as the server takes.
+  var rulings = 0
   for race in 1..=races {
     _ = send(committee, "PUT", "/series/{id}/races/{race}", sheet(race))
+    for _ in 0..2 {
+      rulings += 1
+      if not rule(jury, id, rulings, race) { panic("ruling {rulings} was refused") }
+    }
   }
 
-  var rulings = 0
-  while rulings < protests_by_jury and rule(jury, id, rulings + 1) { rulings += 1 }
-  if rulings < 2 * races {
-    panic("the jury couldn't rule twice on every boat in every race")
+  while rulings < protests_by_jury and rule(jury, id, rulings + 1, rulings % races + 1) {
+    rulings += 1
   }
 
   _ = jury.get("/series/{id}/races")
