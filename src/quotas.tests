@@ -1,7 +1,7 @@
 // Each quota is reached by real requests. The numbers are those in NOTES.md, and not the program's
 // constants. Protests by a boat and hearings are tested beside their routes.
 import server/scenarios { Reply }
-import ./regatta { Regatta, holder_of, official, operator, with_server }
+import ./regatta { Regatta, holder_of, official, operator, sailor, with_server }
 
 with scenarios
 
@@ -81,6 +81,26 @@ test "the jury files 2,000 protests and publishes 2,000 rulings" {
 
     _ = fall.enter_race(1, "B A C")
     expect fall.rule(fall.file_as_jury().int_at("number"), "").status() == 200
+  })
+}
+
+test "dismissing other boats' protests doesn't stop the jury from ruling on mine" {
+  set_time_limit(5m)
+  with_server(() => {
+    spring = Regatta("Spring")
+    Regatta { path, organizer, .. } = spring
+    _ = spring.enter_race(1, "B A C")
+    for sail in 1..=10 {
+      _ = organizer.put("{path}/boats/{sail}", `{"name":"Tern"}`)
+      competitor = holder_of(organizer.post("{path}/tokens", sailor("Spring", "{sail}")))
+      for _ in 1..=200 {
+        protest = Regatta { ..spring, competitor }.protest(1, "A").int_at("number")
+        expect spring.rule(protest, "").status() == 200
+      }
+    }
+
+    expect spring.rule(spring.protest(1, "B").int_at("number"), decisions(1)).status() == 200
+    expect spring.totals().starts_with("A 1.0, C 2.0")
   })
 }
 
