@@ -104,6 +104,35 @@ test "dismissing other boats' protests doesn't stop the jury from ruling on mine
   })
 }
 
+type Flood = protests_by_jury | reopenings
+
+// Makes that kind of request until one is refused, and decides each hearing that's opened.
+fn Regatta.use_up(self, flood: Flood) {
+  for sent in 0..=20_000 {
+    reply = match flood {
+      :protests_by_jury => @file_as_jury()
+      :reopenings => if sent % 10 == 0 { @file_as_jury() } else { @reopen(sent / 10 + 1) }
+    }
+
+    if is_over_quota(reply) { return }
+    expect @rule(reply.int_at("number"), "").status() == 200
+  }
+
+  panic("there's no quota")
+}
+
+test "whichever quota others have used up, a hearing that's been opened can be decided" {
+  set_time_limit(5m)
+  flood = each(Flood.all)
+  with_server(() => {
+    spring = Regatta("Spring")
+    _ = spring.enter_race(1, "B A C")
+    spring.use_up(flood)
+    expect spring.rule(spring.protest(1, "B").int_at("number"), decisions(1)).status() == 200
+    expect spring.totals().starts_with("A 1.0, C 2.0")
+  })
+}
+
 fn decisions(count: Size) -> Text {
   List.filled(count, `{"type":"disqualification","boat":"B"}`).join(",")
 }
