@@ -60,8 +60,7 @@ fn is_in_use(state: State, series: Str, sail: Sail) -> Bool {
     or state.protests.count_by(it => it.against, (series, sail)) > 0
     or state.rulings.all()
       .under(series)
-      .values()
-      .any(ruling => ruling.findings.decisions.any(decision => decision.boat() == sail))
+      .any(row => row.value().findings.decisions.any(decision => decision.boat() == sail))
     or state.races.all()
       .under(series)
       .values()

@@ -64,7 +64,7 @@ test "a series has 5,000 tokens, and a full one can still be given a new organiz
   })
 }
 
-test "the jury files 2,000 protests and publishes 2,000 rulings" {
+test "the jury files 2,000 protests and reopens 2,000 hearings" {
   set_time_limit(5m)
   with_server(() => {
     (spring, fall) = (Regatta("Spring"), Regatta("Fall"))
@@ -73,14 +73,20 @@ test "the jury files 2,000 protests and publishes 2,000 rulings" {
     expect is_over_quota(spring.file_as_jury())
     expect spring.protest(1, "B").int_at("number") == 2_001
 
-    for protest in 1..=2_000 { expect spring.rule(protest, "").status() == 200 }
-    expect is_over_quota(spring.rule(2_001, `{"type":"disqualification","boat":"B"}`))
-    expect spring.totals() == "B 1.0, A 2.0, C 3.0"
-    expect spring.competitor.get("{spring.path}/protests/2001").text_at("status") == "open"
-    expect spring.jury.get("{spring.path}/protests/2001/draft").status() == 200
+    for protest in 1..=50 {
+      expect spring.rule(protest, "").status() == 200
+      for _ in 1..=40 {
+        expect spring.reopen(protest).status() == 200
+        expect spring.rule(protest, "").status() == 200
+      }
+    }
+
+    expect is_over_quota(spring.reopen(1))
+    expect spring.competitor.get("{spring.path}/protests/1").text_at("status") == "decided"
 
     _ = fall.enter_race(1, "B A C")
     expect fall.rule(fall.file_as_jury().int_at("number"), "").status() == 200
+    expect fall.reopen(1).status() == 200
   })
 }
 
@@ -111,7 +117,7 @@ fn Regatta.use_up(self, flood: Flood) {
   for sent in 0..=20_000 {
     reply = match flood {
       :protests_by_jury => @file_as_jury()
-      :reopenings => if sent % 10 == 0 { @file_as_jury() } else { @reopen(sent / 10 + 1) }
+      :reopenings => if sent % 40 == 0 { @file_as_jury() } else { @reopen(sent / 40 + 1) }
     }
 
     if is_over_quota(reply) { return }

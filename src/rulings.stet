@@ -12,7 +12,8 @@ import ./scoring/ranking { Standing }
 import ./standings
 import ./state { database, Decisions, Draft, Findings, Reopening, Ruling, State, Statement }
 
-const max_rulings = 2_000
+// Quotas apply to opening a hearing, so that one that's open can always end with a ruling.
+const max_reopenings = 2_000
 const max_hearings = 50  // for one protest, which is always sent with all of its rulings
 
 // Each read of the standings works through the decisions that are in force. This is two for every
@@ -143,7 +144,6 @@ fn publish(
     check_names(state, series, draft.findings)
     check_marks_can_count(state, series, number, draft.findings)
     check_room(state, series, number, draft.findings)
-    api.check_quota(state.rulings.count_under(series), max_rulings)
 
     ruling = Ruling { findings: draft.findings, published_at: tx.now }
     state.rulings.insert((series, number, state.hearing(series, number)), ruling)
@@ -171,6 +171,7 @@ fn reopen(
 
     hearing = state.hearing(series, number)
     api.check_quota(hearing, max_hearings)
+    api.check_quota(state.reopenings.count_under(series), max_reopenings)
     reopening = Reopening { reason: grounds.reason, reopened_at: tx.now }
     state.reopenings.insert((series, number, hearing + 1), reopening)
     http.json_of(200, protests.view(state, series, number))
