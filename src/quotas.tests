@@ -1,6 +1,6 @@
 // Each quota is reached by real requests. The numbers are those in NOTES.md, and not the program's
 // constants. Protests by a boat and hearings are tested beside their routes.
-import server/scenarios { Reply }
+import server/scenarios { Reply, wait }
 import ./regatta { Regatta, holder_of, official, operator, sailor, with_server }
 
 with scenarios
@@ -168,7 +168,7 @@ test "a series has 100,000 decisions in force, and a full one can still replace 
   })
 }
 
-test "a series has 10,000 editions, and then nothing that would change its standings is saved" {
+test "after 10,000 editions in a day, only the jury changes the standings until the next" {
   set_time_limit(5m)
   with_server(() => {
     (spring, fall) = (Regatta("Spring"), Regatta("Fall"))
@@ -179,14 +179,20 @@ test "a series has 10,000 editions, and then nothing that would change its stand
 
     expect is_over_quota(spring.enter_race(1, "C B A"))
     expect competitor.get("{path}/races/1").text_at("finishes.0.boat") == "B"
-    _ = spring.protest(1, "B")
-    expect is_over_quota(spring.rule(1, `{"type":"disqualification","boat":"B"}`))
-    expect competitor.get("{path}/protests/1").text_at("status") == "open"
     expect competitor.get("{path}/history/10000").json_at("standings")
       == competitor.get("{path}/standings").json_at("standings")
     expect competitor.get("{path}/history/10001").status() == 404
-
-    expect spring.rule(1, "").status() == 200
+    expect spring.enter_race(1, "B A C").status() == 200
     expect fall.enter_race(1, "A").status() == 201
+
+    _ = spring.protest(1, "B")
+    expect spring.rule(1, decisions(1)).status() == 200
+    expect competitor.get("{path}/history/10001").json_at("cause") == `{"protest":1}`
+
+    wait(23h)
+    expect is_over_quota(spring.enter_race(1, "C B A"))
+    wait(1h)
+    expect spring.enter_race(1, "C B A").status() == 200
+    expect spring.totals() == "C 1.0, A 2.0, B 4.0"
   })
 }
