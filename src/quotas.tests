@@ -110,7 +110,7 @@ test "dismissing other boats' protests doesn't stop the jury from ruling on mine
   })
 }
 
-type Flood = protests_by_jury | reopenings
+type Flood = protests_by_jury | reopenings | corrections
 
 // Makes that kind of request until one is refused, and decides each hearing that's opened.
 fn Regatta.use_up(self, flood: Flood) {
@@ -118,16 +118,17 @@ fn Regatta.use_up(self, flood: Flood) {
     reply = match flood {
       :protests_by_jury => @file_as_jury()
       :reopenings => if sent % 40 == 0 { @file_as_jury() } else { @reopen(sent / 40 + 1) }
+      :corrections => @enter_race(1, if sent % 2 == 0 { "A B C" } else { "B A C" })
     }
 
     if is_over_quota(reply) { return }
-    expect @rule(reply.int_at("number"), "").status() == 200
+    if flood is not :corrections { expect @rule(reply.int_at("number"), "").status() == 200 }
   }
 
   panic("there's no quota")
 }
 
-test "whichever quota others have used up, a hearing that's been opened can be decided" {
+test "whichever quota is used up, hearings can be decided, and races corrected within a day" {
   set_time_limit(5m)
   flood = each(Flood.all)
   with_server(() => {
@@ -136,6 +137,10 @@ test "whichever quota others have used up, a hearing that's been opened can be d
     spring.use_up(flood)
     expect spring.rule(spring.protest(1, "B").int_at("number"), decisions(1)).status() == 200
     expect spring.totals().starts_with("A 1.0, C 2.0")
+
+    wait(24h)
+    expect spring.enter_race(1, "C B A").status() == 200
+    expect spring.totals() == "C 1.0, A 2.0, B 4.0"
   })
 }
 
