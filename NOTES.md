@@ -59,7 +59,8 @@
   to 100 percent.
 - Races are numbered from 1 to 100, and a ruling has up to 500 decisions. A series may have 100,000
   decisions in force, so those of a ruling that has been replaced don't count.
-- A series may have 500 boats, 200 penalties, 5,000 tokens, 2,000 reopenings and 10,000 editions.
-  Each boat may file 200 protests and the jury 2,000, and a protest may have 50 hearings. A write that
-  would go past one of those gets 409 `quota`. So after 10,000 editions, nothing that would change
-  the standings can be saved.
+- A series may have 500 boats, 200 penalties, 5,000 tokens and 2,000 reopenings. Each boat may file
+  200 protests and the jury 2,000, and a protest may have 50 hearings. A write that would go past one
+  of those, or the limit on decisions, gets 409 `quota`.
+- So does a write that would change the standings when they've had 10,000 editions in the last 24
+  hours, unless it publishes a ruling.

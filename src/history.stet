@@ -10,7 +10,7 @@ import ./scoring/ranking { Standing }
 import ./standings
 import ./state { database, Cause, Edition, State }
 
-const max_editions = 10_000
+const max_editions_a_day = 10_000
 
 type PastStandings = store.Table<(Text, Int, Int), Standing, store.OnDisk>
 
@@ -39,9 +39,24 @@ pub inline fn record(edit state: State, series: Str, cause: Cause, now: Moment) 
   count = state.editions.count_under(series)
   if is_saved_as(state.past_standings, series, count, current) { return }
 
-  api.check_quota(count, max_editions)
+  // Hearings have quotas of their own, and nobody else's writes may hold up a ruling.
+  if cause is not :protest(_) { check_pace(state, series, now) }
   state.editions.insert((series, count + 1), Edition { cause, published_at: now })
   save_as(edit state.past_standings, series, count + 1, current)
+}
+
+// Editions are never removed, so a limit on their total would freeze the standings for good.
+fn check_pace(state: State, series: Str, now: Moment) {
+  next = state.editions.count_under(series) + 1
+  earlier = state.editions.get((series, next - max_editions_a_day)) else return
+
+  // An edition is dated in the future if the clock has been set back since.
+  if (now - earlier.published_at).abs() < 24h {
+    fail error.conflict(
+      "The standings may change at most {max_editions_a_day} times in a day.",
+      code: "quota",
+    )
+  }
 }
 
 fn is_saved_as(lines: PastStandings, series: Str, edition: Int, rows: [Standing]) -> Bool {

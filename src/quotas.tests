@@ -1,6 +1,6 @@
 // Each quota is reached by real requests. The numbers are those in NOTES.md, and not the program's
 // constants. Protests by a boat and hearings are tested beside their routes.
-import server/scenarios { Reply, wait }
+import server/scenarios { Reply, move_clock, wait }
 import ./regatta { Regatta, holder_of, official, operator, sailor, with_server }
 
 with scenarios
@@ -196,6 +196,12 @@ test "after 10,000 editions in a day, only the jury changes the standings until 
 
     wait(23h)
     expect is_over_quota(spring.enter_race(1, "C B A"))
+
+    // If the clock turns out to have been a month fast, nobody waits for that month to pass.
+    move_clock(-720h)
+    expect spring.enter_race(1, "B A").status() == 200
+    move_clock(720h)
+
     wait(1h)
     expect spring.enter_race(1, "C B A").status() == 200
     expect spring.totals() == "C 1.0, A 2.0, B 4.0"
