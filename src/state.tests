@@ -4,6 +4,7 @@ import ./scoring/decisions { Redress }
 import ./scoring/finishes { Finish }
 
 const start = Moment.epoch()
+const decided = 9  // This protest has a ruling, while protest 1 has been reopened.
 const dismissal = Findings { reasons: "No rule was broken", decisions: [] }
 
 fn member(role: Role, hash: Str) -> Member {
@@ -34,6 +35,8 @@ fn sample() -> State {
   state.drafts.put(("s", 1), Draft { revision: "r", findings: dismissal })
   state.rulings.put(("s", 1, 1), Ruling { findings: dismissal, published_at: start })
   state.reopenings.put(("s", 1, 2), Reopening { reason: "A video", reopened_at: start })
+  state.protests.put(("s", decided), protest_by("A", start))
+  state.rulings.put(("s", decided, 1), Ruling { findings: dismissal, published_at: start })
   state.editions.put(("s", 1), Edition { cause: :race(1), published_at: start })
   state.past_standings.put(("s", 1, 0), Standing { rank: 1, boat: "A", total: 0, scores: [] })
   state
@@ -61,7 +64,35 @@ test "each table is changed only by the role that it belongs to" {
   expect who_may(state => state.drafts.remove(("s", 1))) == ["s jury"]
 
   reopening = Reopening { reason: "A witness", reopened_at: start }
-  expect who_may(state => state.reopenings.put(("s", 1, 3), reopening)) == ["s jury"]
+  expect who_may(state => state.reopenings.put(("s", decided, 2), reopening)) == ["s jury"]
+}
+
+test "only a hearing that's decided is reopened, and under the next number" {
+  reopening = Reopening { reason: "A witness", reopened_at: start }
+  expect who_may(state => state.reopenings.put(("s", each(1, decided), 3), reopening)) == []
+}
+
+test "a correction doesn't move a race's deadline" {
+  corrected = Race { ..race(), finishes: [Finish { boat: "A", status: :dnf }] }
+  moved = Race { ..corrected, protest_deadline: start + each(1m, 2h) }
+  expect who_may(state => state.races.put(("s", 1), corrected)) == ["s committee"]
+  expect who_may(state => state.races.put(("s", 1), moved)) == []
+}
+
+fn operator_may(make_edit: fn(edit State)) -> Bool {
+  before = sample()
+  var after = copy before
+  make_edit(edit after)
+  var tx = saved_state.fake_tx("operator", start, role: operator_role)
+  saved_state.run_rules(before, after, edit tx)
+  tx.broken_rule is none
+}
+
+test "an operator appoints organizers, and does nothing else with tokens" {
+  role = each(Role.all)
+  expect operator_may(state => state.members.put(("s", "new"), member(role, "new")))
+    == (role is :organizer)
+  expect not operator_may(state => state.members.remove(("s", "s jury")))
 }
 
 test "a token keeps its role, and only a competitor's has a boat" {
@@ -96,6 +127,7 @@ test "only what the jury drafted is published" {
   expect who_may(state => state.rulings.put(("s", 1, 2), drafted)) == ["s jury"]
   expect who_may(state => state.rulings.put(("s", 1, 2), other)) == []
   expect who_may(state => state.rulings.put(("s", 1, 3), drafted)) == []
+  expect who_may(state => state.rulings.put(("s", 1, 2), drafted), now: start + 1m) == []
 }
 
 fn who_may_also_discard(make_edit: fn(edit State)) -> List<Text> {
@@ -109,7 +141,7 @@ test "a change to a draft saves nothing that others can read, unless it publishe
   reopening = Reopening { reason: "A witness", reopened_at: start }
   edition = Edition { cause: :protest(1), published_at: start }
   line = Standing { rank: 1, boat: "A", total: 0, scores: [] }
-  expect who_may_also_discard(state => state.reopenings.put(("s", 1, 3), reopening)) == []
+  expect who_may_also_discard(state => state.reopenings.put(("s", decided, 2), reopening)) == []
   expect who_may_also_discard(state => state.protests.put(("s", 2), protest_by(none, start))) == []
   expect who_may_also_discard(state => state.editions.put(("s", 2), edition)) == []
   expect who_may_also_discard(state => state.past_standings.put(("s", 2, 0), line)) == []
@@ -121,6 +153,8 @@ test "a change to a draft saves nothing that others can read, unless it publishe
 
 test "nobody rewrites the record" {
   later = start + 1m
+  expect who_may(state => state.series.remove("s")) == []
+  expect who_may(state => state.races.remove(("s", 1))) == []
   expect who_may(state => state.penalties.remove(("s", "SCP"))) == []
   expect who_may(state => state.protests.remove(("s", 1))) == []
   expect who_may(state => state.protests.put(("s", 1), protest_by(none, start))) == []

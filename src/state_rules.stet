@@ -28,22 +28,23 @@ pub State is saved_state.Stored {
 
     is_operator = tx.role >= operator_role
 
-    series_by_organizer = series.all_changes(before.series, (id, was, _) => {
+    series_by_organizer = series.all_changes(before.series, (id, was, now) => {
+      if now is none { return false }
       if was is none { is_operator } else { access.allows(before, tx.user_id, id, :organize) }
     })
 
     kept_series_by_organizer = tx.keeps_rule(
-      "an operator creates a series, and only an organizer changes it",
+      "an operator creates a series, only an organizer changes it, and nobody removes it",
       series_by_organizer,
     )
     proved require kept_series_by_organizer
 
-    tokens_by_organizer = members.all_changes(before.members, ((id, _), _, _) => {
-      is_operator or access.allows(before, tx.user_id, id, :organize)
+    tokens_by_organizer = members.all_changes(before.members, ((id, _), _, now) => {
+      is_operator and now?.role == :organizer or access.allows(before, tx.user_id, id, :organize)
     })
 
     kept_tokens_by_organizer = tx.keeps_rule(
-      "only an organizer or an operator issues and revokes tokens",
+      "only an organizer issues and revokes tokens, though an operator may appoint one",
       tokens_by_organizer,
     )
     proved require kept_tokens_by_organizer
@@ -74,6 +75,18 @@ pub State is saved_state.Stored {
     kept_races_by_committee =
       tx.keeps_rule("only the race committee enters finishes", races_by_committee)
     proved require kept_races_by_committee
+
+    races_stay = races.all_changes(before.races, (_, was, now) => {
+      earlier = was else return true
+      now is some(race)
+        and (earlier.is_abandoned or race.protest_deadline == earlier.protest_deadline)
+    })
+
+    kept_races_stay = tx.keeps_rule(
+      "a race is never removed, and keeps its deadline unless it was abandoned",
+      races_stay,
+    )
+    proved require kept_races_stay
 
     filed_fairly = protests.all_changes(before.protests, ((id, _), was, now) => {
       if was is not none { return false }
@@ -134,6 +147,7 @@ pub State is saved_state.Stored {
         and now is some(ruling)
         and before.drafts.get((id, protest)) is some(draft)
         and ruling.findings == draft.findings
+        and ruling.published_at == tx.now
     })
 
     kept_published_by_jury = tx.keeps_rule(
@@ -142,12 +156,18 @@ pub State is saved_state.Stored {
     )
     proved require kept_published_by_jury
 
-    reopened_by_jury = reopenings.all_changes(before.reopenings, ((id, _, _), was, _) => {
-      was is none and access.allows(before, tx.user_id, id, :judge)
-    })
+    reopened_by_jury = reopenings.all_changes(
+      before.reopenings,
+      ((id, protest, hearing), was, _) => {
+        was is none
+          and hearing == before.reopenings.count_under((id, protest)) + 2
+          and before.rulings.has((id, protest, hearing - 1))
+          and access.allows(before, tx.user_id, id, :judge)
+      },
+    )
 
     kept_reopened_by_jury = tx.keeps_rule(
-      "only the jury reopens a hearing, and that stays on the record",
+      "only the jury reopens a hearing, only a decided one, and that stays on the record",
       reopened_by_jury,
     )
     proved require kept_reopened_by_jury
