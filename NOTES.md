@@ -17,6 +17,9 @@
   penalty can be published for an abandoned race. The alternative is that it lapses with its race.
 - **May organizers and race committees see a draft?** The spec only names competitors. Here nobody
   but the jury may. An organizer issues the jury's tokens, though, and so has to be trusted.
+- **How much history may a series keep?** The spec leaves that to the builder. Here it keeps all of
+  it, and only the pace is limited, so an official can add some gigabytes a day to the largest series.
+  A limit on the total would have to drop old editions, or else stop all corrections.
 
 ## Rules that must always hold
 

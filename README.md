@@ -69,6 +69,7 @@ with no decisions dismisses the protest.
 
 Series, tokens, protests and history are listed in pages: pass `limit`, and the reply's `next` as
 `from`. An error is `{error, message}`. A write may be retried under an `Idempotency-Key` header.
+The repeat gets the first reply, or 409 `already_done` if that had a token or was too large to keep.
 
 ## Scoring
 
@@ -109,10 +110,14 @@ return, so they don't rule out a panic or a timeout.
 **Stored data,** for every route, including any that's added later
 
 - No route lets the wrong role change a series' settings, tokens, boats, penalties, finishes or
-  drafts, or reopen a hearing. A token is never edited, and only a competitor's is for a boat.
-- A protest is saved in its filer's name, and a competitor's only up to the race's deadline.
-- A ruling is saved only by the jury, only in an open hearing, and says what its draft said.
+  drafts, or reopen a hearing. A token is never edited, and only a competitor's is for a boat. An
+  operator can only issue an organizer's.
+- A protest is saved in its filer's name, and a competitor's only up to the race's deadline. That
+  never moves unless the race has been abandoned.
+- A ruling is saved only by the jury, only in an open hearing, and says what its draft said. It
+  isn't backdated, and only a hearing that's decided is reopened.
 - No protest, ruling or edition is ever changed or removed, and no line is added to an old edition.
+  No series or race is removed.
 - A change to a series' settings, boats, penalties, races or rulings ends with a latest edition that
   equals its standings. This one is only proved, while the other four are also checked on every
   write.
@@ -125,8 +130,9 @@ return, so they don't rule out a panic or a timeout.
   for each race.
 - Each score has the points that are described above, for places, dead heats, disqualifications,
   penalties, redress and rounding. Before penalties and redress, a better place always scores less.
-- A race that's marked nondiscardable is never discarded. Of the others, a boat discards its worst,
-  and as many as are allowed. At least one race counts, and the total is the sum of those that do.
+- A scored race that's marked nondiscardable is never discarded. Of the others, a boat discards its
+  worst, and as many as are allowed. At least one race counts, and the total is the sum of those
+  that do.
 - The ranks follow the totals and tie-breaks above, the rows are in their order, and a boat with a
   lower total is always ranked higher.
 
@@ -140,8 +146,12 @@ return, so they don't rule out a panic or a timeout.
   is discarded, when a boat may be removed, reading an edition back, and that one is added only when
   the standings change. Most of these are compared with a plain model, over generated corrections,
   rulings, late entries, removals and discard steps.
+- That a race with a nondiscardable penalty is always scored, and can't be abandoned.
+- The `status` and the `verdict` that are shown beside a score's points, apart from its mark.
 - That valid requests are accepted, and that a sheet with a repeated boat, an unknown one or a gap
   in its places is refused.
 - Setting the deadline, each quota, who may read anything other than a draft, simultaneous requests,
   and that what's acknowledged survives a crash or a failing disk.
-- A series of 500 boats and 100 races, on the built server.
+- That others' protests, reopenings and corrections can't use up the jury's room to rule.
+- A series of 500 boats, 100 races and 100,000 decisions, with 16 readers at once, on the built
+  server with a gigabyte of memory.

@@ -20,7 +20,8 @@ import ./standings
 import ./state { database, operator_role, State }
 import ./tokens
 
-// No other route reads a draft, so nothing that one sends, refuses or saves can depend on it.
+// No other route calls the function that reads a draft. This doesn't stop code in the state module
+// from reading the table itself, so keep that to jury_room.stet and the rules.
 claim never uses State.draft except [
   rulings.show_draft,
   rulings.preview,

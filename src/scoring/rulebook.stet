@@ -1,5 +1,5 @@
 // README.md's rules for a boat's points, in tenths, for claims to use. They go straight from the
-// finishes and the decisions, and call none of the code that they describe.
+// finishes and the decisions, and share only `Decision.boat` with the code that they describe.
 part of scorebook
 
 spec fn Scorebook.tenths_without_place(self) -> Int { 10 * (@boats.size + 1) }
