@@ -18,7 +18,8 @@ pub fn add_routes(edit router: http.Router<Text>) {
 // Refuses a request that names a boat which isn't in the series.
 pub fn check_entered(state: State, series: Str, sail: Sail) {
   if not state.boats.has((series, sail)) {
-    fail error.conflict("A boat that's named isn't entered in this series.", code: "unknown_boat")
+    refusal = error.conflict(code: "unknown_boat")
+    fail api.about_boat(refusal, `Boat {boat} isn't entered in this series.`, sail)
   }
 }
 

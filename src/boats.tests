@@ -1,5 +1,5 @@
 import server/scenarios
-import ./regatta { Regatta, with_server }
+import ./regatta { Regatta, sailor, with_server }
 
 test "a boat is entered under one spelling, and can be renamed" with scenarios {
   with_server(() => {
@@ -47,5 +47,26 @@ test "only its own series' organizer removes a boat" with scenarios {
     expect fall.organizer.delete(boat).status() == 404
     expect fall.organizer.delete("{fall.path}/boats/C").status() == 204
     expect spring.competitor.get("{spring.path}/boats").int_at("items.size") == 3
+  })
+}
+
+test "a boat that isn't entered is named in the refusal, but not in the log" with scenarios {
+  with_server(() => {
+    spring = Regatta("Spring")
+    _ = spring.enter_race(1, "A B")
+    _ = spring.protest(1, "B")
+    since = scenarios.checkpoint()
+    for refusal in [
+      spring.enter_race(2, "A GBR-42 B"),
+      spring.protest(1, "GBR-42"),
+      spring.draft(1, `{"type":"redress","boat":"GBR-42"}`),
+      spring.organizer.post("{spring.path}/tokens", sailor("Spring", "GBR-42")),
+    ] {
+      expect refusal.status() == 409
+      expect refusal.body
+        == `{"error":"unknown_boat","message":"Boat GBR-42 isn't entered in this series."}`
+    }
+
+    expect not since.was_logged("GBR-42")
   })
 }

@@ -8,6 +8,7 @@ import server/config
 import server/http
 import server/saved_state
 import server/saved_state_disk
+import ./api
 import ./boats
 import ./history
 import ./penalties
@@ -69,7 +70,7 @@ fn main() {
         port,
         http_config,
         request => sign_in(operators, request),
-        http.coded_errors,
+        api.error_response,
         add_routes,
         store: database.upkeep(),
       )
