@@ -1,4 +1,4 @@
-// The routes for the boats that are entered in a series.
+// The routes for the boats that are entered in a series, and their ratings.
 import error
 import json { Json }
 import server/http { Request, Response, SignedIn }
@@ -6,13 +6,15 @@ import server/verbs { Verbs }
 import ./access
 import ./api
 import ./history
-import ./scoring/terms { Sail, max_boats }
+import ./scoring/ratings { Rating, RatingFrom, Ratings, with_rating }
+import ./scoring/terms { RaceNumber, Sail, max_boats }
 import ./state { database, Boat, Name, State }
 
 pub fn add_routes(edit router: http.Router<Text>) {
   router.write("PUT /series/:series/boats/:sail", enter)
   router.read("GET /series/:series/boats", list)
   router.write("DELETE /series/:series/boats/:sail", remove)
+  router.write("PUT /series/:series/boats/:sail/ratings/:race", rate)
 }
 
 // Refuses a request that names a boat which isn't in the series.
@@ -24,7 +26,8 @@ pub fn check_entered(state: State, series: Str, sail: Sail) {
 }
 
 data NewBoat is Json { name: Name }
-pub data Entry is Json { sail: Sail, name: Name }
+data Named is Json { sail: Sail, name: Name }
+pub data Entry is Json { sail: Sail, name: Name, ratings: Ratings }
 pub data Entries is Json { items: List<Entry> }
 
 fn enter(
@@ -36,12 +39,33 @@ fn enter(
 ) -> Response {
   database.write(request, caller, (state, tx) => {
     access.permit(state, tx.user_id, series, :organize)
-    is_new = not state.boats.has((series, sail))
+    earlier = state.boats.get((series, sail))
+    is_new = earlier is none
     if is_new { api.check_quota(state.boats.count_under(series), max_boats) }
 
-    state.boats.put((series, sail), Boat { name: new.name })
+    state.boats.put((series, sail), Boat { name: new.name, ratings: earlier?.ratings else [] })
     history.record(edit state, series, :boat(sail), tx.now)
-    http.json_of(if is_new { 201 } else { 200 }, Entry { sail, name: new.name })
+    http.json_of(if is_new { 201 } else { 200 }, Named { sail, name: new.name })
+  })
+}
+
+fn rate(
+  caller: SignedIn<Text>,
+  request: Request,
+  series: Str,
+  sail: Sail,
+  race: RaceNumber,
+  rating: Rating,
+) -> Response {
+  database.write(request, caller, (state, tx) => {
+    access.permit(state, tx.user_id, series, :organize)
+    boat = error.found(state.boats.get((series, sail)))
+    is_new = not boat.ratings.any(from => from.race == race)
+
+    new = RatingFrom { race, rating }
+    state.boats.put((series, sail), Boat { ..boat, ratings: with_rating(boat.ratings, new) })
+    history.record(edit state, series, :boat(sail), tx.now)
+    http.json_of(if is_new { 201 } else { 200 }, new)
   })
 }
 
@@ -52,7 +76,9 @@ fn list(caller: SignedIn<Text>, request: Request, series: Str) -> Entries {
 pub fn list_reply(state: State, user: Str, series: Str) -> Entries {
   access.permit(state, user, series, :view)
   boats = state.boats.all().under(series).to_list()
-  Entries { items: boats.map((((_, sail), boat)) => Entry { sail, name: boat.name }) }
+  Entries {
+    items: boats.map((((_, sail), boat)) => Entry { sail, name: boat.name, ratings: boat.ratings }),
+  }
 }
 
 fn is_in_use(state: State, series: Str, sail: Sail) -> Bool {

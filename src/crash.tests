@@ -39,6 +39,7 @@ test "each kind of write outlasts a power failure that comes just after its repl
     )
     spring.outlasts_power_loss(() => spring.enter_race(1, "B A C"))
     spring.outlasts_power_loss(() => organizer.put("{path}/boats/D", `{"name":"Dunlin"}`))
+    spring.outlasts_power_loss(() => spring.rate("D", 1, `{"factor":1.012}`))
     spring.outlasts_power_loss(() => organizer.delete("{path}/boats/D"))
     spring.outlasts_power_loss(() => spring.protest(1, "B"))
     spring.outlasts_power_loss(() => spring.draft(1, ""))

@@ -53,6 +53,7 @@ fn set_up_series(name: Str) -> Customer {
   _ = jury.put("{path}/protests/1/draft", findings(name))
   _ = jury.get("{path}/protests/1/draft")
   _ = jury.get("{path}/protests/1/preview")
+  _ = series.rate("A", 1, `{"yardstick":1100}`)
   _ = organizer.put("{path}/boats/D", `{"name":"A mistake"}`)
   _ = organizer.delete("{path}/boats/D")
   spare = organizer.post("{path}/tokens", official("{name} spare", "organizer"))

@@ -52,14 +52,21 @@ fn Regatta.deliberate(self) -> scenarios.Reply {
 test "nobody but the jury can tell that drafts were replaced, previewed, refused or discarded"
     with scenarios {
   set_time_limit(5m)
-  two_worlds.run(with_server, worlds => {
+
+  // The organizer's generated ratings, with the reads that follow them, are more than one run of
+  // this scene can hold. So it sends its own, and rulings.tests has the generated ones.
+  sent_by_hand = ["PUT /series/:series/boats/:sail/ratings/:race"]
+  two_worlds.run(with_server, except: sent_by_hand, worlds => {
     spring = with_hearings()
     Regatta { path, organizer, committee, jury, competitor } = spring
-    _ = worlds.secretly(
-      owner: jury,
-      outsiders: [competitor, committee, organizer, operator(), anonymous()],
-      () => spring.deliberate(),
-    )
+    outsiders = [competitor, committee, organizer, operator(), anonymous()]
+    _ = worlds.secretly(owner: jury, outsiders, () => spring.deliberate())
+
+    for outsider in outsiders {
+      for sail in ["A", "B", "C", "D", "Z"] {
+        _ = outsider.put("{path}/boats/{sail}/ratings/1", `{"yardstick":1100}`)
+      }
+    }
 
     // Each of these saves something that everyone sees, which could carry a draft out with it.
     expect spring.rule(published_later, `{"type":"redress","boat":"A"}`).status() == 200

@@ -45,6 +45,10 @@ pub fn Regatta.new(name: Str) -> Regatta {
   }
 }
 
+pub fn Regatta.rate(self, sail: Str, race: Int, rating: Str) -> Reply {
+  @organizer.put("{@path}/boats/{sail}/ratings/{race}", rating)
+}
+
 // `order` is the boats as they finished, such as "B A C".
 pub fn Regatta.enter_race(self, number: Int, order: Str) -> Reply {
   var finishes = List<Text>()

@@ -10,6 +10,7 @@ import ./history
 import ./scoring/decisions { Decision, PenaltyValue }
 import ./scoring/finishes { Finishes }
 import ./scoring/ranking { Standing }
+import ./scoring/ratings { Ratings }
 import ./scoring/scorebook { Discards }
 import ./scoring/terms { PenaltyCode, RaceNumber, Sail, max_boats }
 
@@ -21,7 +22,7 @@ pub type Statement = Text where 1 <= it.char_count() <= 4_000
 pub type ProtestMinutes = Int where 1 <= it <= 525_600  // a year
 
 pub data Series { name: Name, discards: Discards = [], protest_minutes: ProtestMinutes = 90 }
-pub data Boat { name: Name }
+pub data Boat { name: Name, ratings: Ratings = [] }
 pub data Race { finishes: Finishes, protest_deadline: Moment, is_abandoned: Bool = false }
 
 // `by` is none if the jury filed it.

@@ -65,7 +65,8 @@ pub State is saved_state.Stored {
       access.allows(before, tx.user_id, id, :organize)
     })
 
-    kept_boats_by_organizer = tx.keeps_rule("only an organizer enters boats", boats_by_organizer)
+    kept_boats_by_organizer =
+      tx.keeps_rule("only an organizer enters and rates boats", boats_by_organizer)
     proved require kept_boats_by_organizer
 
     races_by_committee = races.all_changes(before.races, ((id, _), _, _) => {
