@@ -10,6 +10,14 @@ pub type Yardstick = Int where 100 <= it <= 9_999
 pub type Rating = factor(Factor) | yardstick(Yardstick)
 pub Rating is Json
 
+// The exact factor, as a numerator and a denominator.
+pub fn Rating.fraction(self) -> (Int, Int) {
+  match self {
+    :factor(factor) => (factor.units, 1_000)
+    :yardstick(yardstick) => (1_000, yardstick)
+  }
+}
+
 // It applies from this race until the boat's next rating.
 pub data RatingFrom { race: RaceNumber, rating: Rating }
 pub RatingFrom is Json
