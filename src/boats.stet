@@ -6,7 +6,7 @@ import server/verbs { Verbs }
 import ./access
 import ./api
 import ./history
-import ./scoring/ratings { Rating, RatingFrom, Ratings, with_rating }
+import ./scoring/ratings { Rating, RatingFrom, Ratings, rating_in, with_rating }
 import ./scoring/terms { RaceNumber, Sail, max_boats }
 import ./state { database, Boat, Name, State }
 
@@ -23,6 +23,16 @@ pub fn check_entered(state: State, series: Str, sail: Sail) {
     refusal = error.conflict(code: "unknown_boat")
     fail api.about_boat(refusal, `Boat {boat} isn't entered in this series.`, sail)
   }
+}
+
+// Refuses a time that couldn't be corrected.
+pub fn check_rated(state: State, series: Str, sail: Sail, race: RaceNumber) {
+  if state.boats.get((series, sail)) is some(boat) and rating_in(boat.ratings, race) is not none {
+    return
+  }
+
+  refusal = error.conflict(code: "no_rating")
+  fail api.about_boat(refusal, `Boat {boat} has no rating for this race.`, sail)
 }
 
 data NewBoat is Json { name: Name }

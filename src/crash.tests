@@ -1,6 +1,6 @@
 // history.tests has faults in the middle of a write. This has one just after each kind of write.
 import server/scenarios { Reply, power_loss, start }
-import ./regatta { Regatta, official, operator, with_server }
+import ./regatta { Regatta, official, operator, timed, with_server }
 
 // All that can be read of the series.
 fn Regatta.contents(self) -> List<Text> {
@@ -41,6 +41,8 @@ test "each kind of write outlasts a power failure that comes just after its repl
     spring.outlasts_power_loss(() => organizer.put("{path}/boats/D", `{"name":"Dunlin"}`))
     spring.outlasts_power_loss(() => spring.rate("D", 1, `{"factor":1.012}`))
     spring.outlasts_power_loss(() => organizer.delete("{path}/boats/D"))
+    _ = spring.rate("A", 1, `{"yardstick":1100}`)
+    spring.outlasts_power_loss(() => spring.time_race(2, "14:00:00", [timed("A", "15:00:00", 3)]))
     spring.outlasts_power_loss(() => spring.protest(1, "B"))
     spring.outlasts_power_loss(() => spring.draft(1, ""))
     spring.outlasts_power_loss(() => jury.delete("{path}/protests/1/draft"))

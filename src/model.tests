@@ -4,7 +4,7 @@ import json
 import server/scenarios
 import ./regatta { Regatta, with_server }
 import ./scoring/decisions { Decision }
-import ./scoring/finishes { Finishes }
+import ./scoring/finishes as sheets
 import ./scoring/scorebook { DiscardStep, Scorebook }
 import ./scoring/terms { Points, Sail }
 
@@ -385,7 +385,7 @@ test "a scorebook agrees with the model" (
     if race == abandoned { continue }
     sheet = model.fleet_sheet(sailings)
     model.races[race] = sheet
-    book.races.push((race + 1, json.parse(sheet_json(sheet)).at("finishes").decode<Finishes>()))
+    book.races.push((race + 1, json.decode<sheets.Sheet>(sheet_json(sheet))))
   }
 
   for slot, generated in rulings {

@@ -6,8 +6,11 @@ import server/verbs { Verbs }
 import ./access
 import ./boats
 import ./history
-import ./scoring/finishes { Finishes, has_places_in_order, has_repeated_boat }
+import ./scoring/finishes {
+  Finishes, Sheet, has_all_laps_or_none, has_places_in_order, has_repeated_boat,
+}
 import ./scoring/terms { RaceNumber }
+import ./scoring/times { Time }
 import ./standings
 import ./state { database, Race, Series, State }
 
@@ -22,6 +25,7 @@ pub data RaceView is Json {
   number: Int,
   abandoned: Bool,
   protest_deadline: Moment,
+  start: Time?,
   finishes: Finishes,
 }
 
@@ -32,6 +36,7 @@ fn view(number: RaceNumber, race: Race) -> RaceView {
     number,
     abandoned: race.is_abandoned,
     protest_deadline: race.protest_deadline,
+    start: race.start,
     finishes: race.finishes,
   }
 }
@@ -42,16 +47,12 @@ fn deadline(series: Series, earlier: Race?, now: Moment) -> Moment {
   now + 1m * series.protest_minutes
 }
 
-data Sheet is Json { finishes: Finishes }
-
-// A correction sends the whole sheet again.
-fn enter(
-  caller: SignedIn<Text>,
-  request: Request,
-  series: Str,
-  number: RaceNumber,
-  sheet: Sheet,
-) -> Response {
+fn check_sheet(sheet: Sheet) {
+  error.check(
+    sheet.is_of_one_kind(),
+    "A sheet has either places, or a start and times.",
+    code: "mixed_sheet",
+  )
   error.check(
     not has_repeated_boat(sheet.finishes),
     "A boat is listed twice.",
@@ -62,14 +63,38 @@ fn enter(
     "Places have to run 1, 2, 3, or with a dead heat 1, 1, 3.",
     code: "bad_places",
   )
+  error.check(
+    sheet.has_times_in_range(),
+    "A boat has to finish from 1 second to 30 days after its start.",
+    code: "bad_times",
+  )
+  error.check(
+    has_all_laps_or_none(sheet.finishes),
+    "Give laps for every boat that has a time, or for none.",
+    code: "bad_laps",
+  )
+}
+
+// A correction sends the whole sheet again.
+fn enter(
+  caller: SignedIn<Text>,
+  request: Request,
+  series: Str,
+  number: RaceNumber,
+  sheet: Sheet,
+) -> Response {
+  check_sheet(sheet)
 
   database.write(request, caller, (state, tx) => {
     access.permit(state, tx.user_id, series, :enter_finishes)
     for finish in sheet.finishes { boats.check_entered(state, series, finish.boat) }
+    for finish in sheet.finishes {
+      if finish.time is not none { boats.check_rated(state, series, finish.boat, number) }
+    }
 
     earlier = state.races.get((series, number))
     protest_deadline = deadline(state.series_of(series), earlier, tx.now)
-    race = Race { finishes: sheet.finishes, protest_deadline }
+    race = Race { start: sheet.start, finishes: sheet.finishes, protest_deadline }
     state.races.put((series, number), race)
     history.record(edit state, series, :race(number), tx.now)
     http.json_of(if earlier is none { 201 } else { 200 }, view(number, race))

@@ -1,5 +1,5 @@
 import server/scenarios
-import ./regatta { Regatta, with_server }
+import ./regatta { Regatta, timed, with_server }
 
 test "a race is entered, corrected, abandoned and restored" with scenarios {
   with_server(() => {
@@ -33,5 +33,70 @@ test "a sheet that makes no sense is refused" with scenarios {
     expect spring.enter_race(1, "A Z").text_at("error") == "unknown_boat"
     expect spring.enter_race(each(0, 101), "A").status() == 404
     expect spring.committee.get("{spring.path}/races").int_at("items.size") == 0
+  })
+}
+
+fn with_rated_boats() -> Regatta {
+  spring = Regatta("Spring")
+  for sail in ["A", "B"] { _ = spring.rate(sail, 1, `{"factor":1}`) }
+  spring
+}
+
+test "a timed sheet reads back as it was entered, and a correction may change its kind"
+    with scenarios {
+  with_server(() => {
+    spring = with_rated_boats()
+    race = "{spring.path}/races/1"
+    times = `"time":"2027-05-01T14:50:00+01:00","start":"2027-05-01T13:00:00.000Z","laps":2}`
+    finishes: List<Text> = [`{"boat":"B",` + times, `{"boat":"C","status":"dnf"}`]
+    _ = spring.enter_race(1, "A B C")
+    expect spring.time_race(1, "14:00:00", finishes).status() == 200
+    expect spring.totals() == "B 1.0, A 4.0, C 4.0"
+
+    _ = spring.committee.post("{race}/abandon", "")
+    sheet = spring.competitor.get(race)
+    expect sheet.text_at("start") == "2027-05-01T14:00:00Z"
+    expect sheet.json_at("finishes.0") == `{"boat":"B","status":"finished",` + times
+    expect sheet.json_at("finishes.1") == finishes[1]
+
+    expect not spring.enter_race(1, "A B C").body.contains("start")
+    expect spring.totals() == "A 1.0, B 2.0, C 3.0"
+  })
+}
+
+test "a timed sheet that makes no sense is refused" with scenarios {
+  with_server(() => {
+    spring = with_rated_boats()
+    for finishes in [
+      timed("A", "14:00:00"),
+      timed("A", "13:59:59"),
+      timed("A", "15:00:00.5"),
+      timed("A", "15:00:00", laps: 0),
+      timed("A", "15:00:00", laps: 100),
+      "{timed("A", "15:00:00", laps: 2)},{timed("B", "15:00:00")}",
+      "{timed("A", "15:00:00")},{timed("A", "15:00:01")}",
+      timed("A", "15:00:00") + `,{"boat":"B","place":1}`,
+      `{"boat":"A","place":1}`,
+      `{"boat":"A","time":"2027-05-31T14:00:01Z"}`,
+      `{"boat":"A","time":"2027-05-01T15:00:00Z","start":"2027-05-01T16:00:00+01:00"}`,
+      `{"boat":"A","time":"9999-12-31T23:59:59Z","start":"0000-01-01T00:00:00Z"}`,
+      `{"boat":"A","time":"2027-05-01T15:00:00Z","place":1}`,
+      `{"boat":"A","time":"2027-05-01T15:00:00Z","status":"ret"}`,
+      `{"boat":"A","status":"dnf","laps":1}`,
+      `{"boat":"A","status":"dnf","start":"2027-05-01T14:05:00Z"}`,
+    ] {
+      expect spring.time_race(1, "14:00:00", [finishes]).status() == 400
+    }
+
+    no_start = "\{\"finishes\":[{timed("A", "15:00:00")}]}"
+    expect spring.committee.put("{spring.path}/races/1", no_start).status() == 400
+    expect spring.time_race(1, "14:00:00.5", [timed("A", "15:00:00")]).status() == 400
+    expect spring.time_race(1, "14:00:00", [timed("Z", "15:00:00")]).text_at("error")
+      == "unknown_boat"
+    expect spring.committee.get("{spring.path}/races").int_at("items.size") == 0
+
+    longest = `{"boat":"A","time":"2027-05-31T14:00:00Z","laps":1}`
+    expect spring.time_race(1, "14:00:00", [timed("B", "14:00:01", 99), longest]).status() == 201
+    expect spring.totals() == "B 1.0, A 2.0, C 4.0"
   })
 }

@@ -59,6 +59,20 @@ pub fn Regatta.enter_race(self, number: Int, order: Str) -> Reply {
   @committee.put("{@path}/races/{number}", "\{\"finishes\":[{finishes.join(",")}]}")
 }
 
+// `start` is a time of day, and each finish is JSON.
+pub fn Regatta.time_race(self, number: Int, start: Str, finishes: [Text]) -> Reply {
+  sheet = "\{\"start\":\"{on_race_day(start)}\",\"finishes\":[{finishes.join(",")}]}"
+  @committee.put("{@path}/races/{number}", sheet)
+}
+
+// A finish for `time_race`, at a time of day such as "15:00:00".
+pub fn timed(boat: Str, time: Str, laps: Int? = none) -> Text {
+  finish = json.object().put("boat", boat).put("time", on_race_day(time))
+  if laps is some(count) { finish.put("laps", count).finish() } else { finish.finish() }
+}
+
+fn on_race_day(time: Str) -> Text { "2027-05-01T{time}Z" }
+
 pub fn Regatta.protest(self, race: Int, against: Str) -> Reply {
   body = json.object().put("race", race).put("against", against).put("description", "Rule 10")
   @competitor.post("{@path}/protests", body.finish())

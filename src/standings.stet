@@ -7,7 +7,8 @@ import ./scoring/ranking { Standing }
 import ./scoring/scorebook { Scorebook }
 import ./state { database, Decisions, State }
 import ./scoring/terms { PenaltyCode, RaceNumber, Sail }
-import ./scoring/finishes { Finishes }
+import ./scoring/finishes { Sheet }
+import ./scoring/ratings { Ratings }
 import ./scoring/decisions { Decision, PenaltyValue }
 
 pub fn add_routes(edit router: http.Router<Text>) {
@@ -70,12 +71,13 @@ pub fn must_count(state: State, series: Str, race: RaceNumber) -> Bool {
   decisions.any(((of, decision)) => of == race and decision.must_count())
 }
 
-// The standings from the stored finishes, under these decisions for each protest.
+// The standings from the stored finishes and ratings, under these decisions for each protest.
 pub fn under(state: State, series: Str, by_protest: Map<Int, Decisions>) -> List<Standing> {
   Scorebook {
     boats: boats_of(state, series),
     races: scored_races(state, series),
     discards: state.series_of(series).discards,
+    ratings: ratings_of(state, series),
     penalties: penalties_of(state, series),
     decisions: by_race(state, series, by_protest),
   }.standings()
@@ -91,11 +93,12 @@ fn boats_of(state: State, series: Str) -> List<Sail> {
   state.boats.all().under(series).keys().map(key => key.1)
 }
 
-fn scored_races(state: State, series: Str) -> List<(RaceNumber, Finishes)> {
-  claim every (number, finishes) in result {
+fn scored_races(state: State, series: Str) -> List<(RaceNumber, Sheet)> {
+  claim every (number, sheet) in result {
     state.races.row((series, number)) is some(race)
       and not race.is_abandoned
-      and race.finishes == finishes
+      and race.start == sheet.start
+      and race.finishes == sheet.finishes
   }
 
   claim every number: RaceNumber {
@@ -112,8 +115,18 @@ fn scored_races(state: State, series: Str) -> List<(RaceNumber, Finishes)> {
   }
 
   rows.filter_map((((_, number), race)) => {
-    if race.is_abandoned { none } else { (number, race.finishes) }
+    if race.is_abandoned {
+      none
+    } else {
+      (number, Sheet { start: race.start, finishes: race.finishes })
+    }
   })
+}
+
+fn ratings_of(state: State, series: Str) -> Map<Sail, Ratings> {
+  claim every sail: Sail { result.get(sail) == state.boats.row((series, sail))?.ratings }
+
+  Map.of(state.boats.all().under(series).to_list(), (((_, sail), boat)) => (sail, boat.ratings))
 }
 
 fn penalties_of(state: State, series: Str) -> Map<PenaltyCode, PenaltyValue> {

@@ -13,6 +13,7 @@ import ./scoring/ranking { Standing }
 import ./scoring/ratings { Ratings }
 import ./scoring/scorebook { Discards }
 import ./scoring/terms { PenaltyCode, RaceNumber, Sail, max_boats }
+import ./scoring/times { Time }
 
 // The role of whoever runs the server, in the library's sense. Everyone else has 0.
 pub const operator_role = 1
@@ -23,7 +24,14 @@ pub type ProtestMinutes = Int where 1 <= it <= 525_600  // a year
 
 pub data Series { name: Name, discards: Discards = [], protest_minutes: ProtestMinutes = 90 }
 pub data Boat { name: Name, ratings: Ratings = [] }
-pub data Race { finishes: Finishes, protest_deadline: Moment, is_abandoned: Bool = false }
+
+// Only a timed race has a start.
+pub data Race {
+  finishes: Finishes,
+  protest_deadline: Moment,
+  is_abandoned: Bool = false,
+  start: Time? = none,
+}
 
 // `by` is none if the jury filed it.
 pub data Protest {

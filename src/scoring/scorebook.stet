@@ -7,14 +7,16 @@ import ./decisions {
   Decision, PenaltyValue, Verdict, Verdicts, add_up, decisions_on, is_nondiscardable, keeps_marks,
   tenths_charged,
 }
-import ./finishes { Finish, Finishes }
+import ./finishes { Finish, Sheet }
 import ./ranking { Card, Standing, favors_lower_totals, is_in_rank_order, rank, total_of }
+import ./ratings { Rating, Ratings, rating_in }
 import ./scores {
   Score, apply_verdicts, discard_worst, discards_are_used, discards_are_worst, follows_verdicts,
   has_redress, mean_of_others, penalized, mean_of_places, must_count, nearest, points_for_place,
   points_without_place,
 }
 import ./terms { PenaltyCode, Points, RaceNumber, Sail, max_races }
+import ./times { Laps, Timing, corrected_time, nearest_second }
 
 type DiscardCount = Int where 0 <= it <= max_races
 
@@ -29,8 +31,9 @@ pub type Discards = List<DiscardStep> where it.size <= max_races
 // All that the standings depend on. `races` are the ones that are scored, earliest first.
 pub data Scorebook {
   boats: List<Sail>,
-  races: List<(RaceNumber, Finishes)>,
+  races: List<(RaceNumber, Sheet)>,
   discards: Discards,
+  ratings: Map<Sail, Ratings> = Map(),
   penalties: Map<PenaltyCode, PenaltyValue> = Map(),
   decisions: List<(RaceNumber, Decision)> = [],
 }
@@ -84,34 +87,56 @@ fn Scorebook.verdicts(self) -> Verdicts {
   add_up(@decisions, @costs())
 }
 
-// Returns a score for each boat, in their order, before penalties and redress. A disqualified boat
-// loses its place, so those behind it move up.
-fn Scorebook.score_race(
+// Returns none for a boat without a time.
+fn Scorebook.timing(
   self,
   race: RaceNumber,
-  finishes: [Finish],
-  verdicts: Verdicts,
-) -> List<Score> {
+  sheet: Sheet,
+  most_laps: Laps,
+  finish: Finish,
+) -> Timing? {
+  elapsed = try sheet.elapsed(finish)
+  ratings = @ratings.get(finish.boat) else panic("a boat that has a time is never removed")
+  rating = rating_in(ratings, race) else panic("a time needs a rating, which is never removed")
+  corrected = corrected_time(elapsed, rating, finish.laps else 1, most_laps)
+  Timing { rating, laps: finish.laps, elapsed, corrected }
+}
+
+// Returns a score for each boat, in their order, before penalties and redress. A disqualified boat
+// loses its place, so those behind it move up.
+fn Scorebook.score_race(self, race: RaceNumber, sheet: Sheet, verdicts: Verdicts) -> List<Score> {
   claim result.size == @boats.size
   claim every at, score in result { score.race == race and is_fresh(score, @boats[at], verdicts) }
   claim if @has_verdicts(verdicts) {
     every at, score in result {
-      score.points.units == @tenths_as_sailed(race, finishes, @boats[at])
+      score.points.units == @tenths_as_sailed(race, sheet, @boats[at])
     }
   }
 
+  finishes = sheet.finishes
+  most_laps = sheet.most_laps()
   by_boat = Map.of(finishes, finish => (finish.boat, finish))
-  places = finishes.filter_map(finish => place_kept(finish, verdicts.get((race, finish.boat))))
+  positions = finishes.filter_map(finish => {
+    position_kept(
+      finish,
+      @timing(race, sheet, most_laps, finish),
+      verdicts.get((race, finish.boat)),
+    )
+  })
+
   prove every boat: Sail {
     by_boat.get(boat) == finishes.last_where(finish => finish.boat == boat)
   }
 
-  prove if @has_verdicts(verdicts) { places == finishes.filter_map(other => @place(race, other)) }
+  prove if @has_verdicts(verdicts) {
+    positions == finishes.filter_map(other => @position(race, sheet, other))
+  }
+
   @boats.map(boat => {
     finish = by_boat.get(boat) else Finish { boat, status: :dnc }
     verdict = verdicts.get((race, boat))
-    points = match place_kept(finish, verdict) {
-      some(place) => points_for_place(place, places)
+    points = match position_kept(finish, @timing(race, sheet, most_laps, finish), verdict) {
+      some(position) => points_for_place(position, positions)
       none => points_without_place(@boats.size)
     }
 
@@ -119,8 +144,9 @@ fn Scorebook.score_race(
   })
 }
 
-fn place_kept(finish: Finish, verdict: Verdict?) -> Int? {
-  if verdict?.disqualified == true { none } else { finish.place }
+// A boat's position is its corrected time, or else the place that was entered. Lower is better.
+fn position_kept(finish: Finish, timing: Timing?, verdict: Verdict?) -> Int? {
+  if verdict?.disqualified == true { none } else { timing?.corrected else finish.place }
 }
 
 // No race in which the jury marked this boat's result nondiscardable is discarded.
@@ -152,7 +178,7 @@ fn Scorebook.cards(self, allowed: Size) -> List<Card> {
 
   without_place = points_without_place(@boats.size)
   verdicts = @verdicts()
-  races = @races.map(((race, finishes)) => @score_race(race, finishes, verdicts))
+  races = @races.map(((race, sheet)) => @score_race(race, sheet, verdicts))
   var cards = List<Card>()
   for at, boat in @boats {
     sailed = races.map(race => race[at])

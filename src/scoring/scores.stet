@@ -25,8 +25,8 @@ pub fn points_without_place(entries: Size) -> Points {
 // The mean, in tenths, of the places from `first` to `last`.
 pub spec fn mean_of_places(first: Int, last: Int) -> Int { 10 * (first + last) / 2 }
 
-// `places` has every boat that was placed, including this one. Boats in a dead heat share the
-// points for the places that they use up.
+// `places` has every boat that was placed, including this one. Only their order matters, so they
+// may be corrected times. Boats in a dead heat share the points for the places that they use up.
 pub fn points_for_place(place: Int, places: [Int]) -> Points {
   claim result.units == mean_of_places(
     1 + places.count(other => other < place),

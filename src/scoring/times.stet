@@ -47,3 +47,6 @@ pub fn corrected_time(adjusted: Int, rating: Rating, laps: Laps, most_laps: Laps
   max(adjusted, 1).mul_div(numerator * most_laps, denominator * laps, :half_up)
     else panic("a series' decisions can't add up to that much time")
 }
+
+// How a boat's corrected time was reached. The last two are in seconds.
+pub data Timing { rating: Rating, laps: Laps?, elapsed: Int, corrected: Int }
