@@ -1,6 +1,7 @@
 // One mixed fleet's series, from its ratings to its rulings. Each stage goes on from the last.
+import tasks
 import server/scenarios
-import ./regatta { Regatta, timed, with_server }
+import ./regatta { Regatta, timed, totals_in, with_server }
 
 with scenarios
 
@@ -88,5 +89,109 @@ test "a time needs a rating for its race, and a status doesn't" {
     expect spring.time_race(5, "14:00:00", finishes).status() == 201
     expect spring.time_race(4, "14:00:00", [finishes[0], `{"boat":"E","status":"dns"}`]).status()
       == 201
+  })
+}
+
+const t_for_b = `{"type":"penalty","boat":"B","code":"T","nondiscardable":true}`
+const allowance_for_c = `{"type":"allowance","boat":"C","seconds":2}`
+
+fn Regatta.set_t(self, value: Str) -> scenarios.Reply {
+  @organizer.put("{@path}/penalties/T", "\{\"value\":{value}}")
+}
+
+// Protest 2 is about race 1.
+fn before_time_ruling() -> Regatta {
+  spring = after_race_3()
+  _ = spring.rate("B", 2, `{"yardstick":1200}`)
+  expect spring.set_t(`{"seconds":60}`).status() == 201
+  _ = spring.protest(1, "B")
+  spring
+}
+
+test "time decisions move other boats once they're published, and their marks hold" {
+  with_server(() => {
+    spring = before_time_ruling()
+    draft = spring.draft(2, "{t_for_b},{allowance_for_c}")
+    preview = spring.jury.get("{spring.path}/protests/2/preview")
+    expect totals_in(preview) == "B 6.0, A 7.0, C 8.0, D 8.0"
+    expect [0, 1, 2, 3].map(at => preview.int_at("standings.{at}.rank")) == [1, 2, 3, 4]
+    expect spring.totals() == "B 3.0, A 6.5, D 7.5, C 11.0"
+
+    _ = spring.publish(2, draft)
+    expect spring.totals() == totals_in(preview)
+    _ = spring.organizer.patch(spring.path, `{"discards":[{"races":3,"count":1}]}`)
+    expect spring.totals() == "C 3.0, A 4.0, B 4.0, D 5.0"
+
+    expect spring.set_t(`{"seconds":1}`).status() == 200
+    expect spring.totals() == "B 2.0, A 4.0, C 4.0, D 5.0"
+  })
+}
+
+test "a time decision keeps its race timed and its penalty in seconds" {
+  with_server(() => {
+    spring = before_time_ruling()
+    decision = each(t_for_b, allowance_for_c)
+    _ = spring.rule(2, decision)
+    _ = spring.protest(3, "B")
+    before = spring.history().body
+    draft = spring.draft(3, decision)
+    for (refusal, code) in [
+      (spring.enter_race(1, "A B C D"), "not_timed"),
+      (spring.jury.get("{spring.path}/protests/3/preview"), "not_timed"),
+      (spring.publish(3, draft), "not_timed"),
+      (spring.set_t(`{"points":2}`), "penalty_kind"),
+    ] {
+      expect refusal.status() == 409 and refusal.text_at("error") == code
+    }
+
+    expect spring.history().body == before
+    expect spring.enter_race(2, "A B C D").status() == 200
+
+    _ = spring.reopen(2)
+    expect spring.enter_race(1, "A B C D").text_at("error") == "not_timed"
+    _ = spring.rule(2, "")
+    expect spring.enter_race(1, "A B C D").status() == 200
+  })
+}
+
+test "abandoning a race doesn't let it come back without the times that a ruling needs" {
+  with_server(() => {
+    spring = before_time_ruling()
+    _ = spring.rule(2, allowance_for_c)
+    expect spring.committee.post("{spring.path}/races/1/abandon", "").status() == 200
+    expect spring.enter_race(1, "A B C D").text_at("error") == "not_timed"
+  })
+}
+
+test "of a time decision and places that come at once, only one is saved" {
+  with_server(() => {
+    spring = before_time_ruling()
+    draft = spring.draft(2, t_for_b)
+    statuses = simulate(only: [], () => tasks.map_index(2, task => {
+      if task == 0 {
+        spring.publish(2, draft).status()
+      } else {
+        spring.enter_race(1, "A B").status()
+      }
+    }))
+
+    expect statuses.sorted() == [200, 409]
+  })
+}
+
+test "a time decision is from 1 to 86,400 whole seconds" {
+  with_server(() => {
+    spring = before_time_ruling()
+    for (seconds, status) in [
+      ("-1", 400),
+      ("0", 400),
+      ("1", 200),
+      ("1.5", 400),
+      ("86400", 200),
+      ("86401", 400),
+    ] {
+      expect spring.set_t("\{\"seconds\":{seconds}}").status() == status
+      expect spring.draft(2, allowance_for_c.replace("2", seconds)).status() == status
+    }
   })
 }

@@ -54,6 +54,8 @@ fn set_up_series(name: Str) -> Customer {
   _ = jury.get("{path}/protests/1/draft")
   _ = jury.get("{path}/protests/1/preview")
   _ = series.rate("A", 1, `{"yardstick":1100}`)
+  own_start = `{"boat":"A","start":"2027-05-01T14:05:00Z","time":"2027-05-01T15:00:00Z","laps":2}`
+  _ = series.time_race(2, "14:00:00", [own_start])
   _ = organizer.put("{path}/boats/D", `{"name":"A mistake"}`)
   _ = organizer.delete("{path}/boats/D")
   spare = organizer.post("{path}/tokens", official("{name} spare", "organizer"))
@@ -130,8 +132,8 @@ test "no sequence of requests breaks a rule" (seed: request_search.Seed) with sc
   request_search.run(with_audited_server, seed, set_up_series)
 }
 
-// The search would pass if it only ever got refusals. The set-up gives each series one edition for
-// a race and two rulings, so any more are the search's own. One seed in six publishes nothing.
+// The search would pass if it only ever got refusals. The set-up gives each series two editions for
+// races and two rulings, so any more are the search's own. One seed in six publishes nothing.
 test "the search gets as far as scoring races and publishing rulings" with scenarios {
   set_time_limit(5m)
   var rescored = 0, published = 0
@@ -140,7 +142,7 @@ test "the search gets as far as scoring races and publishing rulings" with scena
       scene => with_server(() => {
         scene()
         for (path, auditor) in auditors() {
-          rescored += max(auditor.get("{path}/history?limit=200").body.count(`"race"`) - 1, 0)
+          rescored += max(auditor.get("{path}/history?limit=200").body.count(`"race"`) - 2, 0)
           published += max(
             auditor.get("{path}/protests?limit=200").body.count("published_at") - 2,
             0,

@@ -1,5 +1,6 @@
 // The routes for the penalties that a jury can choose from. One can be given a new value, but isn't
 // removed, so that a ruling never names one that's gone.
+import error
 import json { Json }
 import server/http { Request, Response, SignedIn }
 import server/verbs { Verbs }
@@ -30,7 +31,12 @@ fn set(
 ) -> Response {
   database.write(request, caller, (state, tx) => {
     access.permit(state, tx.user_id, series, :organize)
-    is_new = not state.penalties.has((series, code))
+    earlier = state.penalties.get((series, code))
+    if earlier is some(value) and (value is :seconds(_)) != (new.value is :seconds(_)) {
+      fail error.conflict("A penalty can't be changed to or from seconds.", code: "penalty_kind")
+    }
+
+    is_new = earlier is none
     if is_new {
       api.check_quota(state.penalties.count_under(series), max_penalties)
     }

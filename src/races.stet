@@ -93,6 +93,14 @@ fn enter(
     }
 
     earlier = state.races.get((series, number))
+    loses_times = earlier?.start is not none and sheet.start is none
+    if loses_times and standings.needs_times(state, series, number) {
+      fail error.conflict(
+        "That race has a time decision, which the jury has to lift first.",
+        code: "not_timed",
+      )
+    }
+
     protest_deadline = deadline(state.series_of(series), earlier, tx.now)
     race = Race { start: sheet.start, finishes: sheet.finishes, protest_deadline }
     state.races.put((series, number), race)

@@ -8,9 +8,10 @@ import ./api
 import ./boats
 import ./history
 import ./protests
+import ./scoring/adjustments { seconds_of }
 import ./scoring/ranking { Standing }
 import ./standings
-import ./state { database, Decisions, Draft, Findings, Reopening, Ruling, State, Statement }
+import ./state { database, Decisions, Draft, Findings, Race, Reopening, Ruling, State, Statement }
 
 // Quotas apply to opening a hearing, so that one that's open can always end with a ruling.
 const max_reopenings = 2_000
@@ -94,16 +95,30 @@ fn preview(caller: SignedIn<Text>, request: Request, series: Str, number: Int) -
 pub fn preview_reply(state: State, user: Str, series: Str, number: Int) -> Preview {
   draft = error.found(state.draft(access.juror(state, user, series), number))
   check_names(state, series, draft.findings)
+  check_times_can_apply(state, series, number, draft.findings)
 
   var by_protest = standings.decisions_in_force(state, series)
   by_protest[number] = draft.findings.decisions
   Preview { revision: draft.revision, standings: standings.under(state, series, by_protest) }
 }
 
+fn race_of(state: State, series: Str, number: Int) -> Race {
+  protest = state.protests.get((series, number)) else panic("a draft is for a protest")
+  state.races.get((series, protest.race)) else panic("a protest is about an entered race")
+}
+
+// A draft isn't held to this, since the committee may yet enter the times.
+fn check_times_can_apply(state: State, series: Str, number: Int, findings: Findings) {
+  if race_of(state, series, number).start is not none { return }
+  penalties = standings.penalties_of(state, series)
+  if findings.decisions.any(decision => seconds_of(decision, penalties) is not none) {
+    fail error.conflict("That race was entered by places, so it has no times.", code: "not_timed")
+  }
+}
+
 // An abandoned race isn't scored, so nothing in it could count.
 fn check_marks_can_count(state: State, series: Str, number: Int, findings: Findings) {
-  protest = state.protests.get((series, number)) else panic("a draft is for a protest")
-  race = state.races.get((series, protest.race)) else panic("a protest is about an entered race")
+  race = race_of(state, series, number)
   if race.is_abandoned and findings.decisions.any(decision => decision.must_count()) {
     fail error.conflict(
       "A nondiscardable penalty can't count until the committee restores that race.",
@@ -142,6 +157,7 @@ fn publish(
     }
 
     check_names(state, series, draft.findings)
+    check_times_can_apply(state, series, number, draft.findings)
     check_marks_can_count(state, series, number, draft.findings)
     check_room(state, series, number, draft.findings)
 

@@ -3,6 +3,7 @@ import json { Json }
 import server/http { Request, SignedIn }
 import server/verbs { Verbs }
 import ./access
+import ./scoring/adjustments { seconds_of }
 import ./scoring/ranking { Standing }
 import ./scoring/scorebook { Scorebook }
 import ./state { database, Decisions, State }
@@ -71,6 +72,13 @@ pub fn must_count(state: State, series: Str, race: RaceNumber) -> Bool {
   decisions.any(((of, decision)) => of == race and decision.must_count())
 }
 
+// Whether a ruling in force has a time decision for this race.
+pub fn needs_times(state: State, series: Str, race: RaceNumber) -> Bool {
+  decisions = by_race(state, series, decisions_in_force(state, series))
+  penalties = penalties_of(state, series)
+  decisions.any(((of, decision)) => of == race and seconds_of(decision, penalties) is not none)
+}
+
 // The standings from the stored finishes and ratings, under these decisions for each protest.
 pub fn under(state: State, series: Str, by_protest: Map<Int, Decisions>) -> List<Standing> {
   Scorebook {
@@ -129,7 +137,7 @@ fn ratings_of(state: State, series: Str) -> Map<Sail, Ratings> {
   Map.of(state.boats.all().under(series).to_list(), (((_, sail), boat)) => (sail, boat.ratings))
 }
 
-fn penalties_of(state: State, series: Str) -> Map<PenaltyCode, PenaltyValue> {
+pub fn penalties_of(state: State, series: Str) -> Map<PenaltyCode, PenaltyValue> {
   claim every code: PenaltyCode { result.get(code) == state.penalties.row((series, code)) }
 
   Map.of(state.penalties.all().under(series).to_list(), (((_, code), value)) => (code, value))

@@ -4,9 +4,10 @@ import ./terms { PenaltyCode, Points, RaceNumber, Sail }
 
 pub type PenaltyPoints = Points where 0 < it <= 1_000
 pub type Percent = Int where 1 <= it <= 100
+pub type Seconds = Int where 1 <= it <= 86_400
 
 // What the organizer says that a penalty costs. A percentage is of the score for not finishing.
-pub type PenaltyValue = points(PenaltyPoints) | percent(Percent)
+pub type PenaltyValue = points(PenaltyPoints) | percent(Percent) | seconds(Seconds)
 pub PenaltyValue is Json
 
 // In tenths of a point, with a half going up.
@@ -14,6 +15,7 @@ pub spec fn tenths_charged(value: PenaltyValue, without_place: Int) -> Int {
   match value {
     :points(points) => points.units
     :percent(percent) => (without_place * percent + 50) / 100
+    :seconds(_) => 0
   }
 }
 
@@ -25,14 +27,21 @@ pub fn PenaltyValue.cost(self, without_place: Points) -> Points {
     :points(points) => points
     :percent(percent) =>
       without_place.mul_div(percent, 100, :half_up) else panic("a share is no more than the whole")
+    :seconds(_) => 0
   }
 }
 
 pub data Penalty { boat: Sail, code: PenaltyCode, nondiscardable: Bool = false }
 pub data Disqualification { boat: Sail, nondiscardable: Bool = false }
 pub data Redress { boat: Sail }
+pub data Allowance { boat: Sail, seconds: Seconds }
 
-pub type Decision = penalty(Penalty) | disqualification(Disqualification) | redress(Redress)
+pub type Decision =
+  | penalty(Penalty)
+  | disqualification(Disqualification)
+  | redress(Redress)
+  | allowance(Allowance)
+
 pub Decision is Json { tag = :member("type") }
 
 pub fn Decision.boat(self) -> read Sail {
@@ -40,10 +49,12 @@ pub fn Decision.boat(self) -> read Sail {
     :penalty(penalty) => penalty.boat
     :disqualification(disqualification) => disqualification.boat
     :redress(redress) => redress.boat
+    :allowance(allowance) => allowance.boat
   }
 }
 
 // All the decisions about one boat in one race, taken together. Their order makes no difference.
+// What they do to its time is in adjustments.stet.
 pub data Verdict {
   penalty: Points = 0,
   disqualified: Bool = false,
@@ -59,7 +70,7 @@ pub spec fn is_nondiscardable(decision: Decision) -> Bool {
   match decision {
     :penalty(penalty) => penalty.nondiscardable
     :disqualification(disqualification) => disqualification.nondiscardable
-    :redress(_) => false
+    :redress(_) | :allowance(_) => false
   }
 }
 
@@ -91,6 +102,7 @@ fn Verdict.add(edit self, decision: Decision, costs: Map<PenaltyCode, Points>) {
       if disqualification.nondiscardable { @nondiscardable = true }
     }
     :redress(_) => @redress = true
+    :allowance(_) => {}
   }
 }
 

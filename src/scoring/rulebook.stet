@@ -22,8 +22,12 @@ spec fn seconds_sailed(sheet: Sheet, finish: Finish) -> Int? {
   (try finish.time).seconds - start.seconds
 }
 
+spec fn Scorebook.adjustment(self, race: Int, boat: Str) -> Int {
+  decisions_on(@decisions, race, boat).sum(decision => seconds_charged(decision, @penalties))
+}
+
 spec fn Scorebook.corrected(self, race: Int, sheet: Sheet, finish: Finish) -> Int? {
-  seconds = try seconds_sailed(sheet, finish)
+  seconds = (try seconds_sailed(sheet, finish)) + @adjustment(race, finish.boat)
   most_laps = sheet.finishes.filter_map(other => other.laps).max() else 1
   nearest_second(seconds, try @rating(race, finish.boat), finish.laps else 1, most_laps)
 }

@@ -3,6 +3,7 @@
 part rulebook
 
 import json { Json }
+import ./adjustments { Adjustments, add_up_seconds, seconds_charged, sums_up_seconds }
 import ./decisions {
   Decision, PenaltyValue, Verdict, Verdicts, add_up, decisions_on, is_nondiscardable, keeps_marks,
   tenths_charged,
@@ -94,20 +95,47 @@ fn Scorebook.timing(
   sheet: Sheet,
   most_laps: Laps,
   finish: Finish,
+  adjustments: Adjustments,
 ) -> Timing? {
   elapsed = try sheet.elapsed(finish)
   ratings = @ratings.get(finish.boat) else panic("a boat that has a time is never removed")
   rating = rating_in(ratings, race) else panic("a time needs a rating, which is never removed")
-  corrected = corrected_time(elapsed, rating, finish.laps else 1, most_laps)
-  Timing { rating, laps: finish.laps, elapsed, corrected }
+  adjustment = adjustments.get((race, finish.boat)) else 0
+  corrected = corrected_time(elapsed + adjustment, rating, finish.laps else 1, most_laps)
+  Timing { rating, laps: finish.laps, elapsed, adjustment, corrected }
 }
 
-// Returns a score for each boat, in their order, before penalties and redress. A disqualified boat
-// loses its place, so those behind it move up.
-fn Scorebook.score_race(self, race: RaceNumber, sheet: Sheet, verdicts: Verdicts) -> List<Score> {
+// The positions of all the boats that have a place.
+fn Scorebook.positions(
+  self,
+  race: RaceNumber,
+  sheet: Sheet,
+  verdicts: Verdicts,
+  adjustments: Adjustments,
+) -> List<Int> {
+  claim if @has_verdicts(verdicts) and sums_up_seconds(adjustments, @decisions, @penalties) {
+    result == sheet.finishes.filter_map(finish => @position(race, sheet, finish))
+  }
+
+  most_laps = sheet.most_laps()
+  sheet.finishes.filter_map(finish => {
+    timing = @timing(race, sheet, most_laps, finish, adjustments)
+    position_kept(finish, timing, verdicts.get((race, finish.boat)))
+  })
+}
+
+// Returns a score for each boat, in their order, before penalty points and redress. A disqualified
+// boat loses its place, so those behind it move up.
+fn Scorebook.score_race(
+  self,
+  race: RaceNumber,
+  sheet: Sheet,
+  verdicts: Verdicts,
+  adjustments: Adjustments,
+) -> List<Score> {
   claim result.size == @boats.size
   claim every at, score in result { score.race == race and is_fresh(score, @boats[at], verdicts) }
-  claim if @has_verdicts(verdicts) {
+  claim if @has_verdicts(verdicts) and sums_up_seconds(adjustments, @decisions, @penalties) {
     every at, score in result {
       score.points.units == @tenths_as_sailed(race, sheet, @boats[at])
     }
@@ -116,26 +144,16 @@ fn Scorebook.score_race(self, race: RaceNumber, sheet: Sheet, verdicts: Verdicts
   finishes = sheet.finishes
   most_laps = sheet.most_laps()
   by_boat = Map.of(finishes, finish => (finish.boat, finish))
-  positions = finishes.filter_map(finish => {
-    position_kept(
-      finish,
-      @timing(race, sheet, most_laps, finish),
-      verdicts.get((race, finish.boat)),
-    )
-  })
-
+  positions = @positions(race, sheet, verdicts, adjustments)
   prove every boat: Sail {
     by_boat.get(boat) == finishes.last_where(finish => finish.boat == boat)
-  }
-
-  prove if @has_verdicts(verdicts) {
-    positions == finishes.filter_map(other => @position(race, sheet, other))
   }
 
   @boats.map(boat => {
     finish = by_boat.get(boat) else Finish { boat, status: :dnc }
     verdict = verdicts.get((race, boat))
-    points = match position_kept(finish, @timing(race, sheet, most_laps, finish), verdict) {
+    timing = @timing(race, sheet, most_laps, finish, adjustments)
+    points = match position_kept(finish, timing, verdict) {
       some(position) => points_for_place(position, positions)
       none => points_without_place(@boats.size)
     }
@@ -178,7 +196,8 @@ fn Scorebook.cards(self, allowed: Size) -> List<Card> {
 
   without_place = points_without_place(@boats.size)
   verdicts = @verdicts()
-  races = @races.map(((race, sheet)) => @score_race(race, sheet, verdicts))
+  adjustments = add_up_seconds(@decisions, @penalties)
+  races = @races.map(((race, sheet)) => @score_race(race, sheet, verdicts, adjustments))
   var cards = List<Card>()
   for at, boat in @boats {
     sailed = races.map(race => race[at])

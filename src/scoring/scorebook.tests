@@ -9,7 +9,7 @@ test "the largest count that has been reached applies, in whatever order the ste
 test "a boat that retires or isn't listed scores one more than the entries" {
   finishes: List<Finish> = [Finish { boat: "C", place: 1 }, Finish { boat: "A", status: :ret }]
   book = Scorebook { boats: ["A", "B", "C"], races: [], discards: [] }
-  scores = book.score_race(1, Sheet { finishes }, Map())
+  scores = book.score_race(1, Sheet { finishes }, Map(), Map())
   expect scores.map(score => "{score.status} {score.points}")
     == ["ret 4.0", "dnc 4.0", "finished 1.0"]
 }

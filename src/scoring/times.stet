@@ -48,5 +48,5 @@ pub fn corrected_time(adjusted: Int, rating: Rating, laps: Laps, most_laps: Laps
     else panic("a series' decisions can't add up to that much time")
 }
 
-// How a boat's corrected time was reached. The last two are in seconds.
-pub data Timing { rating: Rating, laps: Laps?, elapsed: Int, corrected: Int }
+// How a boat's corrected time was reached. The last three are in seconds.
+pub data Timing { rating: Rating, laps: Laps?, elapsed: Int, adjustment: Int, corrected: Int }
