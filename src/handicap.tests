@@ -5,6 +5,9 @@ import ./regatta { Regatta, timed, totals_in, with_server }
 
 with scenarios
 
+const race_1_as_sailed =
+  "B 1 1.0 3900 0 3545, A 2 2.5 3600 0 3600, D 2 2.5 2880 0 3600, C 4 4.0 3790 0 3601"
+
 fn after_race_1() -> Regatta {
   spring = Regatta("Spring")
   _ = spring.organizer.put("{spring.path}/boats/D", `{"name":"Dunlin"}`)
@@ -45,7 +48,12 @@ fn Regatta.history(self) -> scenarios.Reply { @competitor.get("{@path}/history")
 test "timed races are scored by corrected time, beside one that's entered by places" {
   with_server(() => {
     expect after_race_1().totals() == "B 1.0, A 2.5, D 2.5, C 4.0"
-    expect after_race_3().totals() == "A 5.5, B 6.0, D 6.5, C 11.0"
+    spring = after_race_3()
+    expect spring.results(1) == race_1_as_sailed
+    expect spring.results(2)
+      == "D 1 1.0 2100 0 2625, A 2 2.0 2700 0 2700, B 3 3.0 2040 0 2782, C 5.0"
+    expect spring.results(3) == "A 1 1.0, C 2 2.0, D 3 3.0, B 4 2.0"
+    expect spring.totals() == "A 5.5, B 6.0, D 6.5, C 11.0"
   })
 }
 
@@ -56,6 +64,9 @@ test "a corrected rating rescores its races and their averages, in a new edition
     earlier = editions.map(path => spring.competitor.get(path).body)
 
     expect spring.rate("B", 1, `{"yardstick":1050}`).status() == 200
+    expect spring.results(1).ends_with("B 4 4.0 3900 0 3714")
+    expect spring.results(2).contains("B 3 3.0 2040 0 2914")
+    expect spring.results(3).ends_with("B 4 3.5")
     expect spring.totals() == "A 4.5, D 5.5, C 10.0, B 10.5"
     expect spring.history().json_at("items.4.cause") == `{"boat":"B"}`
     expect editions.map(path => spring.competitor.get(path).body) == earlier
@@ -68,6 +79,9 @@ test "a later rating leaves the earlier races alone" {
     _ = spring.rate("B", 1, `{"yardstick":1050}`)
     _ = spring.rate("B", 1, `{"yardstick":1100}`)
     _ = spring.rate("B", 2, `{"yardstick":1200}`)
+    expect spring.results(1) == race_1_as_sailed
+    expect spring.results(2).starts_with("B 1 1.0 2040 0 2550")
+    expect spring.results(3).ends_with("B 4 1.0")
     expect spring.totals() == "B 3.0, A 6.5, D 7.5, C 11.0"
 
     before = spring.history().body
@@ -116,8 +130,11 @@ test "time decisions move other boats once they're published, and their marks ho
     expect totals_in(preview) == "B 6.0, A 7.0, C 8.0, D 8.0"
     expect [0, 1, 2, 3].map(at => preview.int_at("standings.{at}.rank")) == [1, 2, 3, 4]
     expect spring.totals() == "B 3.0, A 6.5, D 7.5, C 11.0"
+    expect spring.results(1) == race_1_as_sailed
 
     _ = spring.publish(2, draft)
+    expect spring.results(1)
+      == "C 1 1.0 3790 -2 3599, A 2 3.0 3600 0 3600, B 2 3.0 3900 60 3600, D 2 3.0 2880 0 3600"
     expect spring.totals() == totals_in(preview)
     _ = spring.organizer.patch(spring.path, `{"discards":[{"races":3,"count":1}]}`)
     expect spring.totals() == "C 3.0, A 4.0, B 4.0, D 5.0"

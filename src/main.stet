@@ -15,6 +15,7 @@ import ./penalties
 import ./privacy
 import ./protests
 import ./races
+import ./results
 import ./rulings
 import ./series
 import ./standings
@@ -35,6 +36,7 @@ fn add_routes(edit router: http.Router<Text>) {
   tokens.add_routes(edit router)
   boats.add_routes(edit router)
   races.add_routes(edit router)
+  results.add_routes(edit router)
   standings.add_routes(edit router)
   protests.add_routes(edit router)
   penalties.add_routes(edit router)

@@ -9,6 +9,7 @@ import ./history
 import ./penalties
 import ./protests
 import ./races
+import ./results
 import ./rulings
 import ./scoring/terms { RaceNumber }
 import ./series
@@ -52,6 +53,7 @@ pub type Get =
   | penalties
   | races
   | race
+  | results
   | standings
   | protests
   | protest
@@ -81,6 +83,7 @@ pub fn no_get_shows_a_draft(
     :penalties => hides(edit state, change, now => penalties.list_reply(now, user, id))
     :races => hides(edit state, change, now => races.list_reply(now, user, id))
     :race => hides(edit state, change, now => races.show_reply(now, user, id, race))
+    :results => hides(edit state, change, now => results.show_reply(now, user, id, race))
     :standings => hides(edit state, change, now => standings.show_reply(now, user, id))
     :protests => hides(edit state, change, now => protests.list_reply(now, user, id, paging))
     :protest => hides(edit state, change, now => protests.show_reply(now, user, id, number))

@@ -106,6 +106,19 @@ pub fn totals_in(reply: Reply) -> Text {
     .join(", ")
 }
 
+// The results that a competitor sees. After each boat come whichever it has of its place, points,
+// elapsed time, adjustment and corrected time.
+pub fn Regatta.results(self, race: Int) -> Text {
+  reply = json.parse(@competitor.get("{@path}/races/{race}/results").body)
+  lines = reply.at("results").items().map(row => {
+    place = row.at("place").opt_int().map(place => " {place}") else ""
+    times = ["elapsed", "adjustment", "corrected"].filter_map(field => row.at(field).opt_int())
+    "{row.at("boat").text()}{place} {row.at("points").json()}{times.map(time => " {time}").join("")}"
+  })
+
+  lines.join(", ")
+}
+
 pub fn official(name: Str, role: Str) -> Text {
   json.object().put("name", "{name} {role}").put("role", role).finish()
 }

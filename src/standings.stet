@@ -81,6 +81,10 @@ pub fn needs_times(state: State, series: Str, race: RaceNumber) -> Bool {
 
 // The standings from the stored finishes and ratings, under these decisions for each protest.
 pub fn under(state: State, series: Str, by_protest: Map<Int, Decisions>) -> List<Standing> {
+  scorebook_of(state, series, by_protest).standings()
+}
+
+pub fn scorebook_of(state: State, series: Str, by_protest: Map<Int, Decisions>) -> Scorebook {
   Scorebook {
     boats: boats_of(state, series),
     races: scored_races(state, series),
@@ -88,7 +92,7 @@ pub fn under(state: State, series: Str, by_protest: Map<Int, Decisions>) -> List
     ratings: ratings_of(state, series),
     penalties: penalties_of(state, series),
     decisions: by_race(state, series, by_protest),
-  }.standings()
+  }
 }
 
 fn boats_of(state: State, series: Str) -> List<Sail> {

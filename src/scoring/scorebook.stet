@@ -1,6 +1,6 @@
 // Works out a series' standings from scratch, so that nothing can be left over from before a
 // correction.
-part rulebook
+part results, rulebook
 
 import json { Json }
 import ./adjustments { Adjustments, add_up_seconds, seconds_charged, sums_up_seconds }
@@ -8,7 +8,7 @@ import ./decisions {
   Decision, PenaltyValue, Verdict, Verdicts, add_up, decisions_on, is_nondiscardable, keeps_marks,
   tenths_charged,
 }
-import ./finishes { Finish, Sheet }
+import ./finishes { Finish, Sheet, Status }
 import ./ranking { Card, Standing, favors_lower_totals, is_in_rank_order, rank, total_of }
 import ./ratings { Rating, Ratings, rating_in }
 import ./scores {
