@@ -38,6 +38,12 @@ spec fn Scorebook.position(self, race: Int, sheet: Sheet, finish: Finish) -> Int
   @corrected(race, sheet, finish) else finish.place
 }
 
+spec fn Scorebook.place(self, race: Int, sheet: Sheet, boat: Str) -> Int? {
+  finish = try sheet.finishes.last_where(finish => finish.boat == boat)
+  own = try @position(race, sheet, finish)
+  1 + sheet.finishes.filter_map(other => @position(race, sheet, other)).count(other => other < own)
+}
+
 spec fn Scorebook.tenths_as_sailed(self, race: Int, sheet: Sheet, boat: Str) -> Int {
   finish =
     sheet.finishes.last_where(finish => finish.boat == boat) else return @tenths_without_place()

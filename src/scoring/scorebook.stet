@@ -10,7 +10,7 @@ import ./decisions {
 }
 import ./finishes { Finish, Sheet, Status }
 import ./ranking { Card, Standing, favors_lower_totals, is_in_rank_order, rank, total_of }
-import ./ratings { Rating, Ratings, rating_in }
+import ./ratings { Rating, RatingFrom, Ratings, rating_in, with_rating }
 import ./scores {
   Score, apply_verdicts, discard_worst, discards_are_used, discards_are_worst, follows_verdicts,
   has_redress, mean_of_others, penalized, mean_of_places, must_count, nearest, points_for_place,
@@ -97,6 +97,10 @@ fn Scorebook.timing(
   finish: Finish,
   adjustments: Adjustments,
 ) -> Timing? {
+  claim if most_laps == sheet.most_laps() and sums_up_seconds(adjustments, @decisions, @penalties) {
+    result?.corrected == @corrected(race, sheet, finish)
+  }
+
   elapsed = try sheet.elapsed(finish)
   ratings = @ratings.get(finish.boat) else panic("a boat that has a time is never removed")
   rating = rating_in(ratings, race) else panic("a time needs a rating, which is never removed")
