@@ -5,6 +5,7 @@ import server/scenarios
 import ./regatta { Regatta, with_server }
 import ./scoring/decisions { Decision }
 import ./scoring/finishes as sheets
+import ./scoring/ratings { Rating, RatingFrom }
 import ./scoring/scorebook { DiscardStep, Scorebook }
 import ./scoring/terms { Points, Sail }
 
@@ -15,11 +16,38 @@ type Boat = Int where 0 <= it <= 5
 type Slot = Int where 0 <= it <= 5  // of a protest, which is about the race `slot % 4`
 type Tenths = Int where 1 <= it <= 30
 type Percent = Int where 1 <= it <= 100
+type Seconds = Int where 1 <= it <= 3
+type Laps = Int where 1 <= it <= 3
+
+// Boats take 10 to 13 seconds, so these often give a half, or a dead heat. A factor is
+// `over/under`.
+table Handicap | body: Str            | over: Int | under: Int {
+  scratch      | `{"factor":1}`       | 1         | 1
+  slow         | `{"factor":0.95}`    | 95        | 100
+  fast         | `{"factor":1.05}`    | 105       | 100
+  dinghy       | `{"yardstick":1100}` | 1_000     | 1_100
+  skiff        | `{"yardstick":800}`  | 1_000     | 800
+}
 
 // Boats that take equally long are in a dead heat.
 type Sailing = took(Index) | retired | absent
 type Sheet = [Sailing; 6]
-type Kind = fixed_penalty | percent_penalty | disqualify | redress
+
+// What a timed sheet has besides. A boat that starts late has its own start, 5 seconds after the
+// rest.
+data Clock { laps: [Laps; 6]?, starts_late: [Bool; 6] }
+
+// A short allowance is 1 second, and a long one is 12, which can be more than the boat's whole
+// time.
+type Kind =
+  | fixed_penalty
+  | percent_penalty
+  | disqualify
+  | redress
+  | time_penalty
+  | short_allowance
+  | long_allowance
+
 data Call { boat: Boat, kind: Kind, is_marked: Bool }
 type Calls = List<Call> where it.size <= 4
 
@@ -30,19 +58,24 @@ type Allowances = List<Allowance> where it.size <= 4
 type Step =
   | enter(Boat)
   | remove(Boat)
+  | rate(Boat, Index, Handicap)
   | sail(Index, Sheet)
+  | time(Index, Sheet, Clock)
   | abandon(Index)
   | draft(Slot, Calls)
   | rule(Slot, Calls)
   | set_discards(Allowances)
   | set_penalty(Tenths)
   | set_percent(Percent)
+  | set_seconds(Seconds)
 
 type Steps = List<Step> where it.size <= 30
 
 data Model {
   fleet: List<Boat> = [0, 1, 2],
   races: List<Sheet?> = List.filled(4, none),
+  clocks: List<Clock?> = List.filled(4, none),
+  ratings: Map<(Int, Int), Handicap> = Map(),  // by boat, and the race that it's from
   abandoned: Set<Int> = Set(),
   rulings: Map<Int, Calls> = Map(),
   decided: Set<Int> = Set(),
@@ -50,9 +83,12 @@ data Model {
   discards: Allowances = [],
   penalty: Int = 10,
   percent: Int = 25,
+  seconds: Int = 2,
 }
 
-fn Call.must_count(self) -> Bool { @is_marked and @kind is not :redress }
+fn Call.is_allowance(self) -> Bool { @kind is :short_allowance | :long_allowance }
+fn Call.needs_times(self) -> Bool { @kind is :time_penalty or @is_allowance() }
+fn Call.must_count(self) -> Bool { @is_marked and @kind is not :redress and not @is_allowance() }
 
 fn Model.no_place(self) -> Int { 10 * (@fleet.size + 1) }
 
@@ -93,9 +129,50 @@ fn Model.scored_races(self) -> List<Int> {
   [0, 1, 2, 3].filter(race => @races[race] is not none and not @abandoned.has(race))
 }
 
-fn Model.time(self, race: Int, boat: Int) -> Int? {
+fn Model.rating(self, race: Int, boat: Int) -> Handicap? {
+  for from in reverse 0..=race {
+    if @ratings.get((boat, from)) is some(rating) { return rating }
+  }
+
+  none
+}
+
+fn Model.elapsed(self, race: Int, boat: Int) -> Int? {
   :took(time) = (try @races[race])[boat] else return none
-  if @has(race, boat, :disqualify) { none } else { time }
+  10 + time
+}
+
+fn Model.adjustment(self, race: Int, boat: Int) -> Int {
+  @calls(race, boat).sum(call => match call.kind {
+    :time_penalty => @seconds
+    :short_allowance => -1
+    :long_allowance => -12
+    else => 0
+  })
+}
+
+fn Model.corrected(self, race: Int, boat: Int) -> Int? {
+  clock = try @clocks[race]
+  seconds = max((try @elapsed(race, boat)) + @adjustment(race, boat), 1)
+  rating = @rating(race, boat) else panic("a time needs a rating")
+  var over = seconds * rating.over, under = rating.under
+  if clock.laps is some(laps) {
+    finishers = @fleet.filter(other => @elapsed(race, other) is not none)
+    over *= finishers.map(other => laps[other]).max() else panic("this boat finished")
+    under *= laps[boat]
+  }
+
+  over / under + if 2 * (over % under) >= under { 1 } else { 0 }
+}
+
+fn Model.time(self, race: Int, boat: Int) -> Int? {
+  if @has(race, boat, :disqualify) { return none }
+  if @clocks[race] is none { @elapsed(race, boat) } else { @corrected(race, boat) }
+}
+
+fn Model.place(self, race: Int, boat: Int) -> Int? {
+  own = try @time(race, boat)
+  1 + try @fleet.filter_map(other => @time(race, other)).sorted().find(own)
 }
 
 // The mean of the places in which the boat's time appears on the sorted list.
@@ -175,6 +252,19 @@ fn Model.lines(self) -> List<Text> {
     .sorted()
 }
 
+// In the form of `Regatta.results`.
+fn Model.results(self, race: Int) -> Text {
+  rows = @fleet.sorted_by(boat => (@place(race, boat) else 99, boat)).map(boat => {
+    place = @place(race, boat).map(place => " {place}") else ""
+    row = "{sails[boat]}{place} {decimal(@points(race, boat))}"
+    corrected = @corrected(race, boat) else return row
+    elapsed = @elapsed(race, boat) else panic("it has a time")
+    "{row} {elapsed} {@adjustment(race, boat)} {corrected}"
+  })
+
+  rows.join(", ")
+}
+
 fn lines_in(reply: scenarios.Reply) -> List<Text> {
   List.filled_by(Size(reply.int_at("standings.size")), at => {
     row = "standings.{at}"
@@ -188,11 +278,22 @@ fn lines_in(reply: scenarios.Reply) -> List<Text> {
   })
 }
 
-fn sheet_json(sailings: Sheet) -> Text {
+fn after_the_gun(seconds: Int) -> Text { "2027-05-01T14:00:{seconds.zero_pad(2)}Z" }
+
+fn timed_json(boat: Int, time: Index, clock: Clock) -> Text {
+  start = if clock.starts_late[boat] { 5 } else { 0 }
+  var finish = json.object().put("boat", sails[boat]).put("time", after_the_gun(start + 10 + time))
+  if start > 0 { finish = finish.put("start", after_the_gun(start)) }
+  if clock.laps is some(laps) { finish = finish.put("laps", laps[boat]) }
+  finish.finish()
+}
+
+fn sheet_json(sailings: Sheet, timing: Clock?) -> Text {
   var finishes = List<Text>()
   for boat, sailing in sailings {
     finish = json.object().put("boat", sails[boat])
     finishes.push(match sailing {
+      :took(time) if timing is some(clock) => timed_json(boat, time, clock)
       :took(time) => finish.put(
         "place",
         1 + sailings.count(other => other is :took(less) and less < time),
@@ -202,18 +303,27 @@ fn sheet_json(sailings: Sheet) -> Text {
     })
   }
 
-  "\{\"finishes\":[{finishes.join(",")}]}"
+  start = if timing is none { "" } else { "\"start\":\"{after_the_gun(0)}\"," }
+  "\{{start}\"finishes\":[{finishes.join(",")}]}"
 }
 
 fn call_json(call: Call) -> Text {
   decision = json.object().put("boat", sails[call.boat])
   if call.kind is :redress { return decision.put("type", "redress").finish() }
+  if call.is_allowance() {
+    seconds = if call.kind is :short_allowance { 1 } else { 12 }
+    return decision.put("type", "allowance").put("seconds", seconds).finish()
+  }
+
   marked = decision.put("nondiscardable", call.is_marked)
   if call.kind is :disqualify { return marked.put("type", "disqualification").finish() }
-  marked
-    .put("type", "penalty")
-    .put("code", if call.kind is :fixed_penalty { "FIX" } else { "PCT" })
-    .finish()
+  code = match call.kind {
+    :fixed_penalty => "FIX"
+    :percent_penalty => "PCT"
+    else => "SEC"
+  }
+
+  marked.put("type", "penalty").put("code", code).finish()
 }
 
 fn discards_json(allowances: [Allowance]) -> Text {
@@ -221,6 +331,26 @@ fn discards_json(allowances: [Allowance]) -> Text {
     step => json.object().put("races", step.after + 1).put("count", step.count).finish()
   )
   "\{\"discards\":[{steps.join(",")}]}"
+}
+
+fn Model.sail(edit self, race: Index, sailings: Sheet, clock: Clock?, series: Regatta) {
+  sheet = @fleet_sheet(sailings)
+  reply = series.committee.put("{series.path}/races/{race + 1}", sheet_json(sheet, clock))
+  if clock is none and @fleet.any(boat => @calls(race, boat).any(call => call.needs_times())) {
+    expect reply.text_at("error") == "not_timed"
+    return
+  }
+
+  is_unrated = @fleet.any(boat => sheet[boat] is :took(_) and @rating(race, boat) is none)
+  if clock is not none and is_unrated {
+    expect reply.text_at("error") == "no_rating"
+    return
+  }
+
+  expect reply.status() is 200 | 201
+  @races[race] = sheet
+  @clocks[race] = clock
+  _ = @abandoned.swap_remove(race)
 }
 
 // Takes the step both on the server and in the model.
@@ -234,15 +364,20 @@ fn Model.follow(edit self, step: Step, series: Regatta) {
     :remove(boat) => {
       expected = if not @fleet.has(boat) { 404 } else if @is_named(boat) { 409 } else { 204 }
       expect organizer.delete("{path}/boats/{sails[boat]}").status() == expected
-      if expected == 204 { @fleet.retain(other => other != boat) }
+      if expected == 204 {
+        @fleet.retain(other => other != boat)
+        @ratings.retain((key, _) => key.0 != boat)
+      }
+
       return
     }
-    :sail(race, sailings) => {
-      sheet = @fleet_sheet(sailings)
-      @races[race] = sheet
-      _ = @abandoned.swap_remove(race)
-      committee.put("{path}/races/{race + 1}", sheet_json(sheet))
+    :rate(generated, race, rating) => {
+      boat = @fleet[generated % @fleet.size]
+      @ratings[(boat, race)] = rating
+      series.rate(sails[boat], race + 1, rating.body)
     }
+    :sail(race, sailings) => return @sail(race, sailings, none, series)
+    :time(race, sailings, clock) => return @sail(race, sailings, clock, series)
     :abandon(race) => {
       abandonment = committee.post("{path}/races/{race + 1}/abandon", "")
       if @fleet.any(boat => @calls(race, boat).any(call => call.must_count())) {
@@ -256,7 +391,12 @@ fn Model.follow(edit self, step: Step, series: Regatta) {
     :draft(slot, calls) => series.draft(slot + 1, @fleet_calls(calls).map(call_json).join(","))
     :rule(slot, generated) => {
       if @decided.swap_remove(slot) { expect series.reopen(slot + 1).status() == 200 }
-      calls = @fleet_calls(generated)
+      var calls = @fleet_calls(generated)
+      if @clocks[slot % 4] is none and calls.any(call => call.needs_times()) {
+        expect series.rule(slot + 1, calls.map(call_json).join(",")).text_at("error") == "not_timed"
+        calls = calls.filter(call => not call.needs_times())
+      }
+
       draft = series.draft(slot + 1, calls.map(call_json).join(","))
       if @abandoned.has(slot % 4) and calls.any(call => call.must_count()) {
         expect series.publish(slot + 1, draft).text_at("error") == "race_abandoned"
@@ -281,6 +421,10 @@ fn Model.follow(edit self, step: Step, series: Regatta) {
       @percent = percent
       organizer.put("{path}/penalties/PCT", "\{\"value\":\{\"percent\":{percent}}}")
     }
+    :set_seconds(seconds) => {
+      @seconds = seconds
+      organizer.put("{path}/penalties/SEC", "\{\"value\":\{\"seconds\":{seconds}}}")
+    }
   }
 
   expect reply.status() is 200 | 201
@@ -291,7 +435,8 @@ fn Model.follow(edit self, step: Step, series: Regatta) {
 fn compare(first: [Sheet; 4], steps: [Step]) -> Model {
   series = Regatta("Spring")
   Regatta { path, competitor, .. } = series
-  var model = Model {}, opening: List<Step> = [:enter(3), :set_penalty(10), :set_percent(25)]
+  var model = Model {}
+  var opening: List<Step> = [:enter(3), :set_penalty(10), :set_percent(25), :set_seconds(2)]
   for race, sailings in first { opening.push(:sail(race, sailings)) }
 
   var editions: List<List<Text>> = [[]]
@@ -303,6 +448,7 @@ fn compare(first: [Sheet; 4], steps: [Step]) -> Model {
     model.follow(step, series)
     expected = model.lines()
     expect lines_in(competitor.get("{path}/standings")) == expected
+    for race in model.scored_races() { expect series.results(race + 1) == model.results(race) }
     if editions.last() != expected { editions.push(expected) }
   }
 
@@ -317,16 +463,24 @@ fn compare(first: [Sheet; 4], steps: [Step]) -> Model {
   model
 }
 
-// Each run begins with several rulings, so that they often overlap. Then E is entered late, and is
-// taken out again at the end, unless something has named it.
-test "the standings, previews and history agree with the model" (
+// Each run begins by timing some of the races, and with several rulings, so that they often
+// overlap. Then E is entered late, and is taken out again at the end, unless something has named
+// it.
+test "the standings, results, previews and history agree with the model" (
   first: [Sheet; 4],
-  first_rulings: [[Call; 3]; 5],
+  first_ratings: [Handicap; 4],
+  clocks: [Clock?; 4],
+  first_rulings: [[Call; 4]; 5],
   discards: [Allowance; 2],
   steps: Steps,
 ) with scenarios {
   set_time_limit(120s)
   var opening: List<Step> = [:set_discards(copy discards[..])]
+  for boat, rating in first_ratings { opening.push(:rate(boat, 0, rating)) }
+  for race, timing in clocks {
+    if timing is some(clock) { opening.push(:time(race, first[race], clock)) }
+  }
+
   for slot, calls in first_rulings { opening.push(:rule(slot, copy calls[..])) }
   opening.push(:enter(4))
   with_server(() => _ = compare(first, opening + steps + [Step.remove(4)]))
@@ -365,14 +519,17 @@ test "a change of fleet moves percentages, averages and discards as it does in t
 // This needs no server, so it tries far more cases.
 test "a scorebook agrees with the model" (
   races: [Sheet; 4],
-  rulings: [[Call; 2]; 6],
+  clocks: [Clock?; 4],
+  ratings: [(Handicap, [Handicap?; 3]); 6],
+  rulings: [[Call; 4]; 6],
   discards: [Allowance; 3],
   penalty: Tenths,
   percent: Percent,
+  seconds: Seconds,
   abandoned: Index?,
 ) {
   fleet = List.filled_by(each(1..=6), boat => Boat(boat))
-  var model = Model { fleet, discards: copy discards[..], penalty, percent }
+  var model = Model { fleet, discards: copy discards[..], penalty, percent, seconds }
   var book = Scorebook {
     boats: fleet.map(boat => Sail(sails[boat])),
     races: [],
@@ -381,11 +538,25 @@ test "a scorebook agrees with the model" (
 
   book.penalties["FIX"] = :points(Points.units(penalty))
   book.penalties["PCT"] = :percent(percent)
+  book.penalties["SEC"] = :seconds(seconds)
+  for boat in fleet {
+    (first, later) = ratings[boat]
+    var listed = List<RatingFrom>()
+    for race in 0..4 {
+      rating = (if race == 0 { some(first) } else { later[race - 1] }) else continue
+      model.ratings[(boat, race)] = rating
+      listed.push(RatingFrom { race: race + 1, rating: json.decode<Rating>(rating.body) })
+    }
+
+    book.ratings[sails[boat]] = listed
+  }
+
   for race, sailings in races {
     if race == abandoned { continue }
     sheet = model.fleet_sheet(sailings)
     model.races[race] = sheet
-    book.races.push((race + 1, json.decode<sheets.Sheet>(sheet_json(sheet))))
+    model.clocks[race] = clocks[race]
+    book.races.push((race + 1, json.decode<sheets.Sheet>(sheet_json(sheet, clocks[race]))))
   }
 
   for slot, generated in rulings {
@@ -402,4 +573,11 @@ test "a scorebook agrees with the model" (
   })
 
   expect lines == model.lines()
+  for race in model.scored_races() {
+    for row in book.results(race + 1) else panic("that race is scored") {
+      boat = sails.find(row.boat) else panic("that boat is entered")
+      expect row.place == model.place(race, boat)
+      expect row.timing?.corrected == model.corrected(race, boat)
+    }
+  }
 }
