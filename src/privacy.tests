@@ -2,11 +2,12 @@
 // publishes.
 import server/scenarios { anonymous }
 import server/two_worlds
-import ./regatta { Regatta, operator, with_server }
+import ./regatta { Regatta, operator, timed, with_server }
 
 const penalize_b = `{"type":"penalty","boat":"B","code":"SCP","nondiscardable":true}`
 const disqualify_c = `{"type":"disqualification","boat":"C"}`
 const redress_d = `{"type":"redress","boat":"D"}`
+const allow_a = `{"type":"allowance","boat":"A","seconds":2}`
 
 // The number of the protest that's in each situation.
 const decided = 1
@@ -16,6 +17,10 @@ const discarded = 4
 const thought_better_of = 5
 const published_later = 6
 const abandoned_later = 7  // This one is about race 2.
+
+// The organizer's generated ratings, with the reads that follow them, are more than one run of
+// these scenes can hold. So they send their own, and rulings.tests has the generated ones.
+const sent_by_hand: [Str] = ["PUT /series/:series/boats/:sail/ratings/:race"]
 
 fn with_hearings() -> Regatta {
   spring = Regatta("Spring")
@@ -52,10 +57,6 @@ fn Regatta.deliberate(self) -> scenarios.Reply {
 test "nobody but the jury can tell that drafts were replaced, previewed, refused or discarded"
     with scenarios {
   set_time_limit(5m)
-
-  // The organizer's generated ratings, with the reads that follow them, are more than one run of
-  // this scene can hold. So it sends its own, and rulings.tests has the generated ones.
-  sent_by_hand = ["PUT /series/:series/boats/:sail/ratings/:race"]
   two_worlds.run(with_server, except: sent_by_hand, worlds => {
     spring = with_hearings()
     Regatta { path, organizer, committee, jury, competitor } = spring
@@ -79,5 +80,33 @@ test "nobody but the jury can tell that drafts were replaced, previewed, refused
       _ = competitor.get("{path}/protests/{protest}/draft")
       _ = competitor.get("{path}/protests/{protest}/preview")
     }
+  })
+}
+
+// Either draft would put A ahead of B, and once published would keep its race timed.
+test "nobody but the jury can tell that time decisions were drafted" with scenarios {
+  set_time_limit(5m)
+  two_worlds.run(with_server, except: sent_by_hand, worlds => {
+    spring = Regatta("Spring")
+    Regatta { path, organizer, committee, jury, competitor } = spring
+    _ = organizer.put("{path}/penalties/T", `{"value":{"seconds":60}}`)
+    for sail in ["A", "B"] { _ = spring.rate(sail, 1, `{"factor":1}`) }
+    for race in [1, 2] {
+      _ = spring.time_race(race, "14:00:00", [timed("A", "15:00:01"), timed("B", "15:00:00")])
+      expect spring.protest(race, "B").int_at("number") == race
+    }
+
+    outsiders = [competitor, committee, organizer]
+    _ = worlds.secretly(owner: jury, outsiders, () => {
+      expect spring.draft(1, `{"type":"penalty","boat":"B","code":"T"}`).status() == 200
+      spring.draft(2, "{allow_a},{allow_a.replace("A", "C")}")
+    })
+
+    expect organizer.put("{path}/penalties/T", `{"value":{"seconds":90}}`).status() == 200
+    expect organizer.put("{path}/penalties/T", `{"value":{"points":2}}`).status() == 409
+    for outsider in outsiders { _ = outsider.delete("{path}/boats/C") }
+    expect spring.rate("A", 1, `{"factor":1.001}`).status() == 200
+    expect spring.enter_race(2, "B A").status() == 200
+    expect spring.results(1) == "B 1 1.0 3600 0 3600, A 2 2.0 3601 0 3605"
   })
 }
