@@ -13,6 +13,9 @@ const races = 100
 const protests_by_jury = 2_000
 const readers = 16
 
+// The timed series takes over a minute, so slow/largest_timed.stet runs that one.
+pub type Kind = by_places | timed
+
 fn start() -> exec.Child {
   program = settings.program("PROGRAM") else panic("PROGRAM isn't set")
   options = exec.Start {
@@ -52,12 +55,29 @@ fn sheet(race: Int) -> Text {
   "\{\"finishes\":[{finishes.join(",")}]}"
 }
 
-fn findings(protest: Int) -> Text {
+fn timed_sheet(race: Int) -> Text {
+  start = "2027-05-01T14:00:00.000+01:00"
+  finishes = List.filled_by(boats, at => {
+    time = "2027-05-31T13:{(at / 60).zero_pad(2)}:{(at % 60).zero_pad(2)}.000+01:00"
+    finish = json.object().put("boat", sail(at + race)).put("status", "finished")
+    finish.put("start", start).put("time", time).put("laps", at % 99 + 1).finish()
+  })
+
+  "\{\"start\":\"{start}\",\"finishes\":[{finishes.join(",")}]}"
+}
+
+fn rate(organizer: web.Client, id: Str, boat: Int, race: Int) {
+  rating = json.object().put("yardstick", 100 + 19 * boat + race).finish()
+  _ = send(organizer, "PUT", "/series/{id}/boats/{sail(boat)}/ratings/{race}", rating)
+}
+
+fn findings(protest: Int, kind: Kind) -> Text {
   decisions = List.filled_by(boats, boat => {
     decision = json.object().put("boat", sail(boat))
     match (boat + protest) % 100 {
       0 => decision.put("type", "disqualification").put("nondiscardable", true).finish()
       1..=9 => decision.put("type", "redress").finish()
+      10..=29 if kind is :timed => decision.put("type", "allowance").put("seconds", 86_400).finish()
       else =>
         decision.put("type", "penalty").put("code", penalty).put("nondiscardable", false).finish()
     }
@@ -67,10 +87,10 @@ fn findings(protest: Int) -> Text {
 }
 
 // Files a protest and rules on every boat. Returns false if the ruling is refused.
-fn rule(jury: web.Client, id: Str, protest: Int, race: Int) -> Bool {
+fn rule(jury: web.Client, id: Str, protest: Int, race: Int, kind: Kind) -> Bool {
   filing = json.object().put("race", race).put("description", "A squall").finish()
   _ = send(jury, "POST", "/series/{id}/protests", filing)
-  draft = send(jury, "PUT", "/series/{id}/protests/{protest}/draft", findings(protest))
+  draft = send(jury, "PUT", "/series/{id}/protests/{protest}/draft", findings(protest, kind))
   approval = json.object().put("revision", draft.at("revision").text()).finish()
   request = web.Request { method: "POST", body: :bytes("application/json", approval) }
   match jury.send("/series/{id}/protests/{protest}/publish", request).status() {
@@ -80,7 +100,14 @@ fn rule(jury: web.Client, id: Str, protest: Int, race: Int) -> Bool {
   }
 }
 
-fn main() {
+fn read_at_once(client: web.Client, path: Url) -> List<u8> {
+  alone = client.get(path).body
+  together = tasks.map_index(readers, _ => client.get(path).body)
+  if together.any(body => body != alone) { panic("readers got different replies") }
+  alone
+}
+
+pub fn run_series(kind: Kind) {
   var server = start()
   operator = signed_in(operator_token)
   id = send(operator, "POST", "/series", `{"name":"Worlds"}`).at("id").text()
@@ -93,40 +120,57 @@ fn main() {
   }) else panic("there are two roles")
 
   _ = send(organizer, "PATCH", "/series/{id}", `{"discards":[{"races":100,"count":99}]}`)
-  _ = send(organizer, "PUT", "/series/{id}/penalties/{penalty}", `{"value":{"points":0.1}}`)
+  value = if kind is :timed { `{"value":{"seconds":86400}}` } else { `{"value":{"points":0.1}}` }
+  _ = send(organizer, "PUT", "/series/{id}/penalties/{penalty}", value)
   for boat in 0..boats {
     _ = send(organizer, "PUT", "/series/{id}/boats/{sail(boat)}", `{"name":"Tern"}`)
+    if kind is :timed {
+      for race in 1..=races { rate(organizer, id, boat, race) }
+    }
   }
 
   // Every boat gets two decisions in every race, and then as many more as the server takes.
   var rulings = 0
   for race in 1..=races {
-    _ = send(committee, "PUT", "/series/{id}/races/{race}", sheet(race))
+    finishes = if kind is :timed { timed_sheet(race) } else { sheet(race) }
+    _ = send(committee, "PUT", "/series/{id}/races/{race}", finishes)
     for _ in 0..2 {
       rulings += 1
-      if not rule(jury, id, rulings, race) { panic("ruling {rulings} was refused") }
+      if not rule(jury, id, rulings, race, kind) { panic("ruling {rulings} was refused") }
     }
   }
 
-  while rulings < protests_by_jury and rule(jury, id, rulings + 1, rulings % races + 1) {
+  while rulings < protests_by_jury and rule(jury, id, rulings + 1, rulings % races + 1, kind) {
     rulings += 1
   }
 
+  // This moves the boat in its last race, and so adds an edition.
+  if kind is :timed {
+    _ = send(organizer, "PUT", "/series/{id}/boats/{sail(50)}/ratings/{races}", `{"factor":9.999}`)
+  }
+
+  _ = jury.get("/series/{id}/boats")
   _ = jury.get("/series/{id}/races")
   _ = jury.get("/series/{id}/protests?limit=200")
-  _ = send(jury, "PUT", "/series/{id}/protests/1/draft", findings(2))
+  _ = send(jury, "PUT", "/series/{id}/protests/1/draft", findings(2, kind))
   _ = jury.get("/series/{id}/protests/1/preview")
-  standings = jury.get("/series/{id}/standings").body
-  read_at_once = tasks.map_index(readers, _ => jury.get("/series/{id}/standings").body)
-  if read_at_once.any(body => body != standings) { panic("readers got different standings") }
+  standings = read_at_once(jury, "/series/{id}/standings")
+  results = read_at_once(jury, "/series/{id}/races/{races}/results")
 
   _ = exec.stop(server, :kill, 0s)
   server = start()
   if jury.get("/series/{id}/standings").body != standings { panic("the standings have changed") }
-  edition = json.parse(jury.get("/series/{id}/history/{races + rulings}").body)
+  if jury.get("/series/{id}/races/{races}/results").body != results {
+    panic("the results have changed")
+  }
+
+  editions = races + rulings + if kind is :timed { 1 } else { 0 }
+  edition = json.parse(jury.get("/series/{id}/history/{editions}").body)
   if edition.at("standings").json() != json.parse(standings).at("standings").json() {
     panic("the last edition isn't the standings")
   }
 
   if exec.stop(server, :term, 10s) is not :exited(0) { panic("the server didn't stop cleanly") }
 }
+
+fn main() { run_series(:by_places) }
