@@ -1,8 +1,9 @@
 # Regatta Protest Scorer
 
-An HTTP service that scores sailing series. Race committees enter finishes, competitors file
-protests, and juries draft, preview and publish rulings. The standings are worked out from the
-stored finishes and the published rulings, and nobody outside the jury can tell that a draft exists.
+An HTTP service that scores sailing series. Race committees enter places or finish times,
+competitors file protests, and juries draft, preview and publish rulings. The standings are worked
+out from the stored finishes, the boats' ratings and the published rulings, and nobody outside the
+jury can tell that a draft exists.
 
 ## Running it
 
@@ -38,6 +39,14 @@ Once it's listening, this takes a protest from start to finish:
     call $CY GET $S/standings             # FRA-2 leads, with 2.0 to 2.5
     call $CY GET $S/history
 
+And this scores a second race on handicap:
+
+    call $OLGA PUT $S/boats/GBR-1/ratings/1 '{"factor": 1}'
+    call $OLGA PUT $S/boats/FRA-2/ratings/1 '{"yardstick": 1100}'
+    call $RAY PUT $S/races/2 '{"start": "2027-05-01T14:00:00Z", "finishes": [
+      {"boat": "GBR-1", "time": "2027-05-01T15:00:00Z"}, {"boat": "FRA-2", "time": "2027-05-01T15:05:00Z"}]}'
+    call $CY GET $S/races/2/results       # FRA-2 wins, with 3545 seconds to 3600
+
 ## Routes
 
 A token is for one role in one series, and is shown once. Paths that begin with `…` are under
@@ -50,22 +59,32 @@ A token is for one role in one series, and is shown once. Paths that begin with 
 | `PATCH …` | organizer | Any of `{name, discards, protest_minutes}` |
 | `POST …/tokens`, `GET …/tokens`, `DELETE …/tokens/:id` | organizer | `{name, role, boat?}`. The role is `organizer`, `committee`, `jury` or `competitor` |
 | `PUT …/boats/:sail`, `DELETE …/boats/:sail` | organizer | `{name}` |
-| `PUT …/penalties/:code` | organizer | `{"value": {"points": 2}}` or `{"value": {"percent": 20}}` |
-| `PUT …/races/:number` | committee | `{finishes}`, each a `{boat, place}` or a `{boat, status}`. The status is `dnc`, `dns`, `ocs`, `dnf` or `ret`. Send it all again to correct it |
+| `PUT …/boats/:sail/ratings/:race` | organizer | `{"factor": 1.012}`, from 0.1 to 9.999, or `{"yardstick": 1100}`, from 100 to 9,999. Send it again to correct it |
+| `PUT …/penalties/:code` | organizer | `{value}`, which is `{"points": 2}`, `{"percent": 20}` or `{"seconds": 120}` |
+| `PUT …/races/:number` | committee | `{finishes}`, each a `{boat, place}` or a `{boat, status}`. Or `{start, finishes}`, each a `{boat, time, start?, laps?}` or a `{boat, status}`. The status is `dnc`, `dns`, `ocs`, `dnf` or `ret`. Send it all again to correct it |
 | `POST …/races/:number/abandon` | committee | Refused while the race has a nondiscardable penalty |
 | `POST …/protests` | competitor, jury | `{race, against?, description}`. Leave out `against` to ask for redress |
 | `PUT`, `GET` and `DELETE …/protests/:number/draft` | jury | `{reasons, decisions}` |
 | `GET …/protests/:number/preview` | jury | The standings if that draft were published now |
 | `POST …/protests/:number/publish` | jury | `{revision}`, from the draft or its preview |
 | `POST …/protests/:number/reopen` | jury | `{reason}` |
-| `GET …`, `…/boats`, `…/penalties`, `…/races`, `…/races/:number` | everyone | |
+| `GET …`, `…/boats`, `…/penalties`, `…/races`, `…/races/:number` | everyone | Each boat has its `ratings`, as `{race, rating}` |
+| `GET …/races/:number/results` | everyone | `{race, results}`, in order of place. Refused for an abandoned race |
 | `GET …/protests`, `…/protests/:number` | everyone | Each has its published rulings |
 | `GET …/standings`, `…/history`, `…/history/:edition` | everyone | |
 | `GET /healthz` | anyone | |
 
 A decision is `{"type": "penalty", boat, code, nondiscardable?}`, `{"type": "disqualification",
-boat, nondiscardable?}` or `{"type": "redress", boat}`, and applies to the protest's race. A ruling
-with no decisions dismisses the protest.
+boat, nondiscardable?}`, `{"type": "redress", boat}` or `{"type": "allowance", boat, seconds}`, and
+applies to the protest's race. A ruling with no decisions dismisses the protest.
+
+Times are RFC 3339, in whole seconds, and a boat finishes from 1 second to 30 days after its start.
+Laps are 1 to 99, for every boat with a time or for none. A time for a boat with no rating for that
+race gets 409 `no_rating`.
+
+A result is `{boat, name, status, place?, points}`. A boat with a time also has its `rating`, any
+`laps`, and its `elapsed`, `adjustment` and `corrected` in seconds. Boats without a place come last,
+and level ones are in order of sail number.
 
 Series, tokens, protests and history are listed in pages: pass `limit`, and the reply's `next` as
 `from`. An error is `{error, message}`. A write may be retried under an `Idempotency-Key` header.
@@ -75,12 +94,22 @@ The repeat gets the first reply, or 409 `already_done` if that had a token or wa
 
 - **Places.** A boat scores its place, and boats in a dead heat (1, 2, 2, 4) share the points. One
   that isn't listed, doesn't finish or is disqualified scores the number of entries plus one. Those
-  behind a disqualified boat move up. Nobody moves for a penalty or redress.
-- **Penalties** add up, but never to more than the score for not finishing. A percentage is of that
-  score.
+  behind a disqualified boat move up. Nobody moves for penalty points or redress.
+- **A rating** applies from its race until the boat's next one. A yardstick stands for a factor of
+  exactly 1000 divided by it.
+- **Corrected time** places the boats in a timed race: the lowest is first, and equal ones are a
+  dead heat. It's the elapsed time plus the boat's adjustment (together at least 1 second), times its
+  factor, times the most laps on the sheet, divided by its own laps. That's rounded once, to the
+  nearest second, with a half going up.
+- **Time decisions** add up to a boat's adjustment, and so can move other boats. A penalty in seconds
+  adds time, and an allowance takes it off. They do nothing to the points of a boat without a time,
+  though a nondiscardable mark holds. Previewing or publishing one for a race that's entered by places
+  gets 409 `not_timed`, and so does sending places for a race that has one in force.
+- **Penalties** in points or percent add up, but never to more than the score for not finishing. A
+  percentage is of that score.
 - **Redress** is the average of the boat's races that don't have redress, with their penalties,
   whether or not they're discarded. Until there is such a race, the result stands as sailed. In the
-  same race, a penalty is added to the average, and a disqualification stands.
+  same race, penalty points are added to the average, and a disqualification stands.
 - **Rounding** of averages and percentages is to the nearest tenth, with a half going up.
 - **Discards.** Once `races` races are scored, a boat discards its `count` worst, and of equal ones
   the earliest. A race with a nondiscardable mark is passed over.
@@ -109,27 +138,33 @@ return, so they don't rule out a panic or a timeout.
 
 **Stored data,** for every route, including any that's added later
 
-- No route lets the wrong role change a series' settings, tokens, boats, penalties, finishes or
-  drafts, or reopen a hearing. A token is never edited, and only a competitor's is for a boat. An
-  operator can only issue an organizer's.
+- No route lets the wrong role change a series' settings, tokens, boats, ratings, penalties,
+  finishes or drafts, or reopen a hearing. A token is never edited, and only a competitor's is for a
+  boat. An operator can only issue an organizer's.
 - A protest is saved in its filer's name, and a competitor's only up to the race's deadline. That
   never moves unless the race has been abandoned.
 - A ruling is saved only by the jury, only in an open hearing, and says what its draft said. It
   isn't backdated, and only a hearing that's decided is reopened.
 - No protest, ruling or edition is ever changed or removed, and no line is added to an old edition.
   No series or race is removed.
-- A change to a series' settings, boats, penalties, races or rulings ends with a latest edition that
-  equals its standings. This one is only proved, while the other four are also checked on every
-  write.
+- A change to a series' settings, boats, ratings, penalties, races or rulings ends with a latest
+  edition that equals its standings. This one is only proved, while the other four are also checked
+  on every write.
 
 **Scoring**
 
-- What's gathered for a series is its boats, its penalties, its races that aren't abandoned, in
-  order, and the decisions of each protest's latest ruling, for that protest's race.
+- What's gathered for a series is its boats and their ratings, its penalties, its races that aren't
+  abandoned, in order, and the decisions of each protest's latest ruling, for that protest's race.
 - From those, once a race is scored, the standings have exactly one row for each boat, with a score
   for each race.
-- Each score has the points that are described above, for places, dead heats, disqualifications,
-  penalties, redress and rounding. Before penalties and redress, a better place always scores less.
+- Each score has the points that are described above, for places, corrected times, dead heats,
+  disqualifications, penalties, time decisions, redress and rounding. Before penalty points and
+  redress, a better place always scores less.
+- A scored race's results have exactly one row for each boat, with the corrected time and the place
+  that are described above, and the same points as in the standings. Of two boats with times that
+  aren't disqualified, the lower corrected time is ahead, and equal ones are level.
+- Adding a rating to a boat's list, or correcting one, changes no place in a race before the one that
+  it applies from. That the route saves just that list is only tested.
 - A scored race that's marked nondiscardable is never discarded. Of the others, a boat discards its
   worst, and as many as are allowed. At least one race counts, and the total is the sum of those
   that do.
@@ -140,18 +175,23 @@ return, so they don't rule out a panic or a timeout.
 
 - That the reply to a write doesn't give away a draft. Everyone but the jury tries every route in
   two worlds, and has to get the same bytes. The worlds differ in a first draft, or in drafts that
-  are replaced, previewed, refused or discarded, on open, decided and reopened protests. How long a
-  reply takes is neither proved nor tested.
+  are replaced, previewed, refused or discarded, on open, decided and reopened protests, or in drafts
+  of time decisions. How long a reply takes is neither proved nor tested.
 - Handing what's gathered to the scorer and sending its answer, previews, which of equally bad races
   is discarded, when a boat may be removed, reading an edition back, and that one is added only when
   the standings change. Most of these are compared with a plain model, over generated corrections,
-  rulings, late entries, removals and discard steps.
+  ratings, timed sheets, rulings, late entries, removals and discard steps.
+- Reading a time's text as seconds, the order of a race's results, and the `name`, `status`, `rating`,
+  `laps`, `elapsed` and `adjustment` that they show.
+- That a boat with a time always has a rating, that a race with a time decision stays timed, that a
+  penalty keeps its kind, and that a boat's ratings outlast its renaming.
 - That a race with a nondiscardable penalty is always scored, and can't be abandoned.
 - The `status` and the `verdict` that are shown beside a score's points, apart from its mark.
-- That valid requests are accepted, and that a sheet with a repeated boat, an unknown one or a gap
-  in its places is refused.
+- That valid requests are accepted, and that a sheet with a repeated boat, an unknown one, a gap
+  in its places, bad times or laps, or both places and times is refused.
 - Setting the deadline, each quota, who may read anything other than a draft, simultaneous requests,
   and that what's acknowledged survives a crash or a failing disk.
 - That others' protests, reopenings and corrections can't use up the jury's room to rule.
 - A series of 500 boats, 100 races and 100,000 decisions, with 16 readers at once, on the built
-  server with a gigabyte of memory.
+  server with a gigabyte of memory. slow/largest_timed.stet does the same with every race timed and
+  50,000 ratings, and is run by hand.
