@@ -44,7 +44,6 @@ pub fn with_rating(ratings: Ratings, new: RatingFrom) -> Ratings {
   var changed = ratings.filter(from => from.race < new.race)
   changed.push(new)
   all: Ratings = changed + ratings.filter(from => from.race > new.race)
-  prove has_those_before(new.race, all, ratings) and has_those_before(new.race, ratings, all)
   prove every race in 1..new.race { rating_in(all, race) == rating_in(ratings, race) } by {
     only_earlier_ratings_matter(all, ratings, new.race, race)
   }

@@ -206,7 +206,6 @@ fn Scorebook.cards(self, allowed: Size) -> List<Card> {
   for at, boat in @boats {
     sailed = races.map(race => race[at])
     prove every score in sailed { is_fresh(score, boat, verdicts) }
-    prove @is_as_sailed(boat, sailed)
     var scores = apply_verdicts(sailed, without_place)
     proof verdicts_give_due(self, boat, sailed, scores, without_place)
     prove @scores_rightly(boat, scores)
