@@ -3,7 +3,7 @@ import json
 import server/access_test { Customer }
 import server/request_search
 import server/scenarios { TestClient }
-import ./regatta { Regatta, holder_of, official, operator, with_server }
+import ./regatta { Regatta, holder_of, official, operator, timed, with_server }
 
 fn findings(name: Str) -> Text {
   `{"reasons":"NAME","decisions":[{"type":"penalty","boat":"B","code":"CODE"}]}`
@@ -53,9 +53,11 @@ fn set_up_series(name: Str) -> Customer {
   _ = jury.put("{path}/protests/1/draft", findings(name))
   _ = jury.get("{path}/protests/1/draft")
   _ = jury.get("{path}/protests/1/preview")
-  _ = series.rate("A", 1, `{"yardstick":1100}`)
+  _ = organizer.put("{path}/penalties/PCT", `{"value":{"percent":20}}`)
+  _ = organizer.put("{path}/penalties/SEC", `{"value":{"seconds":60}}`)
+  for sail in ["A", "B", "C"] { _ = series.rate(sail, 1, `{"yardstick":1100}`) }
   own_start = `{"boat":"A","start":"2027-05-01T14:05:00Z","time":"2027-05-01T15:00:00Z","laps":2}`
-  _ = series.time_race(2, "14:00:00", [own_start])
+  expect series.time_race(2, "14:00:00", [own_start]).status() == 201
   _ = organizer.put("{path}/boats/D", `{"name":"A mistake"}`)
   _ = organizer.delete("{path}/boats/D")
   spare = organizer.post("{path}/tokens", official("{name} spare", "organizer"))
@@ -76,7 +78,11 @@ fn set_up_series(name: Str) -> Customer {
 test "each route keeps series and roles apart" with scenarios {
   set_time_limit(5m)
   left_out = each(
-    ["PUT /series/:series/races/:number", "PUT /series/:series/protests/:number/draft"],
+    [
+      "PUT /series/:series/races/:number",
+      "PUT /series/:series/protests/:number/draft",
+      "PUT /series/:series/boats/:sail/ratings/:race",
+    ],
     ["GET /series/:series/tokens", "POST /series/:series/protests/:number/*"],
   )
 
@@ -88,12 +94,17 @@ test "only the series' own committee enters finishes, and only its own jury draf
     (spring, fall) = (Regatta("Spring"), Regatta("Fall"))
     _ = spring.enter_race(1, "A B C")
     _ = spring.protest(1, "B")
+    _ = spring.rate("B", 1, `{"factor":1}`)
     insiders = [spring.organizer, spring.committee, spring.jury, spring.competitor]
     outsiders = [fall.organizer, fall.committee, fall.jury, fall.competitor, operator()]
     clients = insiders[..] + outsiders
 
     expect clients.map(
       client => Regatta { ..spring, committee: client }.enter_race(1, "B").status()
+    ) == [403, 200, 403, 403, 404, 404, 404, 404, 404]
+    finishes = [timed("B", "15:00:00", laps: 2)]
+    expect clients.map(
+      client => Regatta { ..spring, committee: client }.time_race(1, "14:00:00", finishes).status()
     ) == [403, 200, 403, 403, 404, 404, 404, 404, 404]
     expect clients.map(client => Regatta { ..spring, jury: client }.draft(1, "").status())
       == [403, 403, 200, 403, 404, 404, 404, 404, 404]
