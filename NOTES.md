@@ -2,10 +2,11 @@
 
 ## Open questions about the spec
 
-- **Should the standings show a boat's adjustment?** The ticket only puts it in a race's results. So
-  a score's `verdict` keeps its four fields, and a time decision adds no points to its `penalty`.
-- **Which kind of race is a sheet with only statuses?** Here it's timed if it has a `start`, and
-  otherwise it counts as entered by places.
+- **May a boat withdraw a protest for which the jury has only a draft?** The ticket says that it's
+  too late once the jury has begun to write. But that refusal would tell the boat that there's a
+  draft, which rule 1 forbids. So a boat may withdraw until a ruling is published, and the jury keeps
+  its draft but can't publish it. For the jury's own protests, a draft does make it too late. To save
+  the jury's work on the others, it could have a public step that starts the hearing.
 
 ## Rules that must always hold
 
@@ -24,6 +25,9 @@
 8. A timed race's places follow from the stored times, ratings and published rulings: of two boats
    that aren't disqualified, the lower corrected time is ahead.
 9. A rating never changes a place in a race before the one that it applies from.
+10. Nobody but my boat withdraws my protest.
+11. A withdrawn protest never gets a ruling.
+12. Withdrawing a protest changes no score, and adds no edition.
 
 ## Other rules that a user would notice
 
@@ -54,13 +58,18 @@
   `start` or `laps`, and needs no rating.
 - The most laps on a sheet may be those of a disqualified boat. Its results still show its times.
 - A result's `adjustment` is the whole sum, even if that would take the boat's time below 1 second.
+- The standings don't show a boat's adjustment, and a time decision adds no points to a `penalty`.
+- A sheet with only statuses is timed just if it has a `start`.
 - A time decision can be drafted for a race that's entered by places, and a draft never stops a race
   from being entered that way. One that's in force does, even while the race is abandoned.
 - An abandoned race isn't scored or averaged. Entering its finishes again restores it, with its
   rulings and a new protest deadline, so give a resailed race a new number.
 - Neither a correction nor a change to `protest_minutes` moves a race's deadline.
-- A protest can't be filed before its race's finishes are entered, and can't be withdrawn: the jury
-  dismisses it. A ruling may name any entered boat.
+- A protest can't be filed before its race's finishes are entered. A ruling may name any entered boat.
+- A protest can be withdrawn after the deadline, or when its race is abandoned. It keeps its number,
+  counts towards its filer's quota, and stops the removal of a boat that it names.
+- If the jury discards its draft for a protest of its own, it can withdraw that protest after all.
+- The jury can still read, preview and discard a draft for a protest that has since been withdrawn.
 - A protest has one draft, which its jurors share. They may write one before reopening the hearing,
   but can't publish it until they have.
 - A sail number or a penalty's code is 1 to 20 capital letters, digits or hyphens. A name has up to
