@@ -48,6 +48,8 @@ test "each kind of write outlasts a power failure that comes just after its repl
     spring.outlasts_power_loss(() => jury.delete("{path}/protests/1/draft"))
     spring.outlasts_power_loss(() => spring.rule(1, `{"type":"penalty","boat":"B","code":"SCP"}`))
     spring.outlasts_power_loss(() => spring.reopen(1))
+    _ = spring.protest(1, "C")
+    spring.outlasts_power_loss(() => spring.withdraw(2, spring.competitor))
     spring.outlasts_power_loss(() => committee.post("{path}/races/1/abandon", ""))
   })
 }

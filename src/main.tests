@@ -20,7 +20,10 @@ fn refusals(series: Regatta) -> List<(TestClient, Text)> {
     (organizer, "POST PUT DELETE /series/:series/protests/*"),
     (committee, "{writes} except /series/:series/races/*"),
     (jury, "{writes} except /series/:series/protests/*"),
-    (competitor, "{writes} except /series/:series/protests"),
+    (
+      competitor,
+      "{writes} except /series/:series/protests /series/:series/protests/:number/withdraw",
+    ),
   ]
   for client in [committee, jury, competitor] { refused.push((client, "/series/:series/tokens")) }
   for client in [organizer, committee, competitor] {
@@ -53,6 +56,8 @@ fn set_up_series(name: Str) -> Customer {
   _ = jury.put("{path}/protests/1/draft", findings(name))
   _ = jury.get("{path}/protests/1/draft")
   _ = jury.get("{path}/protests/1/preview")
+  for _ in 0..2 { _ = series.protest(1, "B") }
+  expect series.withdraw(2, competitor).status() == 200
   _ = organizer.put("{path}/penalties/PCT", `{"value":{"percent":20}}`)
   _ = organizer.put("{path}/penalties/SEC", `{"value":{"seconds":60}}`)
   for sail in ["A", "B", "C"] { _ = series.rate(sail, 1, `{"yardstick":1100}`) }
@@ -82,8 +87,13 @@ test "each route keeps series and roles apart" with scenarios {
       "PUT /series/:series/races/:number",
       "PUT /series/:series/protests/:number/draft",
       "PUT /series/:series/boats/:sail/ratings/:race",
+      "POST /series/:series/protests/:number/withdraw",
     ],
-    ["GET /series/:series/tokens", "POST /series/:series/protests/:number/*"],
+    [
+      "GET /series/:series/tokens",
+      "POST /series/:series/protests/:number/publish",
+      "POST /series/:series/protests/:number/reopen",
+    ],
   )
 
   access_test.run(with_server, set_up_series, left_out.map(routes => :untested(routes)))

@@ -1,4 +1,4 @@
-// The routes for filing and reading protests, which everyone in a series may see.
+// The routes for filing, withdrawing and reading protests, which everyone in a series may see.
 import error
 import json { Json }
 import server/http { Request, Response, SignedIn }
@@ -7,7 +7,7 @@ import ./access
 import ./api { Page, Paging }
 import ./boats
 import ./scoring/terms { RaceNumber, Sail }
-import ./state { database, Decisions, Protest, Reopening, Ruling, State, Statement }
+import ./state { database, Decisions, Protest, Reopening, Ruling, State, Statement, Withdrawal }
 
 const max_protests_by_boat = 200
 const max_protests_by_jury = 2_000
@@ -16,9 +16,10 @@ pub fn add_routes(edit router: http.Router<Text>) {
   router.write("POST /series/:series/protests", file)
   router.read("GET /series/:series/protests", list)
   router.read("GET /series/:series/protests/:number", show)
+  router.write("POST /series/:series/protests/:number/withdraw", withdraw)
 }
 
-type Progress = open | decided | reopened
+type Progress = open | decided | reopened | withdrawn
 
 data RulingView { hearing: Int, published_at: Moment, reasons: Text, decisions: Decisions }
 data ReopeningView { hearing: Int, reopened_at: Moment, reason: Text }
@@ -32,11 +33,13 @@ pub data ProtestView is Json {
   description: Text,
   filed_at: Moment,
   status: Progress,
+  withdrawn_at: Moment?,
   rulings: List<RulingView>,
   reopenings: List<ReopeningView>,
 }
 
 fn progress(state: State, series: Str, number: Int) -> Progress {
+  if state.withdrawals.has((series, number)) { return :withdrawn }
   if state.is_decided(series, number) { return :decided }
   if state.hearing(series, number) == 1 { :open } else { :reopened }
 }
@@ -59,8 +62,18 @@ pub fn view(state: State, series: Str, number: Int) -> ProtestView {
     ReopeningView { hearing: row.key().2, reopened_at, reason }
   })
 
-  status = progress(state, series, number)
-  ProtestView { number, race, by, against, description, filed_at, status, rulings, reopenings }
+  ProtestView {
+    number,
+    race,
+    by,
+    against,
+    description,
+    filed_at,
+    status: progress(state, series, number),
+    withdrawn_at: state.withdrawals.get((series, number))?.withdrawn_at,
+    rulings,
+    reopenings,
+  }
 }
 
 // With nobody to be `against`, it's a request for redress.
@@ -105,6 +118,30 @@ fn file(caller: SignedIn<Text>, request: Request, series: Str, new: NewProtest) 
     number = state.protests.count_under(series) + 1
     state.protests.insert((series, number), protest)
     http.json_of(201, view(state, series, number))
+  })
+}
+
+pub fn check_not_withdrawn(state: State, series: Str, number: Int) {
+  if state.withdrawals.has((series, number)) {
+    fail error.conflict("That protest has been withdrawn.", code: "withdrawn")
+  }
+}
+
+fn withdraw(caller: SignedIn<Text>, request: Request, series: Str, number: Int) -> Response {
+  database.write(request, caller, (state, tx) => {
+    access.permit(state, tx.user_id, series, :protest)
+    protest = error.found(state.protests.get((series, number)))
+    if protest.by != access.boat_of(state, tx.user_id, series) {
+      fail error.forbidden("Only whoever filed a protest may withdraw it.", code: "not_filer")
+    }
+
+    check_not_withdrawn(state, series, number)
+    if state.rulings.count_under((series, number)) > 0 {
+      fail error.conflict("The jury has already heard that protest.", code: "already_heard")
+    }
+
+    state.withdrawals.insert((series, number), Withdrawal { withdrawn_at: tx.now })
+    http.json_of(200, view(state, series, number))
   })
 }
 

@@ -53,6 +53,8 @@ test "a boat that has used up its protests doesn't stop anyone else's" with scen
     _ = spring.enter_race(1, "A B C")
     for _ in 0..max_protests_by_boat { expect spring.protest(1, "B").status() == 201 }
     expect spring.protest(1, "B").text_at("error") == "quota"
+    expect spring.withdraw(1, spring.competitor).status() == 200
+    expect spring.protest(1, "B").text_at("error") == "quota"
 
     rival = holder_of(spring.organizer.post("{spring.path}/tokens", sailor("Spring", "B")))
     expect rival.post("{spring.path}/protests", `{"race":1,"description":"x"}`).status() == 201

@@ -78,6 +78,10 @@ pub fn Regatta.protest(self, race: Int, against: Str) -> Reply {
   @competitor.post("{@path}/protests", body.finish())
 }
 
+pub fn Regatta.withdraw(self, protest: Int, client: TestClient) -> Reply {
+  client.post("{@path}/protests/{protest}/withdraw", "")
+}
+
 // `decisions` is the JSON between the list's brackets.
 pub fn Regatta.draft(self, protest: Int, decisions: Str) -> Reply {
   body = "\{\"reasons\":\"As the witness said\",\"decisions\":[{decisions}]}"

@@ -59,6 +59,7 @@ fn save_draft(
   database.write(request, caller, (state, tx) => {
     juror = access.juror(state, tx.user_id, series)
     if not state.protests.has((series, number)) { fail error.not_found() }
+    protests.check_not_withdrawn(state, series, number)
     findings = Findings { reasons: new.reasons, decisions: new.decisions }
     check_names(state, series, findings)
 
@@ -147,6 +148,7 @@ fn publish(
 ) -> Response {
   database.write(request, caller, (state, tx) => {
     juror = access.juror(state, tx.user_id, series)
+    protests.check_not_withdrawn(state, series, number)
     draft = error.found(state.draft(juror, number))
     if draft.revision != approval.revision {
       fail error.conflict("The draft has changed since that revision.", code: "stale_revision")
@@ -181,6 +183,7 @@ fn reopen(
   database.write(request, caller, (state, tx) => {
     access.permit(state, tx.user_id, series, :judge)
     if not state.protests.has((series, number)) { fail error.not_found() }
+    protests.check_not_withdrawn(state, series, number)
     if not state.is_decided(series, number) {
       fail error.conflict("That hearing is still open.", code: "not_decided")
     }

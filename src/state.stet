@@ -66,6 +66,7 @@ pub data Findings { reasons: Statement, decisions: Decisions }
 
 pub data Ruling { findings: Findings, published_at: Moment }
 pub data Reopening { reason: Statement, reopened_at: Moment }
+pub data Withdrawal { withdrawn_at: Moment }
 
 // What was changed to make an edition of the standings.
 pub type Cause = race(Int) | protest(Int) | boat(Text) | penalty(Text) | discards
@@ -93,7 +94,8 @@ pub type State {
   pub races: store.Table<(Text, RaceNumber), Race> = store.Table(),
   pub protests: store.Table<(Text, Int), Protest, store.InMemory, ProtestIndexes> = store.Table(),
   pub penalties: store.Table<(Text, PenaltyCode), PenaltyValue> = store.Table(),
-  drafts: store.Table<(Text, Int), Draft> = store.Table(),  // by protest
+  drafts: store.Table<(Text, Int), Draft> = store.Table(),                // by protest
+  pub withdrawals: store.Table<(Text, Int), Withdrawal> = store.Table(),  // by protest
 
   // These are keyed by protest and hearing. A protest's first hearing is number 1, each reopening
   // begins the next, and each hearing ends with a ruling.

@@ -20,6 +20,7 @@ pub State is saved_state.Stored {
       protests,
       penalties,
       drafts,
+      withdrawals,
       rulings,
       reopenings,
       editions,
@@ -129,6 +130,7 @@ pub State is saved_state.Stored {
           and races.all_changes(before.races, (_, _, _) => false)
           and protests.all_changes(before.protests, (_, _, _) => false)
           and penalties.all_changes(before.penalties, (_, _, _) => false)
+          and withdrawals.all_changes(before.withdrawals, (_, _, _) => false)
           and rulings.all_changes(before.rulings, (_, _, _) => false)
           and reopenings.all_changes(before.reopenings, (_, _, _) => false)
           and editions.all_changes(before.editions, (_, _, _) => false)

@@ -1,0 +1,122 @@
+// Withdrawing a protest, and what can't be done to one that has been withdrawn.
+import server/scenarios { Reply, TestClient, kill, start, wait }
+import ./regatta { Regatta, holder_of, official, sailor, with_server }
+
+with scenarios
+
+const disqualify_a = `{"type":"disqualification","boat":"A"}`
+
+fn refusal(reply: Reply) -> Text { "{reply.status()} {reply.text_at("error")}" }
+
+fn Regatta.new_token(self, holder: Str) -> TestClient {
+  holder_of(@organizer.post("{@path}/tokens", holder))
+}
+
+fn Regatta.protest_as(self, filer: TestClient, against: Str) -> Reply {
+  Regatta { ..self, competitor: filer }.protest(1, against)
+}
+
+fn Regatta.shown(self, protest: Int) -> Reply { @competitor.get("{@path}/protests/{protest}") }
+
+test "whoever filed a protest may withdraw it until it's heard, and that's final" {
+  with_server(() => {
+    (spring, fall) = (Regatta("Spring"), Regatta("Fall"))
+    Regatta { path, organizer, committee, jury, competitor: a } = spring
+    (b, b_crew) = (spring.new_token(sailor("Spring", "B")), spring.new_token(sailor("Crew", "B")))
+    c = spring.new_token(sailor("Spring", "C"))
+    other_juror = spring.new_token(official("Second", "jury"))
+    _ = spring.enter_race(1, "A B C")
+
+    // Any of the boat's tokens withdraws it, and everyone sees that.
+    filed = spring.protest_as(b, "A")
+    wait(1m)
+    first = spring.withdraw(1, b_crew)
+    expect first.status() == 200 and first.text_at("status") == "withdrawn"
+    expect first.text_at("withdrawn_at") > first.text_at("filed_at")
+    expect first.int_at("rulings.size") == 0
+    for field in ["number", "race", "by", "against", "description", "filed_at", "reopenings"] {
+      expect first.json_at(field) == filed.json_at(field)
+    }
+
+    expect c.get("{path}/protests/1").body == first.body
+    expect c.get("{path}/protests").json_at("items.0") == first.body
+    expect spring.totals() == "A 1.0, B 2.0, C 3.0"
+    expect c.get("{path}/history").int_at("items.size") == 1
+
+    // It's final.
+    expect refusal(spring.withdraw(1, b)) == "409 withdrawn"
+    expect refusal(spring.draft(1, disqualify_a)) == "409 withdrawn"
+    expect refusal(spring.reopen(1)) == "409 withdrawn"
+    expect spring.withdraw(9, b).status() == 404
+
+    // The boat may protest again, and nobody else withdraws that.
+    expect spring.protest_as(b, "A").int_at("number") == 2
+    for other in [a, c, jury, committee, organizer] {
+      expect spring.withdraw(2, other).status() == 403
+    }
+
+    expect spring.withdraw(2, fall.competitor).status() == 404
+    expect spring.shown(2).text_at("status") == "open"
+    expect not spring.shown(2).contains("withdrawn_at")
+
+    // It's too late once there's a ruling, even if the hearing is reopened.
+    expect spring.rule(2, disqualify_a).status() == 200
+    expect spring.totals() == "B 1.0, C 2.0, A 4.0"
+    expect refusal(spring.withdraw(2, b)) == "409 already_heard"
+    expect spring.reopen(2).status() == 200
+    expect refusal(spring.withdraw(2, b)) == "409 already_heard"
+    expect spring.totals() == "B 1.0, C 2.0, A 4.0"
+
+    // Any juror withdraws the jury's protest.
+    expect spring.protest_as(jury, "C").int_at("number") == 3
+    for other in [c, committee, organizer] { expect spring.withdraw(3, other).status() == 403 }
+    third = spring.withdraw(3, other_juror)
+    expect third.status() == 200
+
+    // A withdrawn protest still names its boats.
+    expect organizer.put("{path}/boats/D", `{"name":"Dunlin"}`).status() == 201
+    expect spring.protest_as(b, "D").int_at("number") == 4
+    fourth = spring.withdraw(4, b)
+    expect fourth.status() == 200
+    expect refusal(organizer.delete("{path}/boats/D")) == "409 boat_in_use"
+
+    // Neither the deadline nor an abandonment matters, here to a request for redress.
+    expect c.post("{path}/protests", `{"race":1,"description":"A wave"}`).int_at("number") == 5
+    wait(2h)
+    expect refusal(spring.protest_as(c, "A")) == "409 too_late"
+    expect committee.post("{path}/races/1/abandon", "").status() == 200
+    fifth = spring.withdraw(5, c)
+    expect fifth.status() == 200
+
+    kill()
+    start([])
+    for reply in [first, third, fourth, fifth] {
+      restored = spring.shown(reply.int_at("number"))
+      expect restored.text_at("status") == "withdrawn"
+      expect restored.text_at("withdrawn_at") == reply.text_at("withdrawn_at")
+    }
+
+    expect spring.shown(2).text_at("status") == "reopened"
+  })
+}
+
+// A refusal would tell the boat that there's a draft.
+test "a boat withdraws a protest that has a draft, which the jury keeps but can't publish" {
+  with_server(() => {
+    spring = Regatta("Spring")
+    _ = spring.enter_race(1, "A B C")
+    _ = spring.protest(1, "B")
+    draft = spring.draft(1, disqualify_a)
+    expect spring.withdraw(1, spring.competitor).status() == 200
+
+    expect refusal(spring.publish(1, draft)) == "409 withdrawn"
+    expect refusal(spring.draft(1, "")) == "409 withdrawn"
+    expect spring.shown(1).int_at("rulings.size") == 0
+    expect spring.totals() == "A 1.0, B 2.0, C 3.0"
+
+    protest = "{spring.path}/protests/1"
+    expect spring.jury.get("{protest}/draft").body == draft.body
+    expect spring.jury.get("{protest}/preview").status() == 200
+    expect spring.jury.delete("{protest}/draft").status() == 204
+  })
+}
