@@ -25,6 +25,7 @@ import ./tokens
 // No other route calls the function that reads a draft. This doesn't stop code in the state module
 // from reading the table itself, so keep that to jury_room.stet and the rules.
 claim never uses State.draft except [
+  protests.withdraw,
   rulings.show_draft,
   rulings.preview,
   rulings.discard_draft,

@@ -94,6 +94,16 @@ pub fn no_get_shows_a_draft(
   }
 }
 
+// Nor does it change whether anyone else may withdraw a protest, or how they're refused.
+pub fn no_withdrawal_shows_a_draft(edit state: State, change: Edit, asked: Asked) -> ProofOnly<Bool>
+    fails nothing {
+  claim result
+
+  Asked { user, series: id, number, .. } = asked
+  if state.members.get((change.juror.series, user))?.role == :jury { return proof_only(true) }
+  hides(edit state, change, now => protests.check_withdrawal(now, user, id, number))
+}
+
 // Saving, replacing or discarding any draft leaves every series' standings as they were.
 pub fn standings_ignore_drafts(
   edit state: State,

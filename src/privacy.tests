@@ -110,3 +110,28 @@ test "nobody but the jury can tell that time decisions were drafted" with scenar
     expect spring.results(1) == "B 1 1.0 3600 0 3600, A 2 2.0 3601 0 3605"
   })
 }
+
+test "nobody but the jury can tell, by withdrawing a protest, that it has a draft" with scenarios {
+  set_time_limit(5m)
+  two_worlds.run(with_server, except: sent_by_hand, worlds => {
+    spring = Regatta("Spring")
+    Regatta { path, organizer, committee, jury, competitor } = spring
+    _ = spring.enter_race(1, "B A")
+    by_boat = spring.protest(1, "B").int_at("number")
+    by_jury = Regatta { ..spring, competitor: jury }.protest(1, "B").int_at("number")
+
+    outsiders = [competitor, committee, organizer]
+    _ = worlds.secretly(owner: jury, outsiders, () => {
+      expect spring.draft(by_boat, disqualify_c).status() == 200
+      draft = spring.draft(by_jury, disqualify_c)
+      expect spring.withdraw(by_jury, jury).text_at("error") == "already_heard"
+      draft
+    })
+
+    for outsider in outsiders { expect spring.withdraw(by_jury, outsider).status() == 403 }
+    expect spring.withdraw(by_boat, competitor).status() == 200
+    expect spring.withdraw(by_boat, competitor).text_at("error") == "withdrawn"
+    for outsider in outsiders { _ = outsider.delete("{path}/boats/C") }
+    worlds.also_get(["{path}/protests/{by_boat}/draft", "{path}/protests/{by_boat}/preview"])
+  })
+}

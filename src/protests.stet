@@ -127,19 +127,27 @@ pub fn check_not_withdrawn(state: State, series: Str, number: Int) {
   }
 }
 
+// Put any new refusal here, since privacy.stet proves that these don't give a draft away.
+pub fn check_withdrawal(state: State, user: Str, series: Str, number: Int) {
+  access.permit(state, user, series, :protest)
+  protest = error.found(state.protests.get((series, number)))
+  if protest.by != access.boat_of(state, user, series) {
+    fail error.forbidden("Only whoever filed a protest may withdraw it.", code: "not_filer")
+  }
+
+  check_not_withdrawn(state, series, number)
+
+  // A draft only holds up the jury's own protest, since the refusal would tell a boat of it.
+  is_drafted =
+    protest.by is none and state.draft(access.juror(state, user, series), number) is not none
+  if is_drafted or state.rulings.count_under((series, number)) > 0 {
+    fail error.conflict("It's too late to withdraw that protest.", code: "already_heard")
+  }
+}
+
 fn withdraw(caller: SignedIn<Text>, request: Request, series: Str, number: Int) -> Response {
   database.write(request, caller, (state, tx) => {
-    access.permit(state, tx.user_id, series, :protest)
-    protest = error.found(state.protests.get((series, number)))
-    if protest.by != access.boat_of(state, tx.user_id, series) {
-      fail error.forbidden("Only whoever filed a protest may withdraw it.", code: "not_filer")
-    }
-
-    check_not_withdrawn(state, series, number)
-    if state.rulings.count_under((series, number)) > 0 {
-      fail error.conflict("The jury has already heard that protest.", code: "already_heard")
-    }
-
+    check_withdrawal(state, tx.user_id, series, number)
     state.withdrawals.insert((series, number), Withdrawal { withdrawn_at: tx.now })
     http.json_of(200, view(state, series, number))
   })

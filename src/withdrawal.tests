@@ -1,4 +1,5 @@
 // Withdrawing a protest, and what can't be done to one that has been withdrawn.
+import tasks
 import server/scenarios { Reply, TestClient, kill, start, wait }
 import ./regatta { Regatta, holder_of, official, sailor, with_server }
 
@@ -118,5 +119,52 @@ test "a boat withdraws a protest that has a draft, which the jury keeps but can'
     expect spring.jury.get("{protest}/draft").body == draft.body
     expect spring.jury.get("{protest}/preview").status() == 200
     expect spring.jury.delete("{protest}/draft").status() == 204
+  })
+}
+
+test "the jury can't withdraw its own protest while it has a draft" {
+  with_server(() => {
+    spring = Regatta("Spring")
+    other_juror = spring.new_token(official("Second", "jury"))
+    _ = spring.enter_race(1, "A B C")
+    for _ in 1..=3 { _ = spring.protest_as(spring.jury, "A") }
+    _ = spring.draft(1, disqualify_a)
+    _ = spring.rule(2, "")
+    for juror in [spring.jury, other_juror] {
+      for protest in [1, 2] {
+        expect refusal(spring.withdraw(protest, juror)) == "409 already_heard"
+      }
+    }
+
+    expect spring.shown(1).text_at("status") == "open"
+    expect spring.withdraw(3, other_juror).status() == 200
+    expect spring.jury.delete("{spring.path}/protests/1/draft").status() == 204
+    expect spring.withdraw(1, other_juror).status() == 200
+  })
+}
+
+test "of two withdrawals and a ruling that are sent at once, just one goes through" {
+  with_server(() => {
+    spring = Regatta("Spring")
+    crew = spring.new_token(sailor("Crew", "A"))
+    _ = spring.enter_race(1, "A B C")
+    _ = spring.protest(1, "B")
+    draft = spring.draft(1, disqualify_a)
+    first = each(0..3)
+    replies = simulate(only: [], () => tasks.map_index(3, task => match (task + first) % 3 {
+      0 => spring.publish(1, draft)
+      1 => spring.withdraw(1, spring.competitor)
+      else => spring.withdraw(1, crew)
+    }))
+
+    refusals = replies.filter(reply => reply.status() != 200).map(refusal)
+    shown = spring.shown(1)
+    if shown.text_at("status") == "withdrawn" {
+      expect refusals == ["409 withdrawn", "409 withdrawn"]
+      expect shown.int_at("rulings.size") == 0 and spring.totals() == "A 1.0, B 2.0, C 3.0"
+    } else {
+      expect refusals == ["409 already_heard", "409 already_heard"]
+      expect shown.int_at("rulings.size") == 1 and spring.totals() == "B 1.0, C 2.0, A 4.0"
+    }
   })
 }
