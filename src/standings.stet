@@ -6,7 +6,7 @@ import ./access
 import ./scoring/adjustments { seconds_of }
 import ./scoring/ranking { Standing }
 import ./scoring/scorebook { Scorebook }
-import ./state { database, Decisions, State }
+import ./state { database, Decisions, State, Withdrawal }
 import ./scoring/terms { PenaltyCode, RaceNumber, Sail }
 import ./scoring/finishes { Sheet }
 import ./scoring/ratings { Ratings }
@@ -64,6 +64,20 @@ pub fn decisions_in_force(state: State, series: Str) -> Map<Int, Decisions> {
 
 pub fn published(state: State, series: Str) -> List<Standing> {
   under(state, series, decisions_in_force(state, series))
+}
+
+// A withdrawal leaves every series' standings as they were. This is only here to be proved.
+pub fn ignore_withdrawals(
+  edit state: State,
+  protest: (Text, Int),
+  withdrawal: Withdrawal,
+  series: Str,
+) -> Bool fails nothing {
+  claim result
+
+  before = published(state, series)
+  state.withdrawals.put(protest, withdrawal)
+  published(state, series) == before
 }
 
 // Whether a ruling in force has made some boat's result in this race nondiscardable.

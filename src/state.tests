@@ -5,6 +5,11 @@ import ./scoring/finishes { Finish }
 
 const start = Moment.epoch()
 const decided = 9  // This protest has a ruling, while protest 1 has been reopened.
+const unheard = 3
+const unheard_by_b = 4
+const unheard_by_jury = 5
+const withdrawn = 6  // This one has a draft.
+const withdrawal = Withdrawal { withdrawn_at: start }
 const dismissal = Findings { reasons: "No rule was broken", decisions: [] }
 
 fn member(role: Role, hash: Str) -> Member {
@@ -37,6 +42,12 @@ fn sample() -> State {
   state.reopenings.put(("s", 1, 2), Reopening { reason: "A video", reopened_at: start })
   state.protests.put(("s", decided), protest_by("A", start))
   state.rulings.put(("s", decided, 1), Ruling { findings: dismissal, published_at: start })
+  state.protests.put(("s", unheard), protest_by("A", start))
+  state.protests.put(("s", unheard_by_b), protest_by("B", start))
+  state.protests.put(("s", unheard_by_jury), protest_by(none, start))
+  state.protests.put(("s", withdrawn), protest_by("A", start))
+  state.drafts.put(("s", withdrawn), Draft { revision: "r", findings: dismissal })
+  state.withdrawals.put(("s", withdrawn), withdrawal)
   state.editions.put(("s", 1), Edition { cause: :race(1), published_at: start })
   state.past_standings.put(("s", 1, 0), Standing { rank: 1, boat: "A", total: 0, scores: [] })
   state
@@ -117,6 +128,38 @@ test "a protest is filed in its filer's name, and by a competitor only up to the
   expect who_may_file(none, late, late) == ["s jury"]
 }
 
+fn who_may_withdraw(protest: Int, now: Moment = start) -> List<Text> {
+  who_may(state => state.withdrawals.put(("s", protest), withdrawal), now)
+}
+
+test "only its filer withdraws a protest, and that isn't backdated" {
+  expect who_may_withdraw(unheard) == ["s competitor"]
+  expect who_may_withdraw(unheard_by_b) == []
+  expect who_may_withdraw(unheard_by_jury) == ["s jury"]
+  expect who_may_withdraw(2) == []
+  expect who_may_withdraw(unheard, start + 1m) == []
+}
+
+test "no protest is both withdrawn and ruled on" {
+  ruling = Ruling { findings: dismissal, published_at: start }
+  expect who_may_withdraw(each(1, decided)) == []
+  expect who_may(state => state.rulings.put(("s", withdrawn, 1), ruling)) == []
+}
+
+fn who_may_also_withdraw(make_edit: fn(edit State)) -> List<Text> {
+  who_may(state => {
+    make_edit(edit state)
+    state.withdrawals.put(("s", unheard_by_jury), withdrawal)
+  })
+}
+
+test "a withdrawal comes with no ruling and no edition" {
+  ruling = Ruling { findings: dismissal, published_at: start }
+  edition = Edition { cause: :protest(unheard_by_jury), published_at: start }
+  expect who_may_also_withdraw(state => state.rulings.put(("s", 1, 2), ruling)) == []
+  expect who_may_also_withdraw(state => state.editions.put(("s", 2), edition)) == []
+}
+
 test "only what the jury drafted is published" {
   drafted = Ruling { findings: dismissal, published_at: start }
   other = Ruling {
@@ -143,6 +186,8 @@ test "a change to a draft saves nothing that others can read, unless it publishe
   line = Standing { rank: 1, boat: "A", total: 0, scores: [] }
   expect who_may_also_discard(state => state.reopenings.put(("s", decided, 2), reopening)) == []
   expect who_may_also_discard(state => state.protests.put(("s", 2), protest_by(none, start))) == []
+  expect who_may_also_discard(state => state.withdrawals.put(("s", unheard_by_jury), withdrawal))
+    == []
   expect who_may_also_discard(state => state.editions.put(("s", 2), edition)) == []
   expect who_may_also_discard(state => state.past_standings.put(("s", 2, 0), line)) == []
   expect who_may_also_discard(state => {
@@ -164,6 +209,9 @@ test "nobody rewrites the record" {
     published_at: later,
   })) == []
 
+  redated = Withdrawal { withdrawn_at: later }
+  expect who_may(state => state.withdrawals.put(("s", withdrawn), redated), later) == []
+  expect who_may(state => state.withdrawals.remove(("s", withdrawn))) == []
   expect who_may(state => state.reopenings.remove(("s", 1, 2))) == []
   expect who_may(state => state.editions.remove(("s", 1))) == []
   expect who_may(state => state.past_standings.remove(("s", 1, 0))) == []

@@ -11,7 +11,7 @@ pub State is saved_state.Stored {
   // This runs after every change, whichever route made it. If a rule is broken, nothing is saved.
   fn rules(before: State, after: State, edit tx: Tx) {
     // A new table won't compile until it's listed here. Also list it in `leaves_no_trace`, and if
-    // scoring reads it, in `touches_standings`.
+    // scoring reads it, in `moves_no_score` and `touches_standings`.
     State {
       series,
       members,
@@ -105,6 +105,54 @@ pub State is saved_state.Stored {
       filed_fairly,
     )
     proved require kept_filed_fairly
+
+    withdrawn_by_filer = withdrawals.all_changes(before.withdrawals, ((id, number), was, now) => {
+      was is none
+        and now?.withdrawn_at == tx.now
+        and before.protests.get((id, number)) is some(protest)
+        and before.members.get((id, tx.user_id)) is some(member)
+        and match protest.by {
+          some(sail) => member.boat == sail
+          none => member.role is :jury
+        }
+    })
+
+    kept_withdrawn_by_filer = tx.keeps_rule(
+      "only its filer withdraws a protest, and that stays on the record",
+      withdrawn_by_filer,
+    )
+    proved require kept_withdrawn_by_filer
+
+    withdrawn_or_heard = withdrawals.all_changes(
+      before.withdrawals,
+      (protest, _, _) => rulings.count_under(protest) == 0,
+    )
+      and rulings.all_changes(
+        before.rulings,
+        ((id, number, _), _, _) => not withdrawals.has((id, number)),
+      )
+
+    kept_withdrawn_or_heard = tx.keeps_rule(
+      "a protest that has a ruling isn't withdrawn, and one that's withdrawn gets no ruling",
+      withdrawn_or_heard,
+    )
+    proved require kept_withdrawn_or_heard
+
+    moves_no_score = withdrawals.all_changes(before.withdrawals, (_, _, _) => {
+      series.all_changes(before.series, (_, _, _) => false)
+        and boats.all_changes(before.boats, (_, _, _) => false)
+        and races.all_changes(before.races, (_, _, _) => false)
+        and protests.all_changes(before.protests, (_, _, _) => false)
+        and penalties.all_changes(before.penalties, (_, _, _) => false)
+        and rulings.all_changes(before.rulings, (_, _, _) => false)
+        and editions.all_changes(before.editions, (_, _, _) => false)
+    })
+
+    kept_moves_no_score = tx.keeps_rule(
+      "a withdrawal changes nothing that's scored, and adds no edition",
+      moves_no_score,
+    )
+    proved require kept_moves_no_score
 
     penalties_by_organizer = penalties.all_changes(before.penalties, ((id, _), _, now) => {
       now is not none and access.allows(before, tx.user_id, id, :organize)
