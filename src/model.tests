@@ -64,6 +64,7 @@ type Step =
   | abandon(Index)
   | draft(Slot, Calls)
   | rule(Slot, Calls)
+  | withdraw(Slot)
   | set_discards(Allowances)
   | set_penalty(Tenths)
   | set_percent(Percent)
@@ -79,6 +80,7 @@ data Model {
   abandoned: Set<Int> = Set(),
   rulings: Map<Int, Calls> = Map(),
   decided: Set<Int> = Set(),
+  withdrawn: Set<Int> = Set(),
   ever_ruled_on: Set<Int> = Set(),
   discards: Allowances = [],
   penalty: Int = 10,
@@ -388,6 +390,11 @@ fn Model.follow(edit self, step: Step, series: Regatta) {
       @abandoned.add(race)
       abandonment
     }
+    :draft(slot, _) | :rule(slot, _) if @withdrawn.has(slot) => {
+      expect series.draft(slot + 1, "").text_at("error") == "withdrawn"
+      expect series.reopen(slot + 1).text_at("error") == "withdrawn"
+      return
+    }
     :draft(slot, calls) => series.draft(slot + 1, @fleet_calls(calls).map(call_json).join(","))
     :rule(slot, generated) => {
       if @decided.swap_remove(slot) { expect series.reopen(slot + 1).status() == 200 }
@@ -408,6 +415,17 @@ fn Model.follow(edit self, step: Step, series: Regatta) {
       for call in calls { @ever_ruled_on.add(call.boat) }
       expect lines_in(series.jury.get("{path}/protests/{slot + 1}/preview")) == @lines()
       series.publish(slot + 1, draft)
+    }
+    :withdraw(slot) => {
+      withdrawal = series.withdraw(slot + 1, series.competitor)
+      if @withdrawn.has(slot) or @rulings.has(slot) {
+        expected = if @withdrawn.has(slot) { "withdrawn" } else { "already_heard" }
+        expect withdrawal.text_at("error") == expected
+        return
+      }
+
+      @withdrawn.add(slot)
+      withdrawal
     }
     :set_discards(allowances) => {
       @discards = allowances
@@ -513,6 +531,28 @@ test "a change of fleet moves percentages, averages and discards as it does in t
     )
 
     expect model.fleet == [0, 1, 2, 4]
+  })
+}
+
+// Generated steps can withdraw only the last protest, since the others begin with rulings.
+test "withdrawals before and after rulings go as they do in the model" with scenarios {
+  sheet: Sheet = [:took(0), :took(1), :took(2), :took(3), :absent, :absent]
+  disqualify_b: Calls = [Call { boat: 1, kind: :disqualify, is_marked: false }]
+  with_server(() => {
+    model = compare([sheet; 4], [
+      :draft(0, disqualify_b),
+      :withdraw(0),
+      :rule(0, disqualify_b),
+      :withdraw(0),
+      :rule(4, disqualify_b),  // This is about the same race.
+      :withdraw(4),
+      :abandon(1),
+      :withdraw(1),
+      :sail(1, sheet),
+      :draft(1, disqualify_b),
+    ])
+
+    expect model.withdrawn == Set.of([0, 1])
   })
 }
 
