@@ -100,6 +100,14 @@ fn rule(jury: web.Client, id: Str, protest: Int, race: Int, kind: Kind) -> Bool 
   }
 }
 
+// Files a protest and withdraws it. Returns the protest's number.
+fn withdraw(jury: web.Client, id: Str) -> Int {
+  filing = json.object().put("race", races).put("description", "⛵".repeat(4_000)).finish()
+  protest = send(jury, "POST", "/series/{id}/protests", filing).at("number").int()
+  _ = send(jury, "POST", "/series/{id}/protests/{protest}/withdraw", "")
+  protest
+}
+
 fn read_at_once(client: web.Client, path: Url) -> List<u8> {
   alone = client.get(path).body
   together = tasks.map_index(readers, _ => client.get(path).body)
@@ -156,12 +164,18 @@ pub fn run_series(kind: Kind) {
   _ = jury.get("/series/{id}/protests/1/preview")
   standings = read_at_once(jury, "/series/{id}/standings")
   results = read_at_once(jury, "/series/{id}/races/{races}/results")
+  withdrawn = withdraw(jury, id)
 
   _ = exec.stop(server, :kill, 0s)
   server = start()
   if jury.get("/series/{id}/standings").body != standings { panic("the standings have changed") }
   if jury.get("/series/{id}/races/{races}/results").body != results {
     panic("the results have changed")
+  }
+
+  if json.parse(jury.get("/series/{id}/protests/{withdrawn}").body).at("status").text()
+      != "withdrawn" {
+    panic("the withdrawal was lost")
   }
 
   editions = races + rulings + if kind is :timed { 1 } else { 0 }
