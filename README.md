@@ -1,9 +1,9 @@
 # Regatta Protest Scorer
 
 An HTTP service that scores sailing series. Race committees enter places or finish times,
-competitors file protests, and juries draft, preview and publish rulings. The standings are worked
-out from the stored finishes, the boats' ratings and the published rulings, and nobody outside the
-jury can tell that a draft exists.
+competitors file and withdraw protests, and juries draft, preview and publish rulings. The standings
+are worked out from the stored finishes, the boats' ratings and the published rulings, and nobody
+outside the jury can tell that a draft exists.
 
 ## Running it
 
@@ -64,13 +64,14 @@ A token is for one role in one series, and is shown once. Paths that begin with 
 | `PUT …/races/:number` | committee | `{finishes}`, each a `{boat, place}` or a `{boat, status}`. Or `{start, finishes}`, each a `{boat, time, start?, laps?}` or a `{boat, status}`. The status is `dnc`, `dns`, `ocs`, `dnf` or `ret`. Send it all again to correct it |
 | `POST …/races/:number/abandon` | committee | Refused while the race has a nondiscardable penalty |
 | `POST …/protests` | competitor, jury | `{race, against?, description}`. Leave out `against` to ask for redress |
+| `POST …/protests/:number/withdraw` | the boat that filed it, or any juror if the jury did | No body. Gives back the protest |
 | `PUT`, `GET` and `DELETE …/protests/:number/draft` | jury | `{reasons, decisions}` |
 | `GET …/protests/:number/preview` | jury | The standings if that draft were published now |
 | `POST …/protests/:number/publish` | jury | `{revision}`, from the draft or its preview |
 | `POST …/protests/:number/reopen` | jury | `{reason}` |
 | `GET …`, `…/boats`, `…/penalties`, `…/races`, `…/races/:number` | everyone | Each boat has its `ratings`, as `{race, rating}` |
 | `GET …/races/:number/results` | everyone | `{race, results}`, in order of place. Refused for an abandoned race |
-| `GET …/protests`, `…/protests/:number` | everyone | Each has its published rulings |
+| `GET …/protests`, `…/protests/:number` | everyone | Each has its published rulings and a `status`: `open`, `decided`, `reopened`, or `withdrawn` with a `withdrawn_at` |
 | `GET …/standings`, `…/history`, `…/history/:edition` | everyone | |
 | `GET /healthz` | anyone | |
 
@@ -117,6 +118,10 @@ The repeat gets the first reply, or 409 `already_done` if that had a token or wa
   which the boats differ, even if it's discarded.
 - **Protests** are due within `protest_minutes` (90 at first) of when the finishes are first
   entered. The jury can file one at any time, which is how a late one is heard.
+- **A withdrawal** is final: withdrawing that protest again, drafting or publishing a ruling for it,
+  or reopening it gets 409 `withdrawn`. It's too late, with 409 `already_heard`, once the protest has
+  a published ruling, or for the jury's own protest, a draft. A draft doesn't stop a boat, which
+  mustn't learn of it. A boat or a juror who didn't file the protest gets 403 `not_filer`.
 - **A reopened hearing** leaves its ruling in force until a new one is published, which replaces
   it. Both stay on the record.
 - **History** gets a new edition, with its time and cause, whenever the standings change.
@@ -131,8 +136,10 @@ return, so they don't rule out a panic or a timeout.
 - Saving, replacing or discarding a draft changes no GET's reply or refusal, except those for the
   draft and its preview, to a juror of its series. That covers the routes listed in
   src/privacy.stet, which are all of today's, and trusts each handler to pass on the real caller.
-- Only the routes that show, preview, discard and publish a draft call the function that reads one.
-  That takes a permission that only a juror of the series gets.
+- Nor does it change whether anyone but those jurors may withdraw a protest, or how they're refused.
+- Only the routes that show, preview, discard and publish a draft, and the one that withdraws a
+  protest, call the function that reads one. That takes a permission that only a juror of the series
+  gets.
 - A change to a draft saves nothing else, unless it publishes that draft. This is also checked on
   every write.
 
@@ -145,10 +152,13 @@ return, so they don't rule out a panic or a timeout.
   never moves unless the race has been abandoned.
 - A ruling is saved only by the jury, only in an open hearing, and says what its draft said. It
   isn't backdated, and only a hearing that's decided is reopened.
-- No protest, ruling or edition is ever changed or removed, and no line is added to an old edition.
-  No series or race is removed.
+- A protest is withdrawn only by a token of the boat that filed it, or by a juror if the jury did,
+  and that isn't backdated. One that has a ruling isn't withdrawn, and one that's withdrawn never
+  gets a ruling. A withdrawal changes no score, and adds no edition.
+- No protest, withdrawal, ruling or edition is ever changed or removed, and no line is added to an old
+  edition. No series or race is removed.
 - A change to a series' settings, boats, ratings, penalties, races or rulings ends with a latest
-  edition that equals its standings. This one is only proved, while the other four are also checked
+  edition that equals its standings. This one is only proved, while the other five are also checked
   on every write.
 
 **Scoring**
@@ -176,11 +186,14 @@ return, so they don't rule out a panic or a timeout.
 - That the reply to a write doesn't give away a draft. Everyone but the jury tries every route in
   two worlds, and has to get the same bytes. The worlds differ in a first draft, or in drafts that
   are replaced, previewed, refused or discarded, on open, decided and reopened protests, or in drafts
-  of time decisions. How long a reply takes is neither proved nor tested.
+  of time decisions, or of protests that someone then tries to withdraw. How long a reply takes is
+  neither proved nor tested.
+- That a draft stops the jury from withdrawing its own protest, and that a withdrawn protest is shown
+  as such, gets no new draft, isn't reopened, and still counts for its quota and its boats.
 - Handing what's gathered to the scorer and sending its answer, previews, which of equally bad races
   is discarded, when a boat may be removed, reading an edition back, and that one is added only when
   the standings change. Most of these are compared with a plain model, over generated corrections,
-  ratings, timed sheets, rulings, late entries, removals and discard steps.
+  ratings, timed sheets, rulings, withdrawals, late entries, removals and discard steps.
 - Reading a time's text as seconds, the order of a race's results, and the `name`, `status`, `rating`,
   `laps`, `elapsed` and `adjustment` that they show.
 - That a boat with a time always has a rating, that a race with a time decision stays timed, that a
