@@ -2,8 +2,8 @@
 
 An HTTP service that scores sailing series. Race committees enter places or finish times,
 competitors file and withdraw protests, and juries draft, preview and publish rulings. The standings
-are worked out from the stored finishes, the boats' ratings and the published rulings, and nobody
-outside the jury can tell that a draft exists.
+are worked out from the stored finishes, the boats' ratings and the published rulings, and no reply
+to anyone outside the jury says that a draft exists.
 
 ## Running it
 
@@ -128,74 +128,80 @@ The repeat gets the first reply, or 409 `already_done` if that had a token or wa
 
 ## What's proved, and what's tested
 
-The proofs are for all inputs, and take the store and sign-in on trust. They cover the calls that
-return, so they don't rule out a panic or a timeout.
+The proofs are for all inputs, and take the store and sign-in on trust. They don't rule out a panic
+or a timeout. "The jury" is whoever holds a jury token, and an organizer can issue one to anyone.
 
 **Drafts**
 
-- Saving, replacing or discarding a draft changes no GET's reply or refusal, except those for the
-  draft and its preview, to a juror of its series. That covers the routes listed in
-  src/privacy.stet, which are all of today's, and trusts each handler to pass on the real caller.
-- Nor does it change whether anyone but those jurors may withdraw a protest, or how they're refused.
-- Only the routes that show, preview, discard and publish a draft, and the one that withdraws a
-  protest, call the function that reads one. That takes a permission that only a juror of the series
-  gets.
+- Saving, replacing or discarding a draft changes no GET's reply or refusal. The only exceptions are
+  the draft and its preview, when a juror of that series asks for them.
+- Nor does it change whether anyone outside that jury may withdraw a protest, or how they're
+  refused.
 - A change to a draft saves nothing else, unless it publishes that draft. This is also checked on
   every write.
+- The function that reads a draft needs a juror of its series. Only five routes call it: those that
+  show, preview, discard and publish a draft, and the one that withdraws a protest.
+
+The first two are proved of the functions that today's routes call for their answers, which are
+listed in src/privacy.stet. That a route passes on the real caller, and adds no reply or refusal of
+its own, is only tested. Reply times aren't covered at all, and on a quiet server they can hint that
+a draft is being saved (see REVIEWS.md).
 
 **Stored data,** for every route, including any that's added later
 
 - No route lets the wrong role change a series' settings, tokens, boats, ratings, penalties,
   finishes or drafts, or reopen a hearing. A token is never edited, and only a competitor's is for a
   boat. An operator can only issue an organizer's.
-- A protest is saved in its filer's name, and a competitor's only up to the race's deadline. That
-  never moves unless the race has been abandoned.
-- A ruling is saved only by the jury, only in an open hearing, and says what its draft said. It
-  isn't backdated, and only a hearing that's decided is reopened.
-- A protest is withdrawn only by a token of the boat that filed it, or by a juror if the jury did,
-  and that isn't backdated. One that has a ruling isn't withdrawn, and one that's withdrawn never
-  gets a ruling. A withdrawal changes no score, and adds no edition.
-- No protest, withdrawal, ruling or edition is ever changed or removed, and no line is added to an old
-  edition. No series or race is removed.
-- A change to a series' settings, boats, ratings, penalties, races or rulings ends with a latest
-  edition that equals its standings. This one is only proved, while the other five are also checked
-  on every write.
+- A protest is saved in its filer's name. A competitor's is saved only up to the race's deadline,
+  which never moves unless the race has been abandoned.
+- Only the jury publishes a ruling, and only in an open hearing. The ruling says what its draft said,
+  and isn't backdated. Only a hearing that's decided is reopened.
+- A protest is withdrawn only by a token of the boat that filed it, or by a juror if the jury did.
+  A withdrawal isn't backdated, changes no score, and adds no edition.
+- A protest that has a ruling isn't withdrawn, and one that's withdrawn never gets a ruling.
+- No protest, withdrawal, ruling or edition is ever changed or removed. No series or race is removed.
+- After any change to a series' settings, boats, ratings, penalties, races or rulings, the latest
+  edition in its history equals its standings.
+
+All but the last are also checked on every write. They limit what can be saved, and by whom. That a
+route saves just what was sent is only tested, and so is the refusal to publish a draft that has
+changed since the `revision` that was sent.
 
 **Scoring**
 
-- What's gathered for a series is its boats and their ratings, its penalties, its races that aren't
-  abandoned, in order, and the decisions of each protest's latest ruling, for that protest's race.
-- From those, once a race is scored, the standings have exactly one row for each boat, with a score
-  for each race.
+- The right records are read for a series: its boats, ratings and penalties, its races that aren't
+  abandoned, in order, and each protest's latest ruling, which applies to that protest's race.
+- Once a race is scored, the standings have exactly one row for each boat, with a score for each race.
 - Each score has the points that are described above, for places, corrected times, dead heats,
   disqualifications, penalties, time decisions, redress and rounding. Before penalty points and
   redress, a better place always scores less.
 - A scored race's results have exactly one row for each boat, with the corrected time and the place
   that are described above, and the same points as in the standings. Of two boats with times that
   aren't disqualified, the lower corrected time is ahead, and equal ones are level.
-- Adding a rating to a boat's list, or correcting one, changes no place in a race before the one that
-  it applies from. That the route saves just that list is only tested.
-- A scored race that's marked nondiscardable is never discarded. Of the others, a boat discards its
-  worst, and as many as are allowed. At least one race counts, and the total is the sum of those
-  that do.
-- The ranks follow the totals and tie-breaks above, the rows are in their order, and a boat with a
+- Adding or correcting a rating changes no place in a race before the one that it applies from. That
+  the route saves just that rating, and keeps the boat's later ones, is only tested.
+- A score that's marked nondiscardable is never discarded. Of the others, a boat discards its worst,
+  and as many as are allowed. At least one race counts, and the total is the sum of those that do.
+- The ranks follow the totals and tie-breaks above, and the rows are in order of rank. A boat with a
   lower total is always ranked higher.
+
+Reading the records and scoring them are proved separately. Handing the records and the discard
+steps to the scorer, and sending its answer, are only tested.
 
 **Only tested**
 
-- That the reply to a write doesn't give away a draft. Everyone but the jury tries every route in
-  two worlds, and has to get the same bytes. The worlds differ in a first draft, or in drafts that
-  are replaced, previewed, refused or discarded, on open, decided and reopened protests, or in drafts
-  of time decisions, or of protests that someone then tries to withdraw. How long a reply takes is
-  neither proved nor tested.
+- That the reply to a write doesn't give away a draft. The tests run the server twice, with a draft
+  or a change to one and without it. Everyone but the jury tries every route, and has to get the same
+  bytes both times. That covers open, decided and reopened protests, time decisions and withdrawals,
+  and drafts that are replaced, previewed, refused or discarded.
 - That a draft stops the jury from withdrawing its own protest, and that a withdrawn protest is shown
   as such, gets no new draft, isn't reopened, and still counts for its quota and its boats.
-- Handing what's gathered to the scorer and sending its answer, previews, which of equally bad races
-  is discarded, when a boat may be removed, reading an edition back, and that one is added only when
-  the standings change. Most of these are compared with a plain model, over generated corrections,
-  ratings, timed sheets, rulings, withdrawals, late entries, removals and discard steps.
-- Reading a time's text as seconds, the order of a race's results, and the `name`, `status`, `rating`,
-  `laps`, `elapsed` and `adjustment` that they show.
+- Previews, which of equally bad races is discarded, when a boat may be removed, reading an edition
+  back, and that one is added only when the standings change. Most of these, and the standings that
+  are sent, are compared with a plain model, over generated corrections, ratings, timed sheets,
+  rulings, withdrawals, late entries, removals and discard steps.
+- Reading a time's text as seconds, the order of a race's results, and the `name`, `status`,
+  `rating`, `laps`, `elapsed` and `adjustment` that they show.
 - That a boat with a time always has a rating, that a race with a time decision stays timed, that a
   penalty keeps its kind, and that a boat's ratings outlast its renaming.
 - That a race with a nondiscardable penalty is always scored, and can't be abandoned.
