@@ -58,3 +58,62 @@ counted as a bug, but it could hurt a user. The worst is first.
   at once all got 200. A series with 2,200 rulings of 500 decisions restarted in under a second. 400
   protests of the greatest length are each listed once.
 - README.md's example runs as it's written.
+
+## 2027-01-07, a second review, of 37ec1f1
+
+**No bug found.** The code is the same as in the review above, so this one looked elsewhere.
+
+### For the owner to decide
+
+These are in addition to the nine above. Each was seen on the built server, and follows from what
+README.md or NOTES.md says, so it isn't counted as a bug. The worst is first.
+
+1. **A second sheet for a race erases the first one's times.** One committee member enters times
+   for A and B, and another then enters C and D for the same race. Both succeed, and A and B become
+   `dnc`. The history has their old points, but no route gives their times back.
+2. **The jury can publish a heavier penalty than it previewed.** A wins a race of five boats, and a
+   preview with penalty P, of 0.5 points, has A still first. The organizer sets P to 5. Publishing
+   with the preview's revision gets 200, and A is last. The ruling shows only P's code, so it doesn't
+   say what the jury meant it to cost.
+3. **One series can hold up every other's writes, within its quotas.** With a gigabyte of memory, a
+   series of 500 boats filed 46,400 protests of the greatest length in under 30 seconds, which is
+   less than half of its quota. Another series then got 507 for entering a race, and for filing or
+   withdrawing a protest. Reads went on. Small writes worked again after a pause of 20 seconds, but a
+   few dozen more long protests brought the 507 back each time, and no protest can be removed. It
+   takes an organizer, or the tokens of over 200 boats.
+4. **A second award of redress can cancel the first.** Of three boats, A is `dnf` in race 1 and
+   second in race 2. Redress in race 1 turns its 4 into a 2. Redress in race 2 as well leaves no race
+   to average, so race 1 goes back to 4, and A drops from second place to last.
+5. **Correcting an abandoned race scores it again.** The committee abandons race 1, and then swaps
+   two boats on its sheet for the record. The race is back in the standings, and open to protests.
+6. **A rating that's given for the wrong race can't be taken back.** A is rated 1 from race 1, and by
+   mistake 2 from race 2. The organizer can only set that one to 1. A later correction of race 1's
+   rating to 1.1 then stops at race 2, which A still wins on the old figure.
+
+### What was tried
+
+- **Other ways to a draft.** A competitor, the committee, an organizer, the operator and a stranger
+  sent 1,680 requests, with seven methods, encoded and dotted paths, and conditional, range and
+  override headers. Replies, headers and page cursors were the same with drafts as without. A draft's
+  text isn't in the log.
+- **Repeats.** One `Idempotency-Key` was sent 16 times at once, on another path, by other callers,
+  after a kill, after an upgrade and with a revoked token. Nothing was done twice, and a replayed
+  sheet didn't undo a later correction.
+- **Two rules at once,** 100 times each: publishing against abandoning the race, against entering it
+  by places and against removing the boat, and two organizers revoking each other. Just one went
+  through each time. Simultaneous ratings and settings were all kept, and a revoked token stopped
+  working on every connection at once.
+- **Odd input.** 20 bodies for `PATCH`, 20 spellings of a time, and misplaced fields in a decision.
+  A real deadline of one minute held across a kill and a change to `protest_minutes`.
+- **Saves that fail,** under a limit on file size. Publishing got 507, no competitor saw a ruling that
+  wasn't saved, none that was acknowledged was lost, and writes resumed once the limit was lifted.
+- **Upgrades.** Data left by a kill of 69f886e, 1e2d407 and 292eb96 reads the same, and its draft
+  can be published and its protest withdrawn. Each older build then refuses to start on that data.
+- **Writes under load,** in a timed series of 500 boats, 100 races and 100,000 decisions. With up to
+  500 readers, every correction went through in under a second, and a small series beside it stayed
+  quick. At 500, but not at 100, most reads of the large standings got 503. After 20 kills during
+  corrections, each of the 118 editions that had been read was unchanged.
+- **Size.** 40 protests with 50 hearings of 500 decisions are listed in under 2 seconds. With 4,000
+  protests decided, drafting and publishing another takes about 25 ms. The largest sheet fits in a
+  request even when it's indented. The largest draft got 413 only when it was indented by four and
+  had 4,000 escaped emoji.
