@@ -2,11 +2,7 @@
 
 ## Open questions about the spec
 
-- **May a boat withdraw a protest for which the jury has only a draft?** The ticket says that it's
-  too late once the jury has begun to write. But that refusal would tell the boat that there's a
-  draft, which rule 1 forbids. So a boat may withdraw until a ruling is published, and the jury keeps
-  its draft but can't publish it. For the jury's own protests, a draft does make it too late. To save
-  the jury's work on the others, it could have a public step that starts the hearing.
+None.
 
 ## Rules that must always hold
 
