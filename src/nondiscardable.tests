@@ -21,10 +21,6 @@ fn with_protests() -> Regatta {
   spring
 }
 
-fn Regatta.abandon(self, race: Int) -> scenarios.Reply {
-  @committee.post("{@path}/races/{race}/abandon", "")
-}
-
 test "a race with a nondiscardable penalty isn't abandoned until the jury lifts the mark" {
   with_server(() => {
     spring = with_protests()

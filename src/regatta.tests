@@ -19,6 +19,9 @@ pub fn holder_of(issued: Reply) -> TestClient {
   as_user(issued.text_at("name")).with_header("authorization", "Bearer {issued.text_at("token")}")
 }
 
+// As in "409 quota".
+pub fn refusal(reply: Reply) -> Text { "{reply.status()} {reply.text_at("error")}" }
+
 // A series with the boats A, B and C. The competitor sails A.
 pub data Regatta {
   path: Text,
@@ -72,6 +75,10 @@ pub fn timed(boat: Str, time: Str, laps: Int? = none) -> Text {
 }
 
 fn on_race_day(time: Str) -> Text { "2027-05-01T{time}Z" }
+
+pub fn Regatta.abandon(self, race: Int) -> Reply {
+  @committee.post("{@path}/races/{race}/abandon", "")
+}
 
 pub fn Regatta.protest(self, race: Int, against: Str) -> Reply {
   body = json.object().put("race", race).put("against", against).put("description", "Rule 10")

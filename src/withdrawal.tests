@@ -1,13 +1,11 @@
 // Withdrawing a protest, and what can't be done to one that has been withdrawn.
 import tasks
 import server/scenarios { Reply, TestClient, kill, start, wait }
-import ./regatta { Regatta, holder_of, official, sailor, with_server }
+import ./regatta { Regatta, holder_of, official, refusal, sailor, with_server }
 
 with scenarios
 
 const disqualify_a = `{"type":"disqualification","boat":"A"}`
-
-fn refusal(reply: Reply) -> Text { "{reply.status()} {reply.text_at("error")}" }
 
 fn Regatta.new_token(self, holder: Str) -> TestClient {
   holder_of(@organizer.post("{@path}/tokens", holder))
