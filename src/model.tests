@@ -338,6 +338,11 @@ fn discards_json(allowances: [Allowance]) -> Text {
 fn Model.sail(edit self, race: Index, sailings: Sheet, clock: Clock?, series: Regatta) {
   sheet = @fleet_sheet(sailings)
   reply = series.committee.put("{series.path}/races/{race + 1}", sheet_json(sheet, clock))
+  if @abandoned.has(race) {
+    expect reply.text_at("error") == "race_abandoned"
+    return
+  }
+
   if clock is none and @fleet.any(boat => @calls(race, boat).any(call => call.needs_times())) {
     expect reply.text_at("error") == "not_timed"
     return
@@ -352,7 +357,6 @@ fn Model.sail(edit self, race: Index, sailings: Sheet, clock: Clock?, series: Re
   expect reply.status() is 200 | 201
   @races[race] = sheet
   @clocks[race] = clock
-  _ = @abandoned.swap_remove(race)
 }
 
 // Takes the step both on the server and in the model.

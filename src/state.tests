@@ -4,7 +4,8 @@ import ./scoring/decisions { Redress }
 import ./scoring/finishes { Finish }
 
 const start = Moment.epoch()
-const decided = 9  // This protest has a ruling, while protest 1 has been reopened.
+const abandoned = 3  // This is a race, and the rest are protests.
+const decided = 9    // This protest has a ruling, while protest 1 has been reopened.
 const unheard = 3
 const unheard_by_b = 4
 const unheard_by_jury = 5
@@ -35,6 +36,7 @@ fn sample() -> State {
   }
 
   state.races.put(("s", 1), race())
+  state.races.put(("s", abandoned), Race { ..race(), is_abandoned: true })
   state.penalties.put(("s", "SCP"), :percent(20))
   state.protests.put(("s", 1), protest_by("A", start))
   state.drafts.put(("s", 1), Draft { revision: "r", findings: dismissal })
@@ -88,6 +90,16 @@ test "a correction doesn't move a race's deadline" {
   moved = Race { ..corrected, protest_deadline: start + each(1m, 2h) }
   expect who_may(state => state.races.put(("s", 1), corrected)) == ["s committee"]
   expect who_may(state => state.races.put(("s", 1), moved)) == []
+}
+
+test "an abandoned race keeps its sheet, and only the committee restores it" {
+  restored = Race { ..race(), protest_deadline: start + 2h }
+  expect who_may(state => state.races.put(("s", abandoned), restored)) == ["s committee"]
+
+  other = Race { ..restored, is_abandoned: each(false, true) }
+  retired = Race { ..other, finishes: [Finish { boat: "A", status: :ret }] }
+  timed = Race { ..other, start: Time.read("2027-05-01T14:00:00Z") }
+  expect who_may(state => state.races.put(("s", abandoned), each(retired, timed))) == []
 }
 
 fn operator_may(make_edit: fn(edit State)) -> Bool {

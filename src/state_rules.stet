@@ -90,6 +90,17 @@ pub State is saved_state.Stored {
     )
     proved require kept_races_stay
 
+    // Its rulings come back with it, and they're about the race that was sailed then.
+    restored_as_it_was = races.all_changes(before.races, (_, was, now) => {
+      earlier = was else return true
+      not earlier.is_abandoned
+        or now is some(race) and race.start == earlier.start and race.finishes == earlier.finishes
+    })
+
+    kept_restored_as_it_was =
+      tx.keeps_rule("an abandoned race keeps its sheet, even as it's restored", restored_as_it_was)
+    proved require kept_restored_as_it_was
+
     filed_fairly = protests.all_changes(before.protests, ((id, _), was, now) => {
       if was is not none { return false }
       now is some(protest)
