@@ -24,6 +24,7 @@ None.
 10. Nobody but my boat withdraws my protest.
 11. A withdrawn protest never gets a ruling.
 12. Withdrawing a protest changes no score, and adds no edition.
+13. An abandoned race is scored again only when the committee restores it.
 
 ## Other rules that a user would notice
 
@@ -57,9 +58,9 @@ None.
 - The standings don't show a boat's adjustment, and a time decision adds no points to a `penalty`.
 - A sheet with only statuses is timed just if it has a `start`.
 - A time decision can be drafted for a race that's entered by places, and a draft never stops a race
-  from being entered that way. One that's in force does, even while the race is abandoned.
-- An abandoned race isn't scored or averaged. Entering its finishes again restores it, with its
-  rulings and a new protest deadline, so give a resailed race a new number.
+  from being entered that way. One that's in force does.
+- To correct an abandoned race's sheet for the record, the committee has to restore the race and
+  abandon it again, so it's in the standings meanwhile.
 - Neither a correction nor a change to `protest_minutes` moves a race's deadline.
 - A protest can't be filed before its race's finishes are entered. A ruling may name any entered boat.
 - A protest can be withdrawn after the deadline, or when its race is abandoned. It keeps its number,

@@ -63,6 +63,7 @@ A token is for one role in one series, and is shown once. Paths that begin with 
 | `PUT …/penalties/:code` | organizer | `{value}`, which is `{"points": 2}`, `{"percent": 20}` or `{"seconds": 120}` |
 | `PUT …/races/:number` | committee | `{finishes}`, each a `{boat, place}` or a `{boat, status}`. Or `{start, finishes}`, each a `{boat, time, start?, laps?}` or a `{boat, status}`. The status is `dnc`, `dns`, `ocs`, `dnf` or `ret`. Send it all again to correct it |
 | `POST …/races/:number/abandon` | committee | Refused while the race has a nondiscardable penalty |
+| `POST …/races/:number/restore` | committee | No body. Gives back the race, or 409 `not_abandoned` |
 | `POST …/protests` | competitor, jury | `{race, against?, description}`. Leave out `against` to ask for redress |
 | `POST …/protests/:number/withdraw` | the boat that filed it, or any juror if the jury did | No body. Gives back the protest |
 | `PUT`, `GET` and `DELETE …/protests/:number/draft` | jury | `{reasons, decisions}` |
@@ -116,8 +117,11 @@ The repeat gets the first reply, or 409 `already_done` if that had a token or wa
   the earliest. A race with a nondiscardable mark is passed over.
 - **Ties** go to the better counted scores, from best to worst, and then to the latest race in
   which the boats differ, even if it's discarded.
+- **An abandoned race** isn't scored or averaged until the committee restores it, with its stored
+  sheet and its rulings. A sheet for it gets 409 `race_abandoned`, so give a resail a new number.
 - **Protests** are due within `protest_minutes` (90 at first) of when the finishes are first
-  entered. The jury can file one at any time, which is how a late one is heard.
+  entered, or the race is restored. The jury can file one at any time, which is how a late one is
+  heard.
 - **A withdrawal** is final: withdrawing that protest again, drafting or publishing a ruling for it,
   or reopening it gets 409 `withdrawn`. It's too late, with 409 `already_heard`, once the protest has
   a published ruling, or for the jury's own protest, a draft. A draft doesn't stop a boat, which
@@ -154,6 +158,8 @@ a draft is being saved (see REVIEWS.md).
   boat. An operator can only issue an organizer's.
 - A protest is saved in its filer's name. A competitor's is saved only up to the race's deadline,
   which never moves unless the race has been abandoned.
+- An abandoned race keeps its sheet, even as it's restored, and only the committee restores it. That
+  sending the same sheet again doesn't restore it is only tested.
 - Only the jury publishes a ruling, and only in an open hearing. The ruling says what its draft said,
   and isn't backdated. Only a hearing that's decided is reopened.
 - A protest is withdrawn only by a token of the boat that filed it, or by a juror if the jury did.
@@ -199,7 +205,7 @@ steps to the scorer, and sending its answer, are only tested.
 - Previews, which of equally bad races is discarded, when a boat may be removed, reading an edition
   back, and that one is added only when the standings change. Most of these, and the standings that
   are sent, are compared with a plain model, over generated corrections, ratings, timed sheets,
-  rulings, withdrawals, late entries, removals and discard steps.
+  rulings, withdrawals, abandonments, restorations, late entries, removals and discard steps.
 - Reading a time's text as seconds, the order of a race's results, and the `name`, `status`,
   `rating`, `laps`, `elapsed` and `adjustment` that they show.
 - That a boat with a time always has a rating, that a race with a time decision stays timed, that a

@@ -51,5 +51,6 @@ test "each kind of write outlasts a power failure that comes just after its repl
     _ = spring.protest(1, "C")
     spring.outlasts_power_loss(() => spring.withdraw(2, spring.competitor))
     spring.outlasts_power_loss(() => committee.post("{path}/races/1/abandon", ""))
+    spring.outlasts_power_loss(() => spring.restore(1))
   })
 }

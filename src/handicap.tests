@@ -176,6 +176,8 @@ test "abandoning a race doesn't let it come back without the times that a ruling
     spring = before_time_ruling()
     _ = spring.rule(2, allowance_for_c)
     expect spring.committee.post("{spring.path}/races/1/abandon", "").status() == 200
+    expect spring.enter_race(1, "A B C D").text_at("error") == "race_abandoned"
+    expect spring.restore(1).status() == 200
     expect spring.enter_race(1, "A B C D").text_at("error") == "not_timed"
   })
 }

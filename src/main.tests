@@ -41,6 +41,8 @@ fn set_up_series(name: Str) -> Customer {
     "{path}/races/1",
     `{"finishes":[{"boat":"A","place":1},{"boat":"B","status":"dnf"}]}`,
   )
+  _ = series.abandon(1)
+  expect series.restore(1).status() == 200
   _ = competitor.post(
     "{path}/protests",
     json.object().put("race", 1).put("against", "B").put("description", name).finish(),
@@ -88,6 +90,7 @@ test "each route keeps series and roles apart" with scenarios {
       "PUT /series/:series/protests/:number/draft",
       "PUT /series/:series/boats/:sail/ratings/:race",
       "POST /series/:series/protests/:number/withdraw",
+      "POST /series/:series/races/:number/restore",
     ],
     [
       "GET /series/:series/tokens",
@@ -153,8 +156,8 @@ test "no sequence of requests breaks a rule" (seed: request_search.Seed) with sc
   request_search.run(with_audited_server, seed, set_up_series)
 }
 
-// The search would pass if it only ever got refusals. The set-up gives each series two editions for
-// races and two rulings, so any more are the search's own. One seed in six publishes nothing.
+// The search would pass if it only ever got refusals. The set-up gives each series four editions
+// for races and two rulings, so any more are the search's own. One seed in six publishes nothing.
 test "the search gets as far as scoring races and publishing rulings" with scenarios {
   set_time_limit(5m)
   var rescored = 0, published = 0
@@ -163,7 +166,7 @@ test "the search gets as far as scoring races and publishing rulings" with scena
       scene => with_server(() => {
         scene()
         for (path, auditor) in auditors() {
-          rescored += max(auditor.get("{path}/history?limit=200").body.count(`"race"`) - 2, 0)
+          rescored += max(auditor.get("{path}/history?limit=200").body.count(`"race"`) - 4, 0)
           published += max(
             auditor.get("{path}/protests?limit=200").body.count("published_at") - 2,
             0,

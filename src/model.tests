@@ -62,6 +62,7 @@ type Step =
   | sail(Index, Sheet)
   | time(Index, Sheet, Clock)
   | abandon(Index)
+  | restore(Index)
   | draft(Slot, Calls)
   | rule(Slot, Calls)
   | withdraw(Slot)
@@ -394,6 +395,15 @@ fn Model.follow(edit self, step: Step, series: Regatta) {
       @abandoned.add(race)
       abandonment
     }
+    :restore(race) => {
+      restoration = series.restore(race + 1)
+      if not @abandoned.swap_remove(race) {
+        expect restoration.text_at("error") == "not_abandoned"
+        return
+      }
+
+      restoration
+    }
     :draft(slot, _) | :rule(slot, _) if @withdrawn.has(slot) => {
       expect series.draft(slot + 1, "").text_at("error") == "withdrawn"
       expect series.reopen(slot + 1).text_at("error") == "withdrawn"
@@ -524,11 +534,14 @@ test "a change of fleet moves percentages, averages and discards as it does in t
         :enter(5),
         :sail(3, without_d),
         :abandon(2),
-        :remove(3),  // This is refused, since the abandoned race still names D.
+        :remove(3),           // This is refused, since the abandoned race still names D.
+        :sail(2, without_d),  // So is this, until the race is restored.
+        :restore(2),
+        :restore(2),
         :sail(2, without_d),
         :remove(3),
         :remove(5),
-        :remove(4),  // So is this, since E has sailed.
+        :remove(4),  // This is refused, since E has sailed.
         :enter(3),
         :remove(3),
       ],
@@ -553,6 +566,7 @@ test "withdrawals before and after rulings go as they do in the model" with scen
       :abandon(1),
       :withdraw(1),
       :sail(1, sheet),
+      :restore(1),
       :draft(1, disqualify_b),
     ])
 

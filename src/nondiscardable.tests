@@ -46,7 +46,7 @@ test "a nondiscardable penalty isn't published while its race is abandoned" {
     refusal = spring.publish(1, draft)
     expect refusal.status() == 409 and refusal.text_at("error") == "race_abandoned"
 
-    _ = spring.enter_race(1, "B A C")
+    _ = spring.restore(1)
     expect spring.publish(1, draft).status() == 200
     expect spring.totals() == "A 3.0, B 5.0, C 5.0"
   })
@@ -76,6 +76,7 @@ type Step =
   | rule(Number, Call)
   | reopen(Number)
   | abandon(Number)
+  | restore(Number)
   | sail(Number)
   | remove_d
   | enter_d
@@ -88,6 +89,7 @@ fn Regatta.follow(self, step: Step) -> scenarios.Reply {
     }
     :reopen(protest) => @reopen(protest)
     :abandon(race) => @abandon(race)
+    :restore(race) => @restore(race)
     :sail(race) => @enter_race(race, "C A B")
     :remove_d => @organizer.delete("{@path}/boats/D")
     :enter_d => @organizer.put("{@path}/boats/D", `{"name":"Dunlin"}`)

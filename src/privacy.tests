@@ -73,6 +73,8 @@ test "nobody but the jury can tell that drafts were replaced, previewed, refused
     expect spring.rule(published_later, `{"type":"redress","boat":"A"}`).status() == 200
     expect spring.enter_race(1, "C B A").status() == 200
     expect committee.post("{path}/races/2/abandon", "").status() == 200
+    expect spring.restore(2).status() == 200
+    expect spring.abandon(2).status() == 200
     expect spring.protest(1, "C").status() == 201
     expect organizer.put("{path}/penalties/SCP", `{"value":{"points":0.5}}`).status() == 200
     expect organizer.delete("{path}/boats/D").status() == 204

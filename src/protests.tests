@@ -42,7 +42,7 @@ test "a race that's restored gets a new deadline" with scenarios {
     _ = spring.enter_race(1, "A B C")
     _ = spring.committee.post("{spring.path}/races/1/abandon", "")
     wait(24h)
-    _ = spring.enter_race(1, "A B C")
+    _ = spring.restore(1)
     expect spring.protest(1, "B").status() == 201
   })
 }

@@ -1,4 +1,4 @@
-// The routes by which a race committee enters, corrects and abandons races.
+// The routes by which a race committee enters, corrects, abandons and restores races.
 import error
 import json { Json }
 import server/http { Request, Response, SignedIn }
@@ -17,6 +17,7 @@ import ./state { database, Race, Series, State }
 pub fn add_routes(edit router: http.Router<Text>) {
   router.write("PUT /series/:series/races/:number", enter)
   router.write("POST /series/:series/races/:number/abandon", abandon)
+  router.write("POST /series/:series/races/:number/restore", restore)
   router.read("GET /series/:series/races/:number", show)
   router.read("GET /series/:series/races", list)
 }
@@ -41,11 +42,8 @@ fn view(number: RaceNumber, race: Race) -> RaceView {
   }
 }
 
-// The time for protests starts when a race is first scored, and a correction doesn't extend it.
-fn deadline(series: Series, earlier: Race?, now: Moment) -> Moment {
-  if earlier is some(race) and not race.is_abandoned { return race.protest_deadline }
-  now + 1m * series.protest_minutes
-}
+// The time for protests starts when a race is first entered, and again when it's restored.
+fn new_deadline(series: Series, now: Moment) -> Moment { now + 1m * series.protest_minutes }
 
 fn check_sheet(sheet: Sheet) {
   error.check(
@@ -75,7 +73,7 @@ fn check_sheet(sheet: Sheet) {
   )
 }
 
-// A correction sends the whole sheet again.
+// A correction sends the whole sheet again, and doesn't extend the time for protests.
 fn enter(
   caller: SignedIn<Text>,
   request: Request,
@@ -87,12 +85,19 @@ fn enter(
 
   database.write(request, caller, (state, tx) => {
     access.permit(state, tx.user_id, series, :enter_finishes)
+    earlier = state.races.get((series, number))
+    if earlier?.is_abandoned == true {
+      fail error.conflict(
+        "That race was abandoned. Either restore it, or give a resail a new number.",
+        code: "race_abandoned",
+      )
+    }
+
     for finish in sheet.finishes { boats.check_entered(state, series, finish.boat) }
     for finish in sheet.finishes {
       if finish.time is not none { boats.check_rated(state, series, finish.boat, number) }
     }
 
-    earlier = state.races.get((series, number))
     loses_times = earlier?.start is not none and sheet.start is none
     if loses_times and standings.needs_times(state, series, number) {
       fail error.conflict(
@@ -101,7 +106,7 @@ fn enter(
       )
     }
 
-    protest_deadline = deadline(state.series_of(series), earlier, tx.now)
+    protest_deadline = earlier?.protest_deadline else new_deadline(state.series_of(series), tx.now)
     race = Race { start: sheet.start, finishes: sheet.finishes, protest_deadline }
     state.races.put((series, number), race)
     history.record(edit state, series, :race(number), tx.now)
@@ -109,7 +114,7 @@ fn enter(
   })
 }
 
-// The race stays on the record, but isn't scored unless its finishes are entered again.
+// The race stays on the record, but isn't scored unless it's restored.
 fn abandon(caller: SignedIn<Text>, request: Request, series: Str, number: RaceNumber) -> Response {
   database.write(request, caller, (state, tx) => {
     access.permit(state, tx.user_id, series, :enter_finishes)
@@ -121,6 +126,23 @@ fn abandon(caller: SignedIn<Text>, request: Request, series: Str, number: RaceNu
       )
     }
 
+    state.races.put((series, number), race)
+    history.record(edit state, series, :race(number), tx.now)
+    http.json_of(200, view(number, race))
+  })
+}
+
+// The race is scored again, from its stored sheet and its rulings.
+fn restore(caller: SignedIn<Text>, request: Request, series: Str, number: RaceNumber) -> Response {
+  database.write(request, caller, (state, tx) => {
+    access.permit(state, tx.user_id, series, :enter_finishes)
+    earlier = error.found(state.races.get((series, number)))
+    if not earlier.is_abandoned {
+      fail error.conflict("That race isn't abandoned.", code: "not_abandoned")
+    }
+
+    protest_deadline = new_deadline(state.series_of(series), tx.now)
+    race = Race { ..earlier, is_abandoned: false, protest_deadline }
     state.races.put((series, number), race)
     history.record(edit state, series, :race(number), tx.now)
     http.json_of(200, view(number, race))

@@ -11,7 +11,7 @@ test "a race is entered, corrected, abandoned and restored" with scenarios {
     expect spring.competitor.get("{spring.path}/races").int_at("items.size") == 1
 
     expect spring.committee.post("{race}/abandon", "").json_at("abandoned") == "true"
-    expect spring.enter_race(1, "B A").json_at("abandoned") == "false"
+    expect spring.restore(1).json_at("abandoned") == "false"
   })
 }
 
@@ -59,6 +59,8 @@ test "a timed sheet reads back as it was entered, and a correction may change it
     expect sheet.json_at("finishes.0") == `{"boat":"B","status":"finished",` + times
     expect sheet.json_at("finishes.1") == finishes[1]
 
+    expect spring.restore(1).json_at("finishes") == sheet.json_at("finishes")
+    expect spring.totals() == "B 1.0, A 4.0, C 4.0"
     expect not spring.enter_race(1, "A B C").body.contains("start")
     expect spring.totals() == "A 1.0, B 2.0, C 3.0"
   })

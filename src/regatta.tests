@@ -80,6 +80,10 @@ pub fn Regatta.abandon(self, race: Int) -> Reply {
   @committee.post("{@path}/races/{race}/abandon", "")
 }
 
+pub fn Regatta.restore(self, race: Int) -> Reply {
+  @committee.post("{@path}/races/{race}/restore", "")
+}
+
 pub fn Regatta.protest(self, race: Int, against: Str) -> Reply {
   body = json.object().put("race", race).put("against", against).put("description", "Rule 10")
   @competitor.post("{@path}/protests", body.finish())

@@ -1,6 +1,8 @@
 // The writes that are refused because they would undo a result or a ruling without warning. This
 // is one series, and each stage goes on from the last.
-import server/scenarios { Reply }
+import tasks
+import time
+import server/scenarios { Reply, wait }
 import ./regatta { Regatta, refusal, with_server }
 
 with scenarios
@@ -27,10 +29,56 @@ test "no sheet brings an abandoned race back, so a resail gets a new number" {
     refused = spring.enter_race(1, each("A C B D", "A B C D"))
     expect spring.totals() == ""
     expect refusal(refused) == "409 race_abandoned"
-    expect refused.contains("Restore") and refused.contains("new number")
+    expect refused.contains("restore") and refused.contains("new number")
     expect spring.read("races/1").body == race and spring.read("history").body == history
 
     expect spring.enter_race(2, "A C B D").status() == 201
     expect spring.totals() == "A 1.0, C 2.0, B 3.0, D 4.0"
+  })
+}
+
+fn after_resail() -> Regatta {
+  spring = after_abandonment()
+  _ = spring.enter_race(2, "A C B D")
+  spring
+}
+
+test "the committee restores an abandoned race, with its sheet, its rulings and a new deadline" {
+  with_server(() => {
+    spring = after_resail()
+    abandoned = spring.read("races/1")
+    for committee in [spring.organizer, spring.jury, spring.competitor] {
+      expect Regatta { ..spring, committee }.restore(1).status() == 403
+    }
+
+    expect spring.restore(9).status() == 404
+    expect refusal(spring.restore(2)) == "409 not_abandoned"
+    expect spring.totals() == "A 1.0, C 2.0, B 3.0, D 4.0"
+
+    wait(2h)
+    restored = spring.restore(1)
+    expect restored.status() == 200 and restored.body == spring.read("races/1").body
+    expect restored.json_at("abandoned") == "false"
+    expect restored.json_at("finishes") == abandoned.json_at("finishes")
+    expect spring.totals() == "B 4.0, C 4.0, A 6.0, D 7.0"
+
+    edition = spring.read("history/5")
+    expect edition.json_at("cause") == `{"race":1}`
+    expect edition.json_at("standings") == spring.read("standings").json_at("standings")
+    expect [0, 1, 2, 3].map(at => edition.int_at("standings.{at}.rank")) == [1, 2, 3, 4]
+    expect time.parse(restored.text_at("protest_deadline"))
+      == time.parse(edition.text_at("published_at")).map(now => now + 90m)
+  })
+}
+
+test "a race stays abandoned if a correction comes at the same time" {
+  with_server(() => {
+    spring = after_resail()
+    first = each(0..2)
+    _ = simulate(only: [], () => tasks.map_index(2, task => {
+      if task == first { spring.abandon(2) } else { spring.enter_race(2, "A B C D") }
+    }))
+
+    expect spring.totals() == ""
   })
 }
