@@ -52,11 +52,15 @@ pub fn Regatta.rate(self, sail: Str, race: Int, rating: Str) -> Reply {
   @organizer.put("{@path}/boats/{sail}/ratings/{race}", rating)
 }
 
-// `order` is the boats as they finished, such as "B A C".
-pub fn Regatta.enter_race(self, number: Int, order: Str) -> Reply {
+// `order` is the boats as they finished, such as "B A C", and `dnc` is those listed as absent.
+pub fn Regatta.enter_race(self, number: Int, order: Str, dnc: Str = "") -> Reply {
   var finishes = List<Text>()
   for index, sail in order.words().list() {
     finishes.push(json.object().put("boat", sail).put("place", index + 1).finish())
+  }
+
+  for sail in dnc.words() {
+    finishes.push(json.object().put("boat", sail).put("status", "dnc").finish())
   }
 
   @committee.put("{@path}/races/{number}", "\{\"finishes\":[{finishes.join(",")}]}")

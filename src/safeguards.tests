@@ -3,7 +3,7 @@
 import tasks
 import time
 import server/scenarios { Reply, wait }
-import ./regatta { Regatta, refusal, with_server }
+import ./regatta { Regatta, refusal, timed, with_server }
 
 with scenarios
 
@@ -80,5 +80,56 @@ test "a race stays abandoned if a correction comes at the same time" {
     }))
 
     expect spring.totals() == ""
+  })
+}
+
+fn after_restoring() -> Regatta {
+  spring = after_resail()
+  _ = spring.restore(1)
+  spring
+}
+
+fn race_3() -> List<Text> {
+  [timed("A", "15:00:00"), timed("B", "15:01:00"), timed("C", "15:02:00"), timed("D", "15:03:00")]
+}
+
+test "a second sheet doesn't erase the first one's times" {
+  with_server(() => {
+    spring = after_restoring()
+    first = spring.time_race(3, "14:00:00", race_3()[..2])
+    history = spring.read("history").body
+    refused = spring.time_race(3, "14:00:00", race_3()[2..])
+    expect spring.read("races/3").body == first.body and spring.read("history").body == history
+    expect refusal(refused) == "409 boat_left_out" and refused.contains("Boat A ")
+
+    expect spring.time_race(3, "14:00:00", race_3()).status() == 200
+    expect spring.totals() == "B 6.0, A 7.0, C 7.0, D 11.0"
+  })
+}
+
+test "a place is taken away by listing the boat with a status, and it may then be left out" {
+  with_server(() => {
+    spring = after_restoring()
+    _ = spring.time_race(3, "14:00:00", race_3())
+    refused = spring.enter_race(2, "A C B")
+    expect spring.totals() == "B 6.0, A 7.0, C 7.0, D 11.0"
+    expect refusal(refused) == "409 boat_left_out" and refused.contains("Boat D ")
+
+    expect spring.enter_race(2, "A C B", dnc: "D").status() == 200
+    expect spring.totals() == "B 6.0, A 7.0, C 7.0, D 12.0"
+    expect spring.enter_race(2, "A C B").status() == 200
+    expect spring.read("races/2").int_at("finishes.size") == 3
+  })
+}
+
+test "of two halves of a sheet that come at once, the one that's acknowledged is kept" {
+  with_server(() => {
+    spring = after_restoring()
+    replies = simulate(only: [], () => tasks.map_index(2, half => {
+      spring.time_race(3, "14:00:00", race_3()[2 * half..2 * half + 2])
+    }))
+
+    expect replies.map(reply => reply.status()).sorted() == [201, 409]
+    expect replies.any(reply => reply.body == spring.read("races/3").body)
   })
 }
