@@ -291,9 +291,13 @@ fn timed_json(boat: Int, time: Index, clock: Clock) -> Text {
   finish.finish()
 }
 
+// A sheet can't be empty, so A is on every one.
+fn is_listed(sailings: Sheet, boat: Int) -> Bool { boat == 0 or sailings[boat] is not :absent }
+
 fn sheet_json(sailings: Sheet, timing: Clock?) -> Text {
   var finishes = List<Text>()
   for boat, sailing in sailings {
+    if not is_listed(sailings, boat) { continue }
     finish = json.object().put("boat", sails[boat])
     finishes.push(match sailing {
       :took(time) if timing is some(clock) => timed_json(boat, time, clock)
@@ -302,7 +306,7 @@ fn sheet_json(sailings: Sheet, timing: Clock?) -> Text {
         1 + sailings.count(other => other is :took(less) and less < time),
       ).finish()
       :retired => finish.put("status", "ret").finish()
-      :absent => if boat == 0 { finish.put("status", "dnc").finish() } else { continue }
+      :absent => finish.put("status", "dnc").finish()
     })
   }
 
@@ -337,7 +341,7 @@ fn discards_json(allowances: [Allowance]) -> Text {
 }
 
 fn Model.sail(edit self, race: Index, sailings: Sheet, clock: Clock?, series: Regatta) {
-  sheet = @fleet_sheet(sailings)
+  var sheet = @fleet_sheet(sailings)
   reply = series.committee.put("{series.path}/races/{race + 1}", sheet_json(sheet, clock))
   if @abandoned.has(race) {
     expect reply.text_at("error") == "race_abandoned"
@@ -353,6 +357,15 @@ fn Model.sail(edit self, race: Index, sailings: Sheet, clock: Clock?, series: Re
   if clock is not none and is_unrated {
     expect reply.text_at("error") == "no_rating"
     return
+  }
+
+  // The committee then lists those boats with a status, and tries again.
+  left_out = @fleet.filter(boat => @elapsed(race, boat) is not none and not is_listed(sheet, boat))
+  if not left_out.is_empty() {
+    expect reply.text_at("error") == "boat_left_out"
+    expect left_out.any(boat => reply.contains("Boat {sails[boat]} "))
+    for boat in left_out { sheet[boat] = :retired }
+    return @sail(race, sheet, clock, series)
   }
 
   expect reply.status() is 200 | 201
@@ -538,6 +551,8 @@ test "a change of fleet moves percentages, averages and discards as it does in t
         :sail(2, without_d),  // So is this, until the race is restored.
         :restore(2),
         :restore(2),
+        :sail(2, without_d),  // D had a place, so it ends up listed as retired.
+        :remove(3),
         :sail(2, without_d),
         :remove(3),
         :remove(5),

@@ -4,8 +4,9 @@ import ./scoring/decisions { Redress }
 import ./scoring/finishes { Finish }
 
 const start = Moment.epoch()
-const abandoned = 3  // This is a race, and the rest are protests.
-const decided = 9    // This protest has a ruling, while protest 1 has been reopened.
+const abandoned_race = 3
+const timed_race = 4
+const decided = 9  // This protest has a ruling, while protest 1 has been reopened.
 const unheard = 3
 const unheard_by_b = 4
 const unheard_by_jury = 5
@@ -36,7 +37,16 @@ fn sample() -> State {
   }
 
   state.races.put(("s", 1), race())
-  state.races.put(("s", abandoned), Race { ..race(), is_abandoned: true })
+  state.races.put(("s", abandoned_race), Race { ..race(), is_abandoned: true })
+  state.races.put(("s", timed_race), Race {
+    ..race(),
+    start: Time.read("2027-05-01T14:00:00Z"),
+    finishes: [
+      Finish { boat: "A", time: Time.read("2027-05-01T15:00:00Z") },
+      Finish { boat: "B", status: :dnf },
+    ],
+  })
+
   state.penalties.put(("s", "SCP"), :percent(20))
   state.protests.put(("s", 1), protest_by("A", start))
   state.drafts.put(("s", 1), Draft { revision: "r", findings: dismissal })
@@ -94,12 +104,20 @@ test "a correction doesn't move a race's deadline" {
 
 test "an abandoned race keeps its sheet, and only the committee restores it" {
   restored = Race { ..race(), protest_deadline: start + 2h }
-  expect who_may(state => state.races.put(("s", abandoned), restored)) == ["s committee"]
+  expect who_may(state => state.races.put(("s", abandoned_race), restored)) == ["s committee"]
 
   other = Race { ..restored, is_abandoned: each(false, true) }
   retired = Race { ..other, finishes: [Finish { boat: "A", status: :ret }] }
   timed = Race { ..other, start: Time.read("2027-05-01T14:00:00Z") }
-  expect who_may(state => state.races.put(("s", abandoned), each(retired, timed))) == []
+  expect who_may(state => state.races.put(("s", abandoned_race), each(retired, timed))) == []
+}
+
+test "a correction lists each boat that had a place or a time, and may leave out the others" {
+  number = each(1, timed_race)
+  with_a = Race { ..race(), finishes: [Finish { boat: "A", status: :dnc }] }
+  without_a = Race { ..race(), finishes: [Finish { boat: "B", place: 1 }] }
+  expect who_may(state => state.races.put(("s", number), with_a)) == ["s committee"]
+  expect who_may(state => state.races.put(("s", number), without_a)) == []
 }
 
 fn operator_may(make_edit: fn(edit State)) -> Bool {

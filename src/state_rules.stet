@@ -101,6 +101,20 @@ pub State is saved_state.Stored {
       tx.keeps_rule("an abandoned race keeps its sheet, even as it's restored", restored_as_it_was)
     proved require kept_restored_as_it_was
 
+    finishers_stay = races.all_changes(before.races, (_, was, now) => {
+      earlier = was else return true
+      now is some(race) and earlier.finishes.all(finish => {
+        finish.place is none and finish.time is none
+          or race.finishes.any(listed => listed.boat == finish.boat)
+      })
+    })
+
+    kept_finishers_stay = tx.keeps_rule(
+      "a boat that has a place or a time is still listed after a correction",
+      finishers_stay,
+    )
+    proved require kept_finishers_stay
+
     filed_fairly = protests.all_changes(before.protests, ((id, _), was, now) => {
       if was is not none { return false }
       now is some(protest)
