@@ -84,6 +84,9 @@ Times are RFC 3339, in whole seconds, and a boat finishes from 1 second to 30 da
 Laps are 1 to 99, for every boat with a time or for none. A time for a boat with no rating for that
 race gets 409 `no_rating`.
 
+A correction that leaves out a boat with a place or a time gets 409 `boat_left_out`. To take a result
+away, list the boat with a status, such as `dnc`. A boat that has only a status may be left out.
+
 A result is `{boat, name, status, place?, points}`. A boat with a time also has its `rating`, any
 `laps`, and its `elapsed`, `adjustment` and `corrected` in seconds. Boats without a place come last,
 and level ones are in order of sail number.
@@ -158,6 +161,8 @@ a draft is being saved (see REVIEWS.md).
   boat. An operator can only issue an organizer's.
 - A protest is saved in its filer's name. A competitor's is saved only up to the race's deadline,
   which never moves unless the race has been abandoned.
+- A boat that has a place or a time is still on the sheet after a correction. That a route doesn't
+  list it there itself, with a status, is only tested.
 - An abandoned race keeps its sheet, even as it's restored, and only the committee restores it. That
   sending the same sheet again doesn't restore it is only tested.
 - Only the jury publishes a ruling, and only in an open hearing. The ruling says what its draft said,

@@ -190,7 +190,7 @@ test "of a time decision and places that come at once, only one is saved" {
       if task == 0 {
         spring.publish(2, draft).status()
       } else {
-        spring.enter_race(1, "A B").status()
+        spring.enter_race(1, "A B C D").status()
       }
     }))
 

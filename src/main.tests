@@ -105,7 +105,7 @@ test "each route keeps series and roles apart" with scenarios {
 test "only the series' own committee enters finishes, and only its own jury drafts" with scenarios {
   with_server(() => {
     (spring, fall) = (Regatta("Spring"), Regatta("Fall"))
-    _ = spring.enter_race(1, "A B C")
+    _ = spring.enter_race(1, "B")
     _ = spring.protest(1, "B")
     _ = spring.rate("B", 1, `{"factor":1}`)
     insiders = [spring.organizer, spring.committee, spring.jury, spring.competitor]

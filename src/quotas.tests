@@ -199,7 +199,7 @@ test "after 10,000 editions in a day, only the jury changes the standings until 
 
     // If the clock turns out to have been a month fast, nobody waits for that month to pass.
     move_clock(-720h)
-    expect spring.enter_race(1, "B A").status() == 200
+    expect spring.enter_race(1, "B A", dnc: "C").status() == 200
     move_clock(720h)
 
     wait(1h)

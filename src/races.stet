@@ -4,6 +4,7 @@ import json { Json }
 import server/http { Request, Response, SignedIn }
 import server/verbs { Verbs }
 import ./access
+import ./api
 import ./boats
 import ./history
 import ./scoring/finishes {
@@ -73,6 +74,20 @@ fn check_sheet(sheet: Sheet) {
   )
 }
 
+// A place or a time is only taken away on purpose, by listing its boat with a status.
+fn check_none_left_out(earlier: Race, sheet: Sheet) {
+  listed = Set.of(sheet.finishes.map(finish => finish.boat))
+  for finish in earlier.finishes {
+    if finish.status is :finished and not listed.has(finish.boat) {
+      fail api.about_boat(
+        error.conflict(code: "boat_left_out"),
+        `Boat {boat} has a place or a time in that race. List it again, or with a status such as dnc.`,
+        finish.boat,
+      )
+    }
+  }
+}
+
 // A correction sends the whole sheet again, and doesn't extend the time for protests.
 fn enter(
   caller: SignedIn<Text>,
@@ -105,6 +120,8 @@ fn enter(
         code: "not_timed",
       )
     }
+
+    if earlier is some(stored) { check_none_left_out(stored, sheet) }
 
     protest_deadline = earlier?.protest_deadline else new_deadline(state.series_of(series), tx.now)
     race = Race { start: sheet.start, finishes: sheet.finishes, protest_deadline }

@@ -6,7 +6,7 @@ test "a race is entered, corrected, abandoned and restored" with scenarios {
     spring = Regatta("Spring")
     race = "{spring.path}/races/1"
     expect spring.enter_race(1, "A B C").status() == 201
-    expect spring.enter_race(1, "B A").status() == 200
+    expect spring.enter_race(1, "B A", dnc: "C").status() == 200
     expect spring.competitor.get(race).text_at("finishes.0.boat") == "B"
     expect spring.competitor.get("{spring.path}/races").int_at("items.size") == 1
 
@@ -49,7 +49,7 @@ test "a timed sheet reads back as it was entered, and a correction may change it
     race = "{spring.path}/races/1"
     times = `"time":"2027-05-01T14:50:00+01:00","start":"2027-05-01T13:00:00.000Z","laps":2}`
     finishes: List<Text> = [`{"boat":"B",` + times, `{"boat":"C","status":"dnf"}`]
-    _ = spring.enter_race(1, "A B C")
+    _ = spring.enter_race(1, "C B")
     expect spring.time_race(1, "14:00:00", finishes).status() == 200
     expect spring.totals() == "B 1.0, A 4.0, C 4.0"
 
