@@ -128,6 +128,18 @@ fn Model.has(self, race: Int, boat: Int, kind: Kind) -> Bool {
   @calls(race, boat).any(call => call.kind == kind)
 }
 
+// The boats to which this ruling gives redress or a time penalty, and that would then have both.
+fn Model.clashes(self, slot: Slot, calls: Calls) -> List<Boat> {
+  var after = copy self
+  after.rulings[slot] = calls
+  calls
+    .filter(call => call.kind is :redress | :time_penalty)
+    .map(call => call.boat)
+    .filter(
+      boat => after.has(slot % 4, boat, :redress) and after.has(slot % 4, boat, :time_penalty)
+    )
+}
+
 fn Model.scored_races(self) -> List<Int> {
   [0, 1, 2, 3].filter(race => @races[race] is not none and not @abandoned.has(race))
 }
@@ -429,6 +441,17 @@ fn Model.follow(edit self, step: Step, series: Regatta) {
       if @clocks[slot % 4] is none and calls.any(call => call.needs_times()) {
         expect series.rule(slot + 1, calls.map(call_json).join(",")).text_at("error") == "not_timed"
         calls = calls.filter(call => not call.needs_times())
+      }
+
+      clashes = @clashes(slot, calls)
+      if not clashes.is_empty() {
+        _ = series.draft(slot + 1, calls.map(call_json).join(","))
+        refused = series.jury.get("{path}/protests/{slot + 1}/preview")
+        expect refused.text_at("error") == "redress_and_time"
+        expect clashes.any(boat => refused.contains("Boat {sails[boat]} "))
+        calls = calls.filter(call => {
+          not (clashes.has(call.boat) and call.kind is :redress | :time_penalty)
+        })
       }
 
       draft = series.draft(slot + 1, calls.map(call_json).join(","))

@@ -48,6 +48,7 @@ fn sample() -> State {
   })
 
   state.penalties.put(("s", "SCP"), :percent(20))
+  state.penalties.put(("s", "T"), :seconds(60))
   state.protests.put(("s", 1), protest_by("A", start))
   state.drafts.put(("s", 1), Draft { revision: "r", findings: dismissal })
   state.rulings.put(("s", 1, 1), Ruling { findings: dismissal, published_at: start })
@@ -88,6 +89,12 @@ test "each table is changed only by the role that it belongs to" {
 
   reopening = Reopening { reason: "A witness", reopened_at: start }
   expect who_may(state => state.reopenings.put(("s", decided, 2), reopening)) == ["s jury"]
+}
+
+test "a penalty isn't changed to or from seconds" {
+  expect who_may(state => state.penalties.put(("s", "T"), :seconds(30))) == ["s organizer"]
+  expect who_may(state => state.penalties.put(("s", "T"), :points(1))) == []
+  expect who_may(state => state.penalties.put(("s", "SCP"), :seconds(30))) == []
 }
 
 test "only a hearing that's decided is reopened, and under the next number" {

@@ -187,6 +187,14 @@ pub State is saved_state.Stored {
       tx.keeps_rule("only an organizer sets a penalty, and none is removed", penalties_by_organizer)
     proved require kept_penalties_by_organizer
 
+    // Otherwise a boat with redress could come to have a penalty in seconds without a ruling.
+    kinds_stay = penalties.all_changes(before.penalties, (_, was, now) => {
+      was is none or (was is some(:seconds(_))) == (now is some(:seconds(_)))
+    })
+
+    kept_kinds_stay = tx.keeps_rule("a penalty is never changed to or from seconds", kinds_stay)
+    proved require kept_kinds_stay
+
     drafts_by_jury = drafts.all_changes(before.drafts, ((id, _), _, _) => {
       access.allows(before, tx.user_id, id, :judge)
     })
@@ -259,10 +267,11 @@ pub State is saved_state.Stored {
     )
     proved require kept_history_is_fixed
 
-    // This one is only proved, since checking it would score the series a second time. If a
+    // These are only proved, since checking them would go through the series a second time. If a
     // route leaves out `history.record`, the rules above are reported as unproved for it too.
     if not tx.skips_proof {
       proved require keeps_history_up_to_date(before, after)
+      proved require keeps_redress_from_time_penalties(before, after)
     }
   }
 }
@@ -290,5 +299,48 @@ spec fn touches_standings(before: State, after: State, id: Text) -> Bool {
 spec fn keeps_history_up_to_date(before: State, after: State) -> Bool {
   every id: Text {
     if touches_standings(before, after, id) { history.is_up_to_date(after, id) }
+  }
+}
+
+// Whether a boat has redress in the first list, and a penalty in seconds in the second.
+spec fn wipes_out(state: State, id: Text, awards: [Decision], charges: [Decision]) -> Bool {
+  any award in awards {
+    any charge in charges {
+      award is :redress(redress)
+        and charge is :penalty(penalty)
+        and penalty.boat == redress.boat
+        and state.penalties.row((id, penalty.code)) is some(:seconds(_))
+    }
+  }
+}
+
+// Whether this protest and hearing have a ruling in force, for the same race as another protest.
+pub spec fn is_beside(state: State, id: Text, protest: Int, key: (Int, Int)) -> Bool {
+  (other, hearing) = key
+  other != protest
+    and state.protests.row((id, other))?.race == state.protests.row((id, protest))?.race
+    and state.rulings.row((id, other, hearing)) is not none
+    and every ruled: Int {
+      if state.rulings.row((id, other, ruled)) is not none { ruled <= hearing }
+    }
+}
+
+// No redress meets a penalty in seconds, either among these decisions for a protest, or between
+// them and another ruling in force for its race.
+pub spec fn wipes_out_nothing(state: State, id: Text, protest: Int, decisions: [Decision]) -> Bool {
+  not wipes_out(state, id, decisions, decisions) and every key: (Int, Int) {
+    if is_beside(state, id, protest, key) and state.rulings.row((id, key.0, key.1)) is some(other) {
+      not wipes_out(state, id, decisions, other.findings.decisions)
+        and not wipes_out(state, id, other.findings.decisions, decisions)
+    }
+  }
+}
+
+// This is only of new rulings, since older data may have a boat with both.
+spec fn keeps_redress_from_time_penalties(before: State, after: State) -> Bool {
+  every key: (Text, Int, Int) {
+    if before.rulings.row(key) is none and after.rulings.row(key) is some(ruling) {
+      wipes_out_nothing(after, key.0, key.1, ruling.findings.decisions)
+    }
   }
 }
