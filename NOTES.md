@@ -2,7 +2,11 @@
 
 ## Open questions about the spec
 
-None.
+- **May a ruling lift a disqualification from a boat that, in older data, also has both redress and
+  a time penalty in that race?** Its redress then applies, and wipes out the time penalty. Lifting its
+  redress in another race can do the same, by leaving a race to average. Such a ruling gives the boat
+  neither, so it's published, and the boat scores like any other that already has both. The jury can
+  mend that by reopening either of the two older hearings.
 
 ## Rules that must always hold
 
@@ -10,8 +14,8 @@ None.
    a race's results.
 2. The standings follow from the stored finishes, the ratings and the published rulings. When a race
    or a rating is corrected, every average that depends on it is corrected too.
-3. A penalty marked nondiscardable always counts. Otherwise I discard my worst results, and as many
-   as the organizer allows.
+3. A penalty marked nondiscardable always counts, except one in seconds that older data has beside
+   redress. Otherwise I discard my worst results, and as many as the organizer allows.
 4. The lowest total wins. A tie goes to the better counted scores, from best to worst, and then to
    the latest race.
 5. Only my series' committee enters its finishes, only its jury rules, and only its organizers set
@@ -26,6 +30,7 @@ None.
 12. Withdrawing a protest changes no score, and adds no edition.
 13. An abandoned race is scored again only when the committee restores it.
 14. A sheet never erases a place or a time of a boat that it doesn't list.
+15. No new ruling lets redress wipe out a time penalty.
 
 ## Other rules that a user would notice
 
@@ -43,6 +48,7 @@ None.
 - Of several discard steps, the largest count that has been reached applies, in whatever order they
   are listed.
 - Redress replaces a result even if that makes it worse.
+- Redress and a penalty in seconds clash even if the boat is disqualified, or the race abandoned.
 - The jury marks a penalty nondiscardable, in its ruling. While the mark is in force, its race can't
   be abandoned, and it can't be published for a race that is.
 - Boats that are level in every race share a rank.

@@ -115,6 +115,11 @@ The repeat gets the first reply, or 409 `already_done` if that had a token or wa
 - **Redress** is the average of the boat's races that don't have redress, with their penalties,
   whether or not they're discarded. Until there is such a race, the result stands as sailed. In the
   same race, penalty points are added to the average, and a disqualification stands.
+- **A boat can't have both redress and a penalty in seconds** in one race, since seconds can't be
+  added to an average. Previewing or publishing a ruling that gives it either gets 409
+  `redress_and_time` if it would then have both, so give a penalty in points, or an allowance. The
+  ruling that's being replaced doesn't count, nor do other drafts, and the draft can still be saved.
+  If older data has a boat with both, it still scores its average.
 - **Rounding** of averages and percentages is to the nearest tenth, with a half going up.
 - **Discards.** Once `races` races are scored, a boat discards its `count` worst, and of equal ones
   the earliest. A race with a nondiscardable mark is passed over.
@@ -171,10 +176,13 @@ a draft is being saved (see REVIEWS.md).
   A withdrawal isn't backdated, changes no score, and adds no edition.
 - A protest that has a ruling isn't withdrawn, and one that's withdrawn never gets a ruling.
 - No protest, withdrawal, ruling or edition is ever changed or removed. No series or race is removed.
+- A penalty is never changed to or from seconds.
+- No new ruling gives a boat redress or a penalty in seconds if it would then have both in force in
+  that race. That a preview is refused too, and that no other ruling is, are only tested.
 - After any change to a series' settings, boats, ratings, penalties, races or rulings, the latest
   edition in its history equals its standings.
 
-All but the last are also checked on every write. They limit what can be saved, and by whom. That a
+All but the last two are also checked on every write. They limit what can be saved, and by whom. That a
 route saves just what was sent is only tested, and so is the refusal to publish a draft that has
 changed since the `revision` that was sent.
 
@@ -213,8 +221,10 @@ steps to the scorer, and sending its answer, are only tested.
   rulings, withdrawals, abandonments, restorations, late entries, removals and discard steps.
 - Reading a time's text as seconds, the order of a race's results, and the `name`, `status`,
   `rating`, `laps`, `elapsed` and `adjustment` that they show.
-- That a boat with a time always has a rating, that a race with a time decision stays timed, that a
-  penalty keeps its kind, and that a boat's ratings outlast its renaming.
+- That a boat with a time always has a rating, that a race with a time decision stays timed, and
+  that a boat's ratings outlast its renaming.
+- That a boat scores worse than one that its time penalty puts it behind, if no ruling names that
+  one, and that older data in which a boat has both redress and a time penalty scores as before.
 - That a race with a nondiscardable penalty is always scored, and can't be abandoned.
 - The `status` and the `verdict` that are shown beside a score's points, apart from its mark.
 - That valid requests are accepted, and that a sheet with a repeated boat, an unknown one, a gap

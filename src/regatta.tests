@@ -6,8 +6,17 @@ import ./scoring/ranking { Standing }
 
 const operator_token = "an-operators-token-for-tests"
 
-pub fn with_server(scene: fn()) {
-  scenarios.run(main.main, settings: ["OPERATOR_TOKENS=operator:{operator_token}"], scene)
+pub fn with_server(scene: fn()) { with_server_on([], scene) }
+
+// Each of these is the name of a file in the data folder, and its contents.
+pub fn with_server_on(saved: [(Str, [u8])], scene: fn()) {
+  paths = saved.map(((name, _)) => "data/{name}")
+  scenarios.run(
+    main.main,
+    settings: ["OPERATOR_TOKENS=operator:{operator_token}"],
+    files: List.filled_by(saved.size, at => (paths[at][..], saved[at].1)),
+    scene,
+  )
 }
 
 pub fn operator() -> TestClient {
@@ -39,6 +48,11 @@ pub fn Regatta.new(name: Str) -> Regatta {
     expect organizer.put("{path}/boats/{sail}", entry).status() == 201
   }
 
+  Regatta.staffed(name, path, organizer)
+}
+
+// The organizer issues a token for each of the other roles.
+pub fn Regatta.staffed(name: Str, path: Str, take organizer: TestClient) -> Regatta {
   Regatta {
     path,
     organizer,

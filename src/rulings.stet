@@ -8,10 +8,15 @@ import ./api
 import ./boats
 import ./history
 import ./protests
-import ./scoring/adjustments { seconds_of }
+import ./scoring/adjustments { is_time_penalty, seconds_of }
+import ./scoring/decisions { Decision }
 import ./scoring/ranking { Standing }
+import ./scoring/terms { Sail }
 import ./standings
-import ./state { database, Decisions, Draft, Findings, Race, Reopening, Ruling, State, Statement }
+import ./state {
+  database, Decisions, Draft, Findings, Race, Reopening, Ruling, State, Statement,
+  wipes_out_nothing,
+}
 
 // Quotas apply to opening a hearing, so that one that's open can always end with a ruling.
 const max_reopenings = 2_000
@@ -97,6 +102,7 @@ pub fn preview_reply(state: State, user: Str, series: Str, number: Int) -> Previ
   draft = error.found(state.draft(access.juror(state, user, series), number))
   check_names(state, series, draft.findings)
   check_times_can_apply(state, series, number, draft.findings)
+  check_redress_and_time(state, series, number, draft.findings)
 
   var by_protest = standings.decisions_in_force(state, series)
   by_protest[number] = draft.findings.decisions
@@ -125,6 +131,36 @@ fn check_marks_can_count(state: State, series: Str, number: Int, findings: Findi
       "A nondiscardable penalty can't count until the committee restores that race.",
       code: "race_abandoned",
     )
+  }
+}
+
+fn boats_with(decisions: [Decision], is_wanted: pure fn(Decision) -> Bool) -> Set<Sail> {
+  claim every decision in decisions {
+    if is_wanted(decision) { result.has(decision.boat()) }
+  }
+
+  Set.of(decisions.filter(is_wanted).map(decision => decision.boat()))
+}
+
+// Seconds can't be added to an average, so redress would wipe out a time penalty. Older data may
+// have a boat with both, which doesn't hold up a ruling that gives it neither.
+fn check_redress_and_time(state: State, series: Str, number: Int, findings: Findings) {
+  claim if succeeds { wipes_out_nothing(state, series, number, findings.decisions) }
+
+  penalties = standings.penalties_of(state, series)
+  in_force = standings.decisions_beside(state, series, number) + findings.decisions
+  redressed = boats_with(in_force, decision => decision is :redress(_))
+  penalized = boats_with(in_force, decision => is_time_penalty(decision, penalties))
+  for decision in findings.decisions {
+    boat = decision.boat()
+    gives_either = decision is :redress(_) or is_time_penalty(decision, penalties)
+    if gives_either and redressed.has(boat) and penalized.has(boat) {
+      fail api.about_boat(
+        error.conflict(code: "redress_and_time"),
+        `Boat {boat} can't have both redress and a penalty in seconds in one race. Give a penalty in points, or an allowance, instead.`,
+        boat,
+      )
+    }
   }
 }
 
@@ -161,6 +197,7 @@ fn publish(
     check_names(state, series, draft.findings)
     check_times_can_apply(state, series, number, draft.findings)
     check_marks_can_count(state, series, number, draft.findings)
+    check_redress_and_time(state, series, number, draft.findings)
     check_room(state, series, number, draft.findings)
 
     ruling = Ruling { findings: draft.findings, published_at: tx.now }

@@ -6,7 +6,7 @@ import ./access
 import ./scoring/adjustments { seconds_of }
 import ./scoring/ranking { Standing }
 import ./scoring/scorebook { Scorebook }
-import ./state { database, Decisions, State, Withdrawal }
+import ./state { database, Decisions, State, Withdrawal, is_beside }
 import ./scoring/terms { PenaltyCode, RaceNumber, Sail }
 import ./scoring/finishes { Sheet }
 import ./scoring/ratings { Ratings }
@@ -91,6 +91,41 @@ pub fn needs_times(state: State, series: Str, race: RaceNumber) -> Bool {
   decisions = by_race(state, series, decisions_in_force(state, series))
   penalties = penalties_of(state, series)
   decisions.any(((of, decision)) => of == race and seconds_of(decision, penalties) is not none)
+}
+
+// The decisions in force from the other protests about this one's race.
+pub fn decisions_beside(state: State, series: Str, protest: Int) -> List<Decision> {
+  claim every key: (Int, Int) {
+    if is_beside(state, series, protest, key) {
+      state.rulings.row((series, key.0, key.1)) is some(ruling)
+        and every decision in ruling.findings.decisions { result.has(decision) }
+    }
+  }
+
+  race = state.protests.get((series, protest))?.race
+  in_force = decisions_in_force(state, series)
+  prove every key: (Int, Int) {
+    if is_beside(state, series, protest, key) {
+      in_force.get(key.0) == state.rulings.row((series, key.0, key.1))?.findings.decisions
+    }
+  }
+
+  var beside = List<Decision>()
+  for other, decisions in in_force {
+    invariant every number, ruled in in_force {
+      if not _rest.has(number)
+          and number != protest
+          and state.protests.row((series, number))?.race == race {
+        every decision in ruled { beside.has(decision) }
+      }
+    }
+
+    if other != protest and state.protests.get((series, other))?.race == race {
+      beside.extend(decisions)
+    }
+  }
+
+  beside
 }
 
 // The standings from the stored finishes and ratings, under these decisions for each protest.

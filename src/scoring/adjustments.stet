@@ -22,6 +22,10 @@ pub fn seconds_of(decision: Decision, penalties: Map<PenaltyCode, PenaltyValue>)
   }
 }
 
+pub fn is_time_penalty(decision: Decision, penalties: Map<PenaltyCode, PenaltyValue>) -> Bool {
+  decision is :penalty(penalty) and penalties.get(penalty.code) is some(:seconds(_))
+}
+
 // Each boat's adjustment in each race is the sum of the decisions about it.
 pub spec fn sums_up_seconds(
   adjustments: Adjustments,

@@ -1,0 +1,46 @@
+// A series that was saved by the build of c2eeb14, which let a boat have both redress and a time
+// penalty. A, B and C, each with factor 1, finished race 1 in that order, and timed race 2 too, a
+// minute apart. In race 2, protest 1 gave A redress, and protest 2 a nondiscardable T of 600
+// seconds.
+import server/scenarios
+import ./regatta { Regatta, holder_of, operator, refusal, with_server_on }
+
+with scenarios
+
+const saved: [(Str, [u8])] = embed "../test/older_data/"
+
+fn older_series() -> Regatta {
+  path = "/series/{operator().get("/series").text_at("items.0.id")}"
+  organizer = holder_of(operator().post("{path}/organizers", `{"name":"Spring organizer"}`))
+  Regatta.staffed("Spring", path, organizer)
+}
+
+fn Regatta.rule_anew(self, decisions: Str) -> scenarios.Reply {
+  filed = @jury.post("{@path}/protests", `{"race":2,"description":"A wave"}`)
+  @rule(filed.int_at("number"), decisions)
+}
+
+test "a boat that already has both scores as before, and holds up no ruling on another" {
+  with_server_on(saved, () => {
+    spring = older_series()
+    expect spring.totals() == "A 2.0, B 3.0, C 5.0"
+    expect spring.rule_anew(`{"type":"disqualification","boat":"C"}`).status() == 200
+    expect spring.totals() == "A 2.0, B 3.0, C 7.0"
+  })
+}
+
+test "a boat that already has both is given neither again, but its penalty can become points" {
+  with_server_on(saved, () => {
+    spring = older_series()
+    for again in [`{"type":"redress","boat":"A"}`, `{"type":"penalty","boat":"A","code":"T"}`] {
+      expect refusal(spring.rule_anew(again)) == "409 redress_and_time"
+    }
+
+    expect spring.rule_anew(`{"type":"allowance","boat":"A","seconds":1}`).status() == 200
+
+    _ = spring.organizer.put("{spring.path}/penalties/P", `{"value":{"points":2}}`)
+    _ = spring.reopen(2)
+    expect spring.rule(2, `{"type":"penalty","boat":"A","code":"P"}`).status() == 200
+    expect spring.totals() == "A 4.0, B 4.0, C 6.0"
+  })
+}
