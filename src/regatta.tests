@@ -62,6 +62,10 @@ pub fn Regatta.staffed(name: Str, path: Str, take organizer: TestClient) -> Rega
   }
 }
 
+pub fn Regatta.new_token(self, holder: Str) -> TestClient {
+  holder_of(@organizer.post("{@path}/tokens", holder))
+}
+
 pub fn Regatta.rate(self, sail: Str, race: Int, rating: Str) -> Reply {
   @organizer.put("{@path}/boats/{sail}/ratings/{race}", rating)
 }

@@ -1,15 +1,11 @@
 // Withdrawing a protest, and what can't be done to one that has been withdrawn.
 import tasks
 import server/scenarios { Reply, TestClient, kill, start, wait }
-import ./regatta { Regatta, holder_of, official, refusal, sailor, with_server }
+import ./regatta { Regatta, official, refusal, sailor, with_server }
 
 with scenarios
 
 const disqualify_a = `{"type":"disqualification","boat":"A"}`
-
-fn Regatta.new_token(self, holder: Str) -> TestClient {
-  holder_of(@organizer.post("{@path}/tokens", holder))
-}
 
 fn Regatta.protest_as(self, filer: TestClient, against: Str) -> Reply {
   Regatta { ..self, competitor: filer }.protest(1, against)

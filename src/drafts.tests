@@ -1,0 +1,67 @@
+// A protest has one draft, which its jurors share. None of them replaces it without having seen it.
+import json
+import tasks
+import server/scenarios { Reply, TestClient, kill, start }
+import ./regatta { Regatta, official, refusal, with_server }
+
+with scenarios
+
+// Two jurors, and the path of a new protest's draft.
+data Panel { first: TestClient, second: TestClient, path: Text }
+
+fn Panel.new() -> Panel {
+  spring = Regatta("Spring")
+  _ = spring.enter_race(1, "A B C")
+  _ = spring.protest(1, "B")
+  second = spring.new_token(official("Second", "jury"))
+  Panel { first: spring.jury, second, path: "{spring.path}/protests/1/draft" }
+}
+
+fn Panel.save(self, juror: TestClient, reasons: Str, revision: Text? = none) -> Reply {
+  var body = json.object().put("reasons", reasons).put("decisions", List<Int>())
+  if revision is some(replaced) { body = body.put("revision", replaced) }
+  juror.put(@path, body.finish())
+}
+
+test "a draft is replaced only by a save that gives its revision" {
+  with_server(() => {
+    panel = Panel()
+    Panel { first, second, path } = panel
+    mine = panel.save(first, "Mine")
+    refused = panel.save(second, "Yours")
+    expect first.get(path).text_at("reasons") == "Mine"
+    expect refusal(refused) == "409 stale_revision"
+    expect refusal(panel.save(first, "Mine again")) == "409 stale_revision"
+
+    ours = panel.save(second, "Ours", mine.text_at("revision"))
+    expect ours.status() == 200 and ours.text_at("revision") != mine.text_at("revision")
+
+    kill()
+    start([])
+    expect refusal(panel.save(first, "Late", mine.text_at("revision"))) == "409 stale_revision"
+    expect first.get(path).body == ours.body
+
+    expect first.delete(path).status() == 204
+    expect refusal(panel.save(second, "Gone", ours.text_at("revision"))) == "409 stale_revision"
+    expect first.get(path).status() == 404
+    expect panel.save(second, "Afresh").status() == 200
+  })
+}
+
+test "of two drafts that are saved at once, the one that's acknowledged is kept" {
+  with_server(() => {
+    panel = Panel()
+    revision = if each(false, true) {
+      some(panel.save(panel.first, "Old").text_at("revision"))
+    } else {
+      none
+    }
+
+    jurors = [panel.first, panel.second]
+    replies =
+      simulate(only: [], () => tasks.map_index(2, at => panel.save(jurors[at], "{at}", revision)))
+
+    expect replies.map(reply => reply.status()).sorted() == [200, 409]
+    expect replies.any(reply => reply.body == panel.first.get(panel.path).body)
+  })
+}
