@@ -2,7 +2,7 @@
 import json
 import tasks
 import server/scenarios { Reply, TestClient, kill, start }
-import ./regatta { Regatta, official, refusal, with_server }
+import ./regatta { Regatta, official, refusal, revision_in, with_server }
 
 with scenarios
 
@@ -63,5 +63,40 @@ test "of two drafts that are saved at once, the one that's acknowledged is kept"
 
     expect replies.map(reply => reply.status()).sorted() == [200, 409]
     expect replies.any(reply => reply.body == panel.first.get(panel.path).body)
+  })
+}
+
+type Juror = Int where 0 <= it <= 1
+type Step = read(Juror) | save(Juror) | save_as_new(Juror) | discard(Juror)
+
+// Each juror's `save` gives the revision that they last read or wrote, if any.
+test "whatever two jurors do, a save goes through just if they know what it replaces" (
+  steps: [Step; 30],
+) {
+  set_time_limit(120s)
+  with_server(() => {
+    panel = Panel()
+    jurors = [panel.first, panel.second]
+    var known = List<Text?>.filled(2, none)
+    for at, step in steps {
+      before = panel.first.get(panel.path)
+      match step {
+        :read(juror) => known[juror] = revision_in(jurors[juror].get(panel.path))
+        :discard(juror) => _ = jurors[juror].delete(panel.path)
+        :save(juror) | :save_as_new(juror) => {
+          given = if step is :save(_) { known[juror] } else { none }
+          reply = panel.save(jurors[juror], "Step {at}", given)
+          after = panel.first.get(panel.path)
+          if given == revision_in(before) {
+            expect reply.body == after.body and after.text_at("reasons") == "Step {at}"
+            expect not known.has(revision_in(reply))
+            known[juror] = revision_in(reply)
+          } else {
+            expect after.body == before.body
+            expect refusal(reply) == "409 stale_revision"
+          }
+        }
+      }
+    }
   })
 }

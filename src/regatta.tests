@@ -115,6 +115,11 @@ pub fn Regatta.withdraw(self, protest: Int, client: TestClient) -> Reply {
   client.post("{@path}/protests/{protest}/withdraw", "")
 }
 
+// Returns none unless the reply has a draft.
+pub fn revision_in(reply: Reply) -> Text? {
+  if reply.status() == 200 { reply.text_at("revision") } else { none }
+}
+
 // `decisions` is the JSON between the list's brackets.
 pub fn Regatta.draft(self, protest: Int, decisions: Str) -> Reply {
   body = "\{\"reasons\":\"As the witness said\",\"decisions\":[{decisions}]}"
