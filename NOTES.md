@@ -29,7 +29,8 @@
 11. A withdrawn protest never gets a ruling.
 12. Withdrawing a protest changes no score, and adds no edition.
 13. An abandoned race is scored again only when the committee restores it.
-14. A sheet never erases a place or a time of a boat that it doesn't list.
+14. A save never erases a place or a time of a boat that it doesn't list, or a draft whose revision
+    it doesn't give.
 15. No new ruling lets redress wipe out a time penalty.
 
 ## Other rules that a user would notice

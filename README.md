@@ -66,7 +66,7 @@ A token is for one role in one series, and is shown once. Paths that begin with 
 | `POST …/races/:number/restore` | committee | No body. Gives back the race, or 409 `not_abandoned` |
 | `POST …/protests` | competitor, jury | `{race, against?, description}`. Leave out `against` to ask for redress |
 | `POST …/protests/:number/withdraw` | the boat that filed it, or any juror if the jury did | No body. Gives back the protest |
-| `PUT`, `GET` and `DELETE …/protests/:number/draft` | jury | `{reasons, decisions}` |
+| `PUT`, `GET` and `DELETE …/protests/:number/draft` | jury | `{reasons, decisions, revision?}`. The `revision` is that of the draft that it replaces |
 | `GET …/protests/:number/preview` | jury | The standings if that draft were published now |
 | `POST …/protests/:number/publish` | jury | `{revision}`, from the draft or its preview |
 | `POST …/protests/:number/reopen` | jury | `{reason}` |
@@ -79,6 +79,9 @@ A token is for one role in one series, and is shown once. Paths that begin with 
 A decision is `{"type": "penalty", boat, code, nondiscardable?}`, `{"type": "disqualification",
 boat, nondiscardable?}`, `{"type": "redress", boat}` or `{"type": "allowance", boat, seconds}`, and
 applies to the protest's race. A ruling with no decisions dismisses the protest.
+
+Saving a draft gets 409 `stale_revision` unless it gives the current `revision` of the draft that's
+there, whoever wrote that, or gives none where there's no draft. Discarding one needs no revision.
 
 Times are RFC 3339, in whole seconds, and a boat finishes from 1 second to 30 days after its start.
 Laps are 1 to 99, for every boat with a time or for none. A time for a boat with no rating for that
@@ -151,8 +154,11 @@ or a timeout. "The jury" is whoever holds a jury token, and an organizer can iss
   refused.
 - A change to a draft saves nothing else, unless it publishes that draft. This is also checked on
   every write.
-- The function that reads a draft needs a juror of its series. Only five routes call it: those that
-  show, preview, discard and publish a draft, and the one that withdraws a protest.
+- The function that reads a draft needs a juror of its series. Only six routes call it: those that
+  save, show, preview, discard and publish a draft, and the one that withdraws a protest.
+- The function that saves a draft does so just if it's given the stored draft's revision, or none
+  where there's no draft. Otherwise it changes no draft. That the route passes on the revision that
+  was sent, and that each save gets a new one, are only tested.
 
 The first two are proved of the functions that today's routes call for their answers, which are
 listed in src/privacy.stet. That a route passes on the real caller, and adds no reply or refusal of

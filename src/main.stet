@@ -26,6 +26,7 @@ import ./tokens
 // from reading the table itself, so keep that to jury_room.stet and the rules.
 claim never uses State.draft except [
   protests.withdraw,
+  rulings.save_draft,
   rulings.show_draft,
   rulings.preview,
   rulings.discard_draft,

@@ -60,6 +60,10 @@ fn set_up_series(name: Str) -> Customer {
   _ = jury.get("{path}/protests/1/preview")
   for _ in 0..2 { _ = series.protest(1, "B") }
   expect series.withdraw(2, competitor).status() == 200
+
+  // The search can repeat this on a new protest, while protest 1's draft holds up any other.
+  heard = series.protest(1, "B").int_at("number")
+  _ = series.publish(heard, jury.put("{path}/protests/{heard}/draft", findings(name)))
   _ = organizer.put("{path}/penalties/PCT", `{"value":{"percent":20}}`)
   _ = organizer.put("{path}/penalties/SEC", `{"value":{"seconds":60}}`)
   for sail in ["A", "B", "C"] { _ = series.rate(sail, 1, `{"yardstick":1100}`) }
@@ -157,7 +161,7 @@ test "no sequence of requests breaks a rule" (seed: request_search.Seed) with sc
 }
 
 // The search would pass if it only ever got refusals. The set-up gives each series four editions
-// for races and two rulings, so any more are the search's own. One seed in six publishes nothing.
+// for races and three rulings, so any more are the search's own. Half of the seeds publish nothing.
 test "the search gets as far as scoring races and publishing rulings" with scenarios {
   set_time_limit(5m)
   var rescored = 0, published = 0
@@ -168,7 +172,7 @@ test "the search gets as far as scoring races and publishing rulings" with scena
         for (path, auditor) in auditors() {
           rescored += max(auditor.get("{path}/history?limit=200").body.count(`"race"`) - 4, 0)
           published += max(
-            auditor.get("{path}/protests?limit=200").body.count("published_at") - 2,
+            auditor.get("{path}/protests?limit=200").body.count("published_at") - 3,
             0,
           )
         }

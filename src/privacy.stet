@@ -20,8 +20,16 @@ import ./tokens
 // Every input that a GET can have.
 pub data Asked { user: Text, series: Text, number: Int, race: RaceNumber, paging: Paging }
 
-// The juror saves or replaces this draft, or discards it if it's none.
-pub data Edit { juror: Juror, protest: Int, draft: Draft? }
+// The juror tries to save this draft in place of that revision, or discards it if it's none.
+pub data Edit { juror: Juror, protest: Int, draft: Draft?, replaces: Text? }
+
+inline fn make(edit state: State, change: Edit) {
+  Edit { juror, protest, draft, replaces } = change
+  match draft {
+    some(saved) => state.save_draft(juror, protest, saved, replaces) catch _ {}
+    none => state.discard_draft(juror, protest)
+  }
+}
 
 type Outcome<T> = replied(T) | refused(error.Error)
 
@@ -36,11 +44,7 @@ inline fn hides<T: Owned>(
   reply: fn(State) -> T fails error.Error,
 ) -> ProofOnly<Bool> {
   before = outcome(() => reply(state))
-  match change.draft {
-    some(draft) => state.save_draft(change.juror, change.protest, draft)
-    none => state.discard_draft(change.juror, change.protest)
-  }
-
+  make(edit state, change)
   after = outcome(() => reply(state))
   proof_only(identical(before, after))
 }
@@ -105,20 +109,10 @@ pub fn no_withdrawal_shows_a_draft(edit state: State, change: Edit, asked: Asked
 }
 
 // Saving, replacing or discarding any draft leaves every series' standings as they were.
-pub fn standings_ignore_drafts(
-  edit state: State,
-  juror: Juror,
-  protest: Int,
-  draft: Draft?,
-  series: Str,
-) -> Bool fails nothing {
+pub fn standings_ignore_drafts(edit state: State, change: Edit, series: Str) -> Bool fails nothing {
   claim result
 
   before = standings.published(state, series)
-  match draft {
-    some(saved) => state.save_draft(juror, protest, saved)
-    none => state.discard_draft(juror, protest)
-  }
-
+  make(edit state, change)
   standings.published(state, series) == before
 }

@@ -120,10 +120,11 @@ pub fn revision_in(reply: Reply) -> Text? {
   if reply.status() == 200 { reply.text_at("revision") } else { none }
 }
 
-// `decisions` is the JSON between the list's brackets.
+// Replaces any draft that there is. `decisions` is the JSON between the list's brackets.
 pub fn Regatta.draft(self, protest: Int, decisions: Str) -> Reply {
-  body = "\{\"reasons\":\"As the witness said\",\"decisions\":[{decisions}]}"
-  @jury.put("{@path}/protests/{protest}/draft", body)
+  path = "{@path}/protests/{protest}/draft"
+  replaced = revision_in(@jury.get(path)).map(revision => ",\"revision\":\"{revision}\"") else ""
+  @jury.put(path, "\{\"reasons\":\"As the witness said\",\"decisions\":[{decisions}]{replaced}}")
 }
 
 pub fn Regatta.publish(self, protest: Int, draft: Reply) -> Reply {

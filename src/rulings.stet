@@ -46,7 +46,7 @@ fn check_names(state: State, series: Str, findings: Findings) {
   }
 }
 
-data NewDraft is Json { reasons: Statement, decisions: Decisions }
+data NewDraft is Json { reasons: Statement, decisions: Decisions, revision: Text? = none }
 pub data DraftView is Json { revision: Text, reasons: Text, decisions: Decisions }
 
 fn view(draft: Draft) -> DraftView {
@@ -69,7 +69,7 @@ fn save_draft(
     check_names(state, series, findings)
 
     draft = Draft { revision: api.random_id(), findings }
-    state.save_draft(juror, number, draft)
+    state.save_draft(juror, number, draft, replaces: new.revision)
     http.json_of(200, view(draft))
   })
 }
