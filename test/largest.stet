@@ -71,12 +71,13 @@ fn rate(organizer: web.Client, id: Str, boat: Int, race: Int) {
   _ = send(organizer, "PUT", "/series/{id}/boats/{sail(boat)}/ratings/{race}", rating)
 }
 
-fn findings(protest: Int, kind: Kind) -> Text {
+// A race's rulings all give redress to the same boats, so that none has a time penalty too.
+fn findings(protest: Int, race: Int, kind: Kind) -> Text {
   decisions = List.filled_by(boats, boat => {
     decision = json.object().put("boat", sail(boat))
+    if (boat + 2 * race) % 100 is 1..=9 { return decision.put("type", "redress").finish() }
     match (boat + protest) % 100 {
       0 => decision.put("type", "disqualification").put("nondiscardable", true).finish()
-      1..=9 => decision.put("type", "redress").finish()
       10..=29 if kind is :timed => decision.put("type", "allowance").put("seconds", 86_400).finish()
       else =>
         decision.put("type", "penalty").put("code", penalty).put("nondiscardable", false).finish()
@@ -90,7 +91,7 @@ fn findings(protest: Int, kind: Kind) -> Text {
 fn rule(jury: web.Client, id: Str, protest: Int, race: Int, kind: Kind) -> Bool {
   filing = json.object().put("race", race).put("description", "A squall").finish()
   _ = send(jury, "POST", "/series/{id}/protests", filing)
-  draft = send(jury, "PUT", "/series/{id}/protests/{protest}/draft", findings(protest, kind))
+  draft = send(jury, "PUT", "/series/{id}/protests/{protest}/draft", findings(protest, race, kind))
   approval = json.object().put("revision", draft.at("revision").text()).finish()
   request = web.Request { method: "POST", body: :bytes("application/json", approval) }
   match jury.send("/series/{id}/protests/{protest}/publish", request).status() {
@@ -106,6 +107,13 @@ fn withdraw(jury: web.Client, id: Str) -> Int {
   protest = send(jury, "POST", "/series/{id}/protests", filing).at("number").int()
   _ = send(jury, "POST", "/series/{id}/protests/{protest}/withdraw", "")
   protest
+}
+
+// The first two steps each add an edition. The correction sends the same sheet, and so adds none.
+fn restore_and_correct(committee: web.Client, id: Str, race: Int, finishes: Str) {
+  _ = send(committee, "POST", "/series/{id}/races/{race}/abandon", "")
+  _ = send(committee, "POST", "/series/{id}/races/{race}/restore", "")
+  _ = send(committee, "PUT", "/series/{id}/races/{race}", finishes)
 }
 
 fn read_at_once(client: web.Client, path: Url) -> List<u8> {
@@ -142,6 +150,7 @@ pub fn run_series(kind: Kind) {
   for race in 1..=races {
     finishes = if kind is :timed { timed_sheet(race) } else { sheet(race) }
     _ = send(committee, "PUT", "/series/{id}/races/{race}", finishes)
+    if race == races { restore_and_correct(committee, id, race, finishes) }
     for _ in 0..2 {
       rulings += 1
       if not rule(jury, id, rulings, race, kind) { panic("ruling {rulings} was refused") }
@@ -160,7 +169,10 @@ pub fn run_series(kind: Kind) {
   _ = jury.get("/series/{id}/boats")
   _ = jury.get("/series/{id}/races")
   _ = jury.get("/series/{id}/protests?limit=200")
-  _ = send(jury, "PUT", "/series/{id}/protests/1/draft", findings(2, kind))
+
+  // A draft reads back with its revision, so sending that replaces it.
+  draft = send(jury, "PUT", "/series/{id}/protests/1/draft", findings(2, 1, kind))
+  _ = send(jury, "PUT", "/series/{id}/protests/1/draft", draft.root().json())
   _ = jury.get("/series/{id}/protests/1/preview")
   standings = read_at_once(jury, "/series/{id}/standings")
   results = read_at_once(jury, "/series/{id}/races/{races}/results")
@@ -178,7 +190,7 @@ pub fn run_series(kind: Kind) {
     panic("the withdrawal was lost")
   }
 
-  editions = races + rulings + if kind is :timed { 1 } else { 0 }
+  editions = races + 2 + rulings + if kind is :timed { 1 } else { 0 }
   edition = json.parse(jury.get("/series/{id}/history/{editions}").body)
   if edition.at("standings").json() != json.parse(standings).at("standings").json() {
     panic("the last edition isn't the standings")
