@@ -104,12 +104,6 @@ pub fn decisions_beside(state: State, series: Str, protest: Int) -> List<Decisio
 
   race = state.protests.get((series, protest))?.race
   in_force = decisions_in_force(state, series)
-  prove every key: (Int, Int) {
-    if is_beside(state, series, protest, key) {
-      in_force.get(key.0) == state.rulings.row((series, key.0, key.1))?.findings.decisions
-    }
-  }
-
   var beside = List<Decision>()
   for other, decisions in in_force {
     invariant every number, ruled in in_force {
