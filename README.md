@@ -172,8 +172,7 @@ a draft is being saved (see REVIEWS.md).
   boat. An operator can only issue an organizer's.
 - A protest is saved in its filer's name. A competitor's is saved only up to the race's deadline,
   which never moves unless the race has been abandoned.
-- A boat that has a place or a time is still on the sheet after a correction. That a route doesn't
-  list it there itself, with a status, is only tested.
+- A boat that has a place or a time is still on the sheet after a correction.
 - An abandoned race keeps its sheet, even as it's restored, and only the committee restores it. That
   sending the same sheet again doesn't restore it is only tested.
 - Only the jury publishes a ruling, and only in an open hearing. The ruling says what its draft said,
@@ -184,13 +183,13 @@ a draft is being saved (see REVIEWS.md).
 - No protest, withdrawal, ruling or edition is ever changed or removed. No series or race is removed.
 - A penalty is never changed to or from seconds.
 - No new ruling gives a boat redress or a penalty in seconds if it would then have both in force in
-  that race. That a preview is refused too, and that no other ruling is, are only tested.
+  that race. That its preview is refused too, and that other rulings are accepted, are only tested.
 - After any change to a series' settings, boats, ratings, penalties, races or rulings, the latest
   edition in its history equals its standings.
 
-All but the last two are also checked on every write. They limit what can be saved, and by whom. That a
-route saves just what was sent is only tested, and so is the refusal to publish a draft that has
-changed since the `revision` that was sent.
+All but the last two are also checked on every write. They limit what can be saved, and by whom.
+That a route saves just what was sent is only tested, and so is the refusal to publish a draft that
+has changed since the `revision` that was sent.
 
 **Scoring**
 
