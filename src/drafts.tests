@@ -2,7 +2,9 @@
 import json
 import tasks
 import server/scenarios { Reply, TestClient, kill, start }
-import ./regatta { Regatta, official, refusal, revision_in, with_server }
+import ./regatta {
+  Regatta, after_two_races, disqualification, official, refusal, revision_in, with_server,
+}
 
 with scenarios
 
@@ -45,6 +47,20 @@ test "a draft is replaced only by a save that gives its revision" {
     expect refusal(panel.save(second, "Gone", ours.text_at("revision"))) == "409 stale_revision"
     expect first.get(path).status() == 404
     expect panel.save(second, "Afresh").status() == 200
+  })
+}
+
+test "a save's boats are checked before its revision" {
+  with_server(() => {
+    spring = after_two_races()
+    _ = spring.protest(1, "B")
+    draft = spring.draft(1, "")
+    for (boat, expected) in [("Z", "409 unknown_boat"), ("B", "409 stale_revision")] {
+      body = `{"reasons":"Rule 10","revision":"wrong","decisions":[` + disqualification(boat) + "]}"
+      expect refusal(spring.jury.put("{spring.path}/protests/1/draft", body)) == expected
+    }
+
+    expect spring.read("protests/1/draft").body == draft.body
   })
 }
 

@@ -1,7 +1,7 @@
 // One mixed fleet's series, from its ratings to its rulings. Each stage goes on from the last.
 import tasks
 import server/scenarios
-import ./regatta { Regatta, timed, totals_in, with_server }
+import ./regatta { Regatta, after_two_races, penalty, refusal, timed, totals_in, with_server }
 
 with scenarios
 
@@ -96,9 +96,9 @@ test "a time needs a rating for its race, and a status doesn't" {
     _ = spring.organizer.put("{spring.path}/boats/E", `{"name":"Eider"}`)
     _ = spring.rate("E", 5, `{"factor":1}`)
     finishes = [timed("A", "15:00:00"), timed("E", "15:01:00")]
-    refusal = spring.time_race(4, "14:00:00", finishes)
-    expect refusal.status() == 409
-    expect refusal.body == `{"error":"no_rating","message":"Boat E has no rating for this race."}`
+    refused = spring.time_race(4, "14:00:00", finishes)
+    expect refused.status() == 409
+    expect refused.body == `{"error":"no_rating","message":"Boat E has no rating for this race."}`
 
     expect spring.time_race(5, "14:00:00", finishes).status() == 201
     expect spring.time_race(4, "14:00:00", [finishes[0], `{"boat":"E","status":"dns"}`]).status()
@@ -152,13 +152,13 @@ test "a time decision keeps its race timed and its penalty in seconds" {
     _ = spring.protest(3, "B")
     before = spring.history().body
     draft = spring.draft(3, decision)
-    for (refusal, code) in [
+    for (refused, code) in [
       (spring.enter_race(1, "A B C D"), "not_timed"),
       (spring.jury.get("{spring.path}/protests/3/preview"), "not_timed"),
       (spring.publish(3, draft), "not_timed"),
       (spring.set_t(`{"points":2}`), "penalty_kind"),
     ] {
-      expect refusal.status() == 409 and refusal.text_at("error") == code
+      expect refusal(refused) == "409 {code}"
     }
 
     expect spring.history().body == before
@@ -168,6 +168,22 @@ test "a time decision keeps its race timed and its penalty in seconds" {
     expect spring.enter_race(1, "A B C D").text_at("error") == "not_timed"
     _ = spring.rule(2, "")
     expect spring.enter_race(1, "A B C D").status() == 200
+  })
+}
+
+test "a sheet with only statuses takes a time decision just if it has a start" {
+  with_server(() => {
+    spring = after_two_races()
+    finishes: List<Text> = [`{"boat":"A","status":"dnf"}`]
+    expect spring.enter_finishes(3, finishes).status() == 201
+    _ = spring.protest(3, "B")
+    draft = spring.draft(1, penalty("A", "T"))
+    expect refusal(spring.publish(1, draft)) == "409 not_timed"
+
+    expect spring.time_race(3, "14:00:00", finishes).status() == 200
+    expect spring.publish(1, draft).status() == 200
+    expect spring.totals() == "A 6.0, B 8.0, C 10.0"
+    expect refusal(spring.enter_finishes(3, finishes)) == "409 not_timed"
   })
 }
 

@@ -3,7 +3,7 @@
 // minute apart. In race 2, protest 1 gave A redress, and protest 2 a nondiscardable T of 600
 // seconds.
 import server/scenarios
-import ./regatta { Regatta, holder_of, operator, refusal, with_server_on }
+import ./regatta { Regatta, disqualification, holder_of, operator, refusal, with_server_on }
 
 with scenarios
 
@@ -42,5 +42,17 @@ test "a boat that already has both is given neither again, but its penalty can b
     _ = spring.reopen(2)
     expect spring.rule(2, `{"type":"penalty","boat":"A","code":"P"}`).status() == 200
     expect spring.totals() == "A 4.0, B 4.0, C 6.0"
+  })
+}
+
+test "a boat that already has both scores its average again when its disqualification is lifted" {
+  with_server_on(saved, () => {
+    spring = older_series()
+    ruled = spring.rule_anew(disqualification("A")).int_at("number")
+    expect spring.totals() == "B 3.0, A 5.0, C 5.0"
+
+    _ = spring.reopen(ruled)
+    expect spring.rule(ruled, "").status() == 200
+    expect spring.totals() == "A 2.0, B 3.0, C 5.0"
   })
 }

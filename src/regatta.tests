@@ -62,12 +62,31 @@ pub fn Regatta.staffed(name: Str, path: Str, take organizer: TestClient) -> Rega
   }
 }
 
+// A, B and C, each with factor 1, have finished race 1 in that order, and timed race 2 too, a
+// minute apart. The penalty T is 600 seconds.
+pub fn after_two_races() -> Regatta {
+  spring = Regatta("Spring")
+  for sail in ["A", "B", "C"] { _ = spring.rate(sail, 1, `{"factor":1}`) }
+  _ = spring.set_penalty("T", `{"seconds":600}`)
+  _ = spring.enter_race(1, "A B C")
+  expect spring.time_race(2, "14:00:00", a_minute_apart("A B C")).status() == 201
+  spring
+}
+
+// What the jury gets from a route of the series, such as "races/1".
+pub fn Regatta.read(self, route: Str) -> Reply { @jury.get("{@path}/{route}") }
+
 pub fn Regatta.new_token(self, holder: Str) -> TestClient {
   holder_of(@organizer.post("{@path}/tokens", holder))
 }
 
 pub fn Regatta.rate(self, sail: Str, race: Int, rating: Str) -> Reply {
   @organizer.put("{@path}/boats/{sail}/ratings/{race}", rating)
+}
+
+// `value` is JSON, such as `{"points":2}`.
+pub fn Regatta.set_penalty(self, code: Str, value: Str) -> Reply {
+  @organizer.put("{@path}/penalties/{code}", "\{\"value\":{value}}")
 }
 
 // `order` is the boats as they finished, such as "B A C", and `dnc` is those listed as absent.
@@ -81,6 +100,11 @@ pub fn Regatta.enter_race(self, number: Int, order: Str, dnc: Str = "") -> Reply
     finishes.push(json.object().put("boat", sail).put("status", "dnc").finish())
   }
 
+  @enter_finishes(number, finishes)
+}
+
+// Sends a sheet that has no start. Each finish is JSON.
+pub fn Regatta.enter_finishes(self, number: Int, finishes: [Text]) -> Reply {
   @committee.put("{@path}/races/{number}", "\{\"finishes\":[{finishes.join(",")}]}")
 }
 
@@ -94,6 +118,12 @@ pub fn Regatta.time_race(self, number: Int, start: Str, finishes: [Text]) -> Rep
 pub fn timed(boat: Str, time: Str, laps: Int? = none) -> Text {
   finish = json.object().put("boat", boat).put("time", on_race_day(time))
   if laps is some(count) { finish.put("laps", count).finish() } else { finish.finish() }
+}
+
+// Finishes for `time_race`, in this order from 15:00.
+pub fn a_minute_apart(order: Str) -> List<Text> {
+  sails = order.words().list()
+  List.filled_by(sails.size, at => timed(sails[at], "15:{at.zero_pad(2)}:00"))
 }
 
 fn on_race_day(time: Str) -> Text { "2027-05-01T{time}Z" }
@@ -115,6 +145,25 @@ pub fn Regatta.withdraw(self, protest: Int, client: TestClient) -> Reply {
   client.post("{@path}/protests/{protest}/withdraw", "")
 }
 
+// These four are the JSON of a decision. `nondiscardable` is left out unless it's given.
+pub fn penalty(boat: Str, code: Str, nondiscardable: Bool? = none) -> Text {
+  decision = json.object().put("type", "penalty").put("boat", boat).put("code", code)
+  decision.put("nondiscardable", nondiscardable else return decision.finish()).finish()
+}
+
+pub fn disqualification(boat: Str, nondiscardable: Bool? = none) -> Text {
+  decision = json.object().put("type", "disqualification").put("boat", boat)
+  decision.put("nondiscardable", nondiscardable else return decision.finish()).finish()
+}
+
+pub fn redress(boat: Str) -> Text {
+  json.object().put("type", "redress").put("boat", boat).finish()
+}
+
+pub fn allowance(boat: Str, seconds: Int) -> Text {
+  json.object().put("type", "allowance").put("boat", boat).put("seconds", seconds).finish()
+}
+
 // Returns none unless the reply has a draft.
 pub fn revision_in(reply: Reply) -> Text? {
   if reply.status() == 200 { reply.text_at("revision") } else { none }
@@ -126,6 +175,8 @@ pub fn Regatta.draft(self, protest: Int, decisions: Str) -> Reply {
   replaced = revision_in(@jury.get(path)).map(revision => ",\"revision\":\"{revision}\"") else ""
   @jury.put(path, "\{\"reasons\":\"As the witness said\",\"decisions\":[{decisions}]{replaced}}")
 }
+
+pub fn Regatta.preview(self, protest: Int) -> Reply { @read("protests/{protest}/preview") }
 
 pub fn Regatta.publish(self, protest: Int, draft: Reply) -> Reply {
   approval = json.object().put("revision", draft.text_at("revision")).finish()

@@ -13,15 +13,11 @@ fn with_protest() -> Regatta {
   spring
 }
 
-fn Regatta.preview(self, protest: Int) -> Text {
-  totals_in(@jury.get("{@path}/protests/{protest}/preview"))
-}
-
 test "the jury previews a draft, while the standings stay as they were" with scenarios {
   with_server(() => {
     spring = with_protest()
     expect spring.draft(1, disqualify_b).status() == 200
-    expect spring.preview(1) == "A 1.0, C 2.0, B 4.0"
+    expect totals_in(spring.preview(1)) == "A 1.0, C 2.0, B 4.0"
     expect spring.totals() == "B 1.0, A 2.0, C 3.0"
 
     draft = "{spring.path}/protests/1/draft"
@@ -80,7 +76,7 @@ test "a ruling stands while its hearing is reopened, until the next one replaces
     expect spring.reopen(1).text_at("error") == "not_decided"
     _ = spring.rule(1, disqualify_b)
     dismissal = spring.draft(1, "")
-    expect spring.preview(1) == "B 1.0, A 2.0, C 3.0"
+    expect totals_in(spring.preview(1)) == "B 1.0, A 2.0, C 3.0"
     expect spring.publish(1, dismissal).text_at("error") == "already_decided"
 
     expect spring.reopen(1).text_at("status") == "reopened"

@@ -8,8 +8,6 @@ import ./regatta { Regatta, refusal, timed, with_server }
 
 with scenarios
 
-fn Regatta.read(self, route: Str) -> Reply { @jury.get("{@path}/{route}") }
-
 // A won race 1 and was disqualified, and the race was abandoned.
 fn after_abandonment() -> Regatta {
   spring = Regatta("Spring")

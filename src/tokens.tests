@@ -1,5 +1,6 @@
+import json
 import server/scenarios
-import ./regatta { Regatta, holder_of, official, operator, with_server }
+import ./regatta { Regatta, after_two_races, holder_of, official, operator, with_server }
 
 test "a token works in its own series until it's revoked" with scenarios {
   with_server(() => {
@@ -11,6 +12,22 @@ test "a token works in its own series until it's revoked" with scenarios {
 
     expect spring.organizer.delete("{spring.path}/tokens/{issued.text_at("id")}").status() == 204
     expect juror.get(spring.path).status() == 401
+  })
+}
+
+test "the only organizer may revoke their own token, and those that they issued still work"
+    with scenarios {
+  with_server(() => {
+    spring = after_two_races()
+    tokens = "{spring.path}/tokens"
+    listed = json.parse(spring.organizer.get(tokens).body).at("items").items()
+    own = listed.first_where(token => token.at("role").text() == "organizer")
+      else panic("the organizer has a token")
+    expect spring.organizer.delete("{tokens}/{own.at("id").text()}").status() == 204
+    expect spring.organizer.get(spring.path).status() == 401
+
+    expect spring.enter_race(3, "C B A").status() == 201
+    expect spring.totals() == "A 5.0, B 6.0, C 7.0"
   })
 }
 
