@@ -7,6 +7,7 @@ import ./access
 import ./api { Page, Paging }
 import ./boats
 import ./scoring/terms { RaceNumber, Sail }
+import ./standings
 import ./state { database, Decisions, Protest, Reopening, Ruling, State, Statement, Withdrawal }
 
 const max_protests_by_boat = 200
@@ -151,6 +152,20 @@ fn withdraw(caller: SignedIn<Text>, request: Request, series: Str, number: Int) 
     state.withdrawals.insert((series, number), Withdrawal { withdrawn_at: tx.now })
     http.json_of(200, view(state, series, number))
   })
+}
+
+// A withdrawal leaves every series' standings as they were. This is only here to be proved.
+pub fn standings_ignore_withdrawals(
+  edit state: State,
+  protest: (Text, Int),
+  withdrawal: Withdrawal,
+  series: Str,
+) -> Bool fails nothing {
+  claim result
+
+  before = standings.published(state, series)
+  state.withdrawals.put(protest, withdrawal)
+  standings.published(state, series) == before
 }
 
 fn list(

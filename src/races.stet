@@ -7,12 +7,14 @@ import ./access
 import ./api
 import ./boats
 import ./history
+import ./in_force
+import ./records
+import ./scoring/adjustments { has_time_decision }
 import ./scoring/finishes {
   Finishes, Sheet, has_all_laps_or_none, has_places_in_order, has_repeated_boat,
 }
 import ./scoring/terms { RaceNumber }
 import ./scoring/times { Time }
-import ./standings
 import ./state { database, Race, Series, State }
 
 pub fn add_routes(edit router: http.Router<Text>) {
@@ -114,7 +116,11 @@ fn enter(
     }
 
     loses_times = earlier?.start is not none and sheet.start is none
-    if loses_times and standings.needs_times(state, series, number) {
+    if loses_times
+        and has_time_decision(
+          in_force.for_race(state, series, number),
+          records.penalties_of(state, series),
+        ) {
       fail error.conflict(
         "That race has a time decision, which the jury has to lift first.",
         code: "not_timed",
@@ -136,7 +142,7 @@ fn abandon(caller: SignedIn<Text>, request: Request, series: Str, number: RaceNu
   database.write(request, caller, (state, tx) => {
     access.permit(state, tx.user_id, series, :enter_finishes)
     race = Race { ..error.found(state.races.get((series, number))), is_abandoned: true }
-    if standings.must_count(state, series, number) {
+    if in_force.for_race(state, series, number).any(decision => decision.forbids_discard()) {
       fail error.conflict(
         "That race has a nondiscardable penalty, which the jury has to lift first.",
         code: "must_count",

@@ -4,11 +4,12 @@ import json { Json }
 import server/http { Request, SignedIn }
 import server/verbs { Verbs }
 import ./access
+import ./in_force
+import ./records
 import ./scoring/finishes { Status }
 import ./scoring/ratings { Rating }
 import ./scoring/scorebook { Result }
 import ./scoring/terms { Points, RaceNumber, Sail }
-import ./standings
 import ./state { database, Name, State }
 
 pub fn add_routes(edit router: http.Router<Text>) {
@@ -57,7 +58,7 @@ pub fn show_reply(state: State, user: Str, series: Str, race: RaceNumber) -> Res
     fail error.conflict("That race was abandoned, so it has no results.", code: "race_abandoned")
   }
 
-  book = standings.scorebook_of(state, series, standings.decisions_in_force(state, series))
+  book = records.scorebook_of(state, series, in_force.by_protest(state, series))
   rows = book.results(race) else panic("a race that isn't abandoned is scored")
   results = rows.map(row => {
     boat = state.boats.get((series, row.boat)) else panic("only entered boats are scored")

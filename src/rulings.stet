@@ -7,11 +7,13 @@ import ./access
 import ./api
 import ./boats
 import ./history
+import ./in_force
 import ./protests
-import ./scoring/adjustments { is_time_penalty, seconds_of }
+import ./records
+import ./scoring/adjustments { has_time_decision, is_time_penalty }
 import ./scoring/decisions { Decision }
 import ./scoring/ranking { Standing }
-import ./scoring/terms { Sail }
+import ./scoring/terms { RaceNumber, Sail }
 import ./standings
 import ./state {
   database, Decisions, Draft, Findings, Race, Reopening, Ruling, State, Statement,
@@ -104,21 +106,23 @@ pub fn preview_reply(state: State, user: Str, series: Str, number: Int) -> Previ
   check_times_can_apply(state, series, number, draft.findings)
   check_redress_and_time(state, series, number, draft.findings)
 
-  var by_protest = standings.decisions_in_force(state, series)
-  by_protest[number] = draft.findings.decisions
-  Preview { revision: draft.revision, standings: standings.under(state, series, by_protest) }
+  rows = standings.if_ruled(state, series, number, draft.findings.decisions)
+  Preview { revision: draft.revision, standings: rows }
+}
+
+fn race_number_of(state: State, series: Str, number: Int) -> RaceNumber {
+  state.protests.get((series, number))?.race else panic("a draft is for a protest")
 }
 
 fn race_of(state: State, series: Str, number: Int) -> Race {
-  protest = state.protests.get((series, number)) else panic("a draft is for a protest")
-  state.races.get((series, protest.race)) else panic("a protest is about an entered race")
+  state.races.get((series, race_number_of(state, series, number)))
+    else panic("a protest is about an entered race")
 }
 
 // A draft isn't held to this, since the committee may yet enter the times.
 fn check_times_can_apply(state: State, series: Str, number: Int, findings: Findings) {
   if race_of(state, series, number).start is not none { return }
-  penalties = standings.penalties_of(state, series)
-  if findings.decisions.any(decision => seconds_of(decision, penalties) is not none) {
+  if has_time_decision(findings.decisions, records.penalties_of(state, series)) {
     fail error.conflict("That race was entered by places, so it has no times.", code: "not_timed")
   }
 }
@@ -126,7 +130,7 @@ fn check_times_can_apply(state: State, series: Str, number: Int, findings: Findi
 // An abandoned race isn't scored, so nothing in it could count.
 fn check_marks_can_count(state: State, series: Str, number: Int, findings: Findings) {
   race = race_of(state, series, number)
-  if race.is_abandoned and findings.decisions.any(decision => decision.must_count()) {
+  if race.is_abandoned and findings.decisions.any(decision => decision.forbids_discard()) {
     fail error.conflict(
       "A nondiscardable penalty can't count until the committee restores that race.",
       code: "race_abandoned",
@@ -147,10 +151,11 @@ fn boats_with(decisions: [Decision], is_wanted: pure fn(Decision) -> Bool) -> Se
 fn check_redress_and_time(state: State, series: Str, number: Int, findings: Findings) {
   claim if succeeds { wipes_out_nothing(state, series, number, findings.decisions) }
 
-  penalties = standings.penalties_of(state, series)
-  in_force = standings.decisions_beside(state, series, number) + findings.decisions
-  redressed = boats_with(in_force, decision => decision is :redress(_))
-  penalized = boats_with(in_force, decision => is_time_penalty(decision, penalties))
+  penalties = records.penalties_of(state, series)
+  race = race_number_of(state, series, number)
+  together = in_force.for_race(state, series, race, except: number) + findings.decisions
+  redressed = boats_with(together, decision => decision is :redress(_))
+  penalized = boats_with(together, decision => is_time_penalty(decision, penalties))
   for decision in findings.decisions {
     boat = decision.boat()
     gives_either = decision is :redress(_) or is_time_penalty(decision, penalties)
@@ -166,10 +171,10 @@ fn check_redress_and_time(state: State, series: Str, number: Int, findings: Find
 
 // A ruling that's no longer than the one that it replaces always fits.
 fn check_room(state: State, series: Str, number: Int, findings: Findings) {
-  in_force = standings.decisions_in_force(state, series)
-  added = findings.decisions.size - (in_force.get(number)?.size else 0)
+  by_protest = in_force.by_protest(state, series)
+  added = findings.decisions.size - (by_protest.get(number)?.size else 0)
   if added > 0 {
-    api.check_quota(in_force.map((_, decisions) => decisions.size).sum(), max_decisions, added)
+    api.check_quota(by_protest.map((_, decisions) => decisions.size).sum(), max_decisions, added)
   }
 }
 

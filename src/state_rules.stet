@@ -315,7 +315,7 @@ spec fn wipes_out(state: State, id: Text, awards: [Decision], charges: [Decision
 }
 
 // Whether this protest and hearing have a ruling in force, for the same race as another protest.
-pub spec fn is_beside(state: State, id: Text, protest: Int, key: (Int, Int)) -> Bool {
+spec fn is_beside(state: State, id: Text, protest: Int, key: (Int, Int)) -> Bool {
   (other, hearing) = key
   other != protest
     and state.protests.row((id, other))?.race == state.protests.row((id, protest))?.race

@@ -22,6 +22,10 @@ pub fn seconds_of(decision: Decision, penalties: Map<PenaltyCode, PenaltyValue>)
   }
 }
 
+pub fn has_time_decision(decisions: [Decision], penalties: Map<PenaltyCode, PenaltyValue>) -> Bool {
+  decisions.any(decision => seconds_of(decision, penalties) is not none)
+}
+
 pub fn is_time_penalty(decision: Decision, penalties: Map<PenaltyCode, PenaltyValue>) -> Bool {
   decision is :penalty(penalty) and penalties.get(penalty.code) is some(:seconds(_))
 }

@@ -74,7 +74,7 @@ pub spec fn is_nondiscardable(decision: Decision) -> Bool {
   }
 }
 
-pub fn Decision.must_count(self) -> Bool {
+pub fn Decision.forbids_discard(self) -> Bool {
   claim result == is_nondiscardable(self)
 
   self is :penalty(Penalty { nondiscardable: true, .. })
