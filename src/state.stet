@@ -4,7 +4,7 @@ part jury_room, state_rules
 import error
 import json { Json }
 import server/saved_state { Tx }
-import server/store
+import server/store { Indexes, Place, SavedKey }
 import ./access { Juror, Role }
 import ./history
 import ./scoring/decisions { Decision, PenaltyValue }
