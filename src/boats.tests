@@ -1,6 +1,6 @@
 import tasks
 import server/scenarios
-import ./regatta { Regatta, sailor, with_server }
+import ./regatta { Regatta, refusal, sailor, with_server }
 
 test "a boat is entered under one spelling, and can be renamed" with scenarios {
   with_server(() => {
@@ -20,7 +20,8 @@ test "a competitor's token is for one entered boat, and nobody else's is for a b
     Regatta { path, organizer, .. } = Regatta("Spring")
     tokens = "{path}/tokens"
     expect organizer.post(tokens, `{"name":"Bo","role":"competitor","boat":"B"}`).status() == 201
-    expect organizer.post(tokens, `{"name":"Bo","role":"competitor","boat":"Z"}`).status() == 409
+    expect refusal(organizer.post(tokens, `{"name":"Bo","role":"competitor","boat":"Z"}`))
+      == "409 unknown_boat"
     expect organizer.post(tokens, `{"name":"Bo","role":"competitor"}`).status() == 400
     expect organizer.post(tokens, `{"name":"Bo","role":"jury","boat":"B"}`).status() == 400
   })
@@ -31,8 +32,8 @@ test "an entry can be removed while nothing names it" with scenarios {
     spring = Regatta("Spring")
     Regatta { path, organizer, .. } = spring
     _ = spring.enter_race(1, "B")
-    expect organizer.delete("{path}/boats/A").text_at("error") == "boat_in_use"
-    expect organizer.delete("{path}/boats/B").text_at("error") == "boat_in_use"
+    expect refusal(organizer.delete("{path}/boats/A")) == "409 boat_in_use"
+    expect refusal(organizer.delete("{path}/boats/B")) == "409 boat_in_use"
     expect organizer.delete("{path}/boats/C").status() == 204
     expect organizer.delete("{path}/boats/C").status() == 404
   })
@@ -58,14 +59,14 @@ test "a boat that isn't entered is named in the refusal, but not in the log" wit
     _ = spring.enter_race(1, "A B")
     _ = spring.protest(1, "B")
     since = scenarios.checkpoint()
-    for refusal in [
+    for refused in [
       spring.enter_race(2, "A GBR-42 B"),
       spring.protest(1, "GBR-42"),
       spring.draft(1, `{"type":"redress","boat":"GBR-42"}`),
       spring.organizer.post("{spring.path}/tokens", sailor("Spring", "GBR-42")),
     ] {
-      expect refusal.status() == 409
-      expect refusal.body
+      expect refusal(refused) == "409 unknown_boat"
+      expect refused.body
         == `{"error":"unknown_boat","message":"Boat GBR-42 isn't entered in this series."}`
     }
 

@@ -97,7 +97,7 @@ test "a time needs a rating for its race, and a status doesn't" {
     _ = spring.rate("E", 5, `{"factor":1}`)
     finishes = [timed("A", "15:00:00"), timed("E", "15:01:00")]
     refused = spring.time_race(4, "14:00:00", finishes)
-    expect refused.status() == 409
+    expect refusal(refused) == "409 no_rating"
     expect refused.body == `{"error":"no_rating","message":"Boat E has no rating for this race."}`
 
     expect spring.time_race(5, "14:00:00", finishes).status() == 201
@@ -165,7 +165,7 @@ test "a time decision keeps its race timed and its penalty in seconds" {
     expect spring.enter_race(2, "A B C D").status() == 200
 
     _ = spring.reopen(2)
-    expect spring.enter_race(1, "A B C D").text_at("error") == "not_timed"
+    expect refusal(spring.enter_race(1, "A B C D")) == "409 not_timed"
     _ = spring.rule(2, "")
     expect spring.enter_race(1, "A B C D").status() == 200
   })
@@ -192,9 +192,9 @@ test "abandoning a race doesn't let it come back without the times that a ruling
     spring = before_time_ruling()
     _ = spring.rule(2, allowance_for_c)
     expect spring.committee.post("{spring.path}/races/1/abandon", "").status() == 200
-    expect spring.enter_race(1, "A B C D").text_at("error") == "race_abandoned"
+    expect refusal(spring.enter_race(1, "A B C D")) == "409 race_abandoned"
     expect spring.restore(1).status() == 200
-    expect spring.enter_race(1, "A B C D").text_at("error") == "not_timed"
+    expect refusal(spring.enter_race(1, "A B C D")) == "409 not_timed"
   })
 }
 

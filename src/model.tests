@@ -2,7 +2,7 @@
 // README.md. It calls nothing of the program's, and counts in tenths of a point.
 import json
 import server/scenarios
-import ./regatta { Regatta, with_server }
+import ./regatta { Regatta, penalty, refusal, with_server }
 import ./scoring/decisions { Decision }
 import ./scoring/finishes as sheets
 import ./scoring/ratings { Rating, RatingFrom }
@@ -356,25 +356,25 @@ fn Model.sail(edit self, race: Index, sailings: Sheet, clock: Clock?, series: Re
   var sheet = @fleet_sheet(sailings)
   reply = series.committee.put("{series.path}/races/{race + 1}", sheet_json(sheet, clock))
   if @abandoned.has(race) {
-    expect reply.text_at("error") == "race_abandoned"
+    expect refusal(reply) == "409 race_abandoned"
     return
   }
 
   if clock is none and @fleet.any(boat => @calls(race, boat).any(call => call.needs_times())) {
-    expect reply.text_at("error") == "not_timed"
+    expect refusal(reply) == "409 not_timed"
     return
   }
 
   is_unrated = @fleet.any(boat => sheet[boat] is :took(_) and @rating(race, boat) is none)
   if clock is not none and is_unrated {
-    expect reply.text_at("error") == "no_rating"
+    expect refusal(reply) == "409 no_rating"
     return
   }
 
   // The committee then lists those boats with a status, and tries again.
   left_out = @fleet.filter(boat => @elapsed(race, boat) is not none and not is_listed(sheet, boat))
   if not left_out.is_empty() {
-    expect reply.text_at("error") == "boat_left_out"
+    expect refusal(reply) == "409 boat_left_out"
     expect left_out.any(boat => reply.contains("Boat {sails[boat]} "))
     for boat in left_out { sheet[boat] = :retired }
     return @sail(race, sheet, clock, series)
@@ -413,7 +413,7 @@ fn Model.follow(edit self, step: Step, series: Regatta) {
     :abandon(race) => {
       abandonment = committee.post("{path}/races/{race + 1}/abandon", "")
       if @fleet.any(boat => @calls(race, boat).any(call => call.must_count())) {
-        expect abandonment.text_at("error") == "must_count"
+        expect refusal(abandonment) == "409 must_count"
         return
       }
 
@@ -423,15 +423,15 @@ fn Model.follow(edit self, step: Step, series: Regatta) {
     :restore(race) => {
       restoration = series.restore(race + 1)
       if not @abandoned.swap_remove(race) {
-        expect restoration.text_at("error") == "not_abandoned"
+        expect refusal(restoration) == "409 not_abandoned"
         return
       }
 
       restoration
     }
     :draft(slot, _) | :rule(slot, _) if @withdrawn.has(slot) => {
-      expect series.draft(slot + 1, "").text_at("error") == "withdrawn"
-      expect series.reopen(slot + 1).text_at("error") == "withdrawn"
+      expect refusal(series.draft(slot + 1, "")) == "409 withdrawn"
+      expect refusal(series.reopen(slot + 1)) == "409 withdrawn"
       return
     }
     :draft(slot, calls) => series.draft(slot + 1, @fleet_calls(calls).map(call_json).join(","))
@@ -439,7 +439,7 @@ fn Model.follow(edit self, step: Step, series: Regatta) {
       if @decided.swap_remove(slot) { expect series.reopen(slot + 1).status() == 200 }
       var calls = @fleet_calls(generated)
       if @clocks[slot % 4] is none and calls.any(call => call.needs_times()) {
-        expect series.rule(slot + 1, calls.map(call_json).join(",")).text_at("error") == "not_timed"
+        expect refusal(series.rule(slot + 1, calls.map(call_json).join(","))) == "409 not_timed"
         calls = calls.filter(call => not call.needs_times())
       }
 
@@ -447,7 +447,7 @@ fn Model.follow(edit self, step: Step, series: Regatta) {
       if not clashes.is_empty() {
         _ = series.draft(slot + 1, calls.map(call_json).join(","))
         refused = series.jury.get("{path}/protests/{slot + 1}/preview")
-        expect refused.text_at("error") == "redress_and_time"
+        expect refusal(refused) == "409 redress_and_time"
         expect clashes.any(boat => refused.contains("Boat {sails[boat]} "))
         calls = calls.filter(call => {
           not (clashes.has(call.boat) and call.kind is :redress | :time_penalty)
@@ -456,7 +456,7 @@ fn Model.follow(edit self, step: Step, series: Regatta) {
 
       draft = series.draft(slot + 1, calls.map(call_json).join(","))
       if @abandoned.has(slot % 4) and calls.any(call => call.must_count()) {
-        expect series.publish(slot + 1, draft).text_at("error") == "race_abandoned"
+        expect refusal(series.publish(slot + 1, draft)) == "409 race_abandoned"
         return
       }
 
@@ -469,8 +469,8 @@ fn Model.follow(edit self, step: Step, series: Regatta) {
     :withdraw(slot) => {
       withdrawal = series.withdraw(slot + 1, series.competitor)
       if @withdrawn.has(slot) or @rulings.has(slot) {
-        expected = if @withdrawn.has(slot) { "withdrawn" } else { "already_heard" }
-        expect withdrawal.text_at("error") == expected
+        expected = if @withdrawn.has(slot) { "409 withdrawn" } else { "409 already_heard" }
+        expect refusal(withdrawal) == expected
         return
       }
 

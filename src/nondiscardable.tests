@@ -3,7 +3,7 @@
 import json
 import tasks
 import server/scenarios
-import ./regatta { Regatta, with_server }
+import ./regatta { Regatta, refusal, with_server }
 import ./scoring/ranking { Standing }
 
 with scenarios
@@ -25,14 +25,14 @@ test "a race with a nondiscardable penalty isn't abandoned until the jury lifts 
   with_server(() => {
     spring = with_protests()
     _ = spring.rule(1, exclude_b)
-    refusal = spring.abandon(1)
+    refused = spring.abandon(1)
     expect spring.totals() == "A 3.0, B 5.0, C 5.0"
-    expect refusal.status() == 409 and refusal.text_at("error") == "must_count"
+    expect refusal(refused) == "409 must_count"
     expect spring.abandon(2).status() == 200
 
     _ = spring.reopen(1)
     unmarked = spring.draft(1, `{"type":"disqualification","boat":"B"}`)
-    expect spring.abandon(1).text_at("error") == "must_count"
+    expect refusal(spring.abandon(1)) == "409 must_count"
     _ = spring.publish(1, unmarked)
     expect spring.abandon(1).status() == 200
   })
@@ -43,8 +43,8 @@ test "a nondiscardable penalty isn't published while its race is abandoned" {
     spring = with_protests()
     draft = spring.draft(1, exclude_b)
     expect spring.abandon(1).status() == 200  // A refusal would give the draft away.
-    refusal = spring.publish(1, draft)
-    expect refusal.status() == 409 and refusal.text_at("error") == "race_abandoned"
+    refused = spring.publish(1, draft)
+    expect refusal(refused) == "409 race_abandoned"
 
     _ = spring.restore(1)
     expect spring.publish(1, draft).status() == 200

@@ -1,5 +1,5 @@
 import server/scenarios
-import ./regatta { Regatta, with_server }
+import ./regatta { Regatta, refusal, with_server }
 
 test "an organizer sets a penalty in points or as a percentage" with scenarios {
   with_server(() => {
@@ -11,7 +11,7 @@ test "an organizer sets a penalty in points or as a percentage" with scenarios {
       expect organizer.put(scp, "\{\"value\":{value}}").status() == 400
     }
 
-    expect organizer.put(scp, `{"value":{"seconds":60}}`).text_at("error") == "penalty_kind"
+    expect refusal(organizer.put(scp, `{"value":{"seconds":60}}`)) == "409 penalty_kind"
     expect competitor.get("{path}/penalties").json_at("items")
       == `[{"code":"SCP","value":{"points":1.5}}]`
   })

@@ -2,7 +2,7 @@
 // publishes.
 import server/scenarios { anonymous }
 import server/two_worlds
-import ./regatta { Regatta, operator, timed, with_server }
+import ./regatta { Regatta, operator, refusal, timed, with_server }
 
 const penalize_b = `{"type":"penalty","boat":"B","code":"SCP","nondiscardable":true}`
 const disqualify_c = `{"type":"disqualification","boat":"C"}`
@@ -41,7 +41,7 @@ fn Regatta.deliberate(self) -> scenarios.Reply {
     stale = @draft(protest, disqualify_c)
     expect @draft(protest, "{disqualify_c},{redress_d}").status() == 200
     expect @jury.get("{@path}/protests/{protest}/preview").status() == 200
-    expect @publish(protest, stale).text_at("error") == "stale_revision"
+    expect refusal(@publish(protest, stale)) == "409 stale_revision"
   }
 
   for protest in [discarded, thought_better_of] {
@@ -50,7 +50,7 @@ fn Regatta.deliberate(self) -> scenarios.Reply {
 
   expect @draft(abandoned_later, penalize_b).status() == 200
   too_soon = @draft(decided, redress_d)
-  expect @publish(decided, too_soon).text_at("error") == "already_decided"
+  expect refusal(@publish(decided, too_soon)) == "409 already_decided"
   too_soon
 }
 
@@ -105,7 +105,8 @@ test "nobody but the jury can tell that time decisions were drafted" with scenar
     })
 
     expect organizer.put("{path}/penalties/T", `{"value":{"seconds":90}}`).status() == 200
-    expect organizer.put("{path}/penalties/T", `{"value":{"points":2}}`).status() == 409
+    expect refusal(organizer.put("{path}/penalties/T", `{"value":{"points":2}}`))
+      == "409 penalty_kind"
     for outsider in outsiders { _ = outsider.delete("{path}/boats/C") }
     expect spring.rate("A", 1, `{"factor":1.001}`).status() == 200
     expect spring.enter_race(2, "B A").status() == 200
@@ -126,13 +127,13 @@ test "nobody but the jury can tell, by withdrawing a protest, that it has a draf
     _ = worlds.secretly(owner: jury, outsiders, () => {
       expect spring.draft(by_boat, disqualify_c).status() == 200
       draft = spring.draft(by_jury, disqualify_c)
-      expect spring.withdraw(by_jury, jury).text_at("error") == "already_heard"
+      expect refusal(spring.withdraw(by_jury, jury)) == "409 already_heard"
       draft
     })
 
     for outsider in outsiders { expect spring.withdraw(by_jury, outsider).status() == 403 }
     expect spring.withdraw(by_boat, competitor).status() == 200
-    expect spring.withdraw(by_boat, competitor).text_at("error") == "withdrawn"
+    expect refusal(spring.withdraw(by_boat, competitor)) == "409 withdrawn"
     for outsider in outsiders { _ = outsider.delete("{path}/boats/C") }
     worlds.also_get(["{path}/protests/{by_boat}/draft", "{path}/protests/{by_boat}/preview"])
   })

@@ -1,21 +1,21 @@
 import tasks
 import server/scenarios { wait }
-import ./regatta { Regatta, holder_of, sailor, with_server }
+import ./regatta { Regatta, holder_of, refusal, sailor, with_server }
 
 test "a competitor protests in their own boat's name" with scenarios {
   with_server(() => {
     spring = Regatta("Spring")
-    expect spring.protest(1, "B").text_at("error") == "unknown_race"
+    expect refusal(spring.protest(1, "B")) == "409 unknown_race"
     _ = spring.enter_race(1, "A C")
-    expect spring.protest(1, "A").text_at("error") == "own_boat"
-    expect spring.protest(1, "Z").text_at("error") == "unknown_boat"
+    expect refusal(spring.protest(1, "A")) == "400 own_boat"
+    expect refusal(spring.protest(1, "Z")) == "409 unknown_boat"
 
     protests = "{spring.path}/protests"
     expect spring.competitor.post(protests, `{"race":1,"by":"C","description":"x"}`).status() == 400
     expect spring.protest(1, "B").int_at("number") == 1
     expect spring.jury.get("{protests}/1").text_at("by") == "A"
     expect spring.committee.get(protests).text_at("items.0.against") == "B"
-    expect spring.organizer.delete("{spring.path}/boats/B").text_at("error") == "boat_in_use"
+    expect refusal(spring.organizer.delete("{spring.path}/boats/B")) == "409 boat_in_use"
   })
 }
 
@@ -30,7 +30,7 @@ test "after the deadline, which a correction doesn't move, only the jury can fil
     _ = spring.organizer.patch(spring.path, `{"protest_minutes":600}`)
     expect spring.enter_race(1, "B A C").text_at("protest_deadline") == deadline
     wait(2m)
-    expect spring.protest(1, "B").text_at("error") == "too_late"
+    expect refusal(spring.protest(1, "B")) == "409 too_late"
     late = `{"race":1,"against":"B","description":"A was late for a good reason"}`
     expect spring.jury.post("{spring.path}/protests", late).status() == 201
   })
@@ -52,9 +52,9 @@ test "a boat that has used up its protests doesn't stop anyone else's" with scen
     spring = Regatta("Spring")
     _ = spring.enter_race(1, "A B C")
     for _ in 0..max_protests_by_boat { expect spring.protest(1, "B").status() == 201 }
-    expect spring.protest(1, "B").text_at("error") == "quota"
+    expect refusal(spring.protest(1, "B")) == "409 quota"
     expect spring.withdraw(1, spring.competitor).status() == 200
-    expect spring.protest(1, "B").text_at("error") == "quota"
+    expect refusal(spring.protest(1, "B")) == "409 quota"
 
     rival = holder_of(spring.organizer.post("{spring.path}/tokens", sailor("Spring", "B")))
     expect rival.post("{spring.path}/protests", `{"race":1,"description":"x"}`).status() == 201

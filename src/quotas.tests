@@ -1,13 +1,9 @@
 // Each quota is reached by real requests. The numbers are those in NOTES.md, and not the program's
 // constants. Protests by a boat and hearings are tested beside their routes.
 import server/scenarios { Reply, move_clock, wait }
-import ./regatta { Regatta, holder_of, official, operator, sailor, with_server }
+import ./regatta { Regatta, holder_of, official, operator, refusal, sailor, with_server }
 
 with scenarios
-
-fn is_over_quota(reply: Reply) -> Bool {
-  reply.status() == 409 and reply.text_at("error") == "quota"
-}
 
 fn Regatta.file_as_jury(self) -> Reply {
   @jury.post("{@path}/protests", `{"race":1,"description":"A squall"}`)
@@ -21,7 +17,7 @@ test "a series has 500 boats, and a full one can still rename or replace one" {
       expect spring.organizer.put("{boats}/{sail}", entry).status() == 201
     }
 
-    expect is_over_quota(spring.organizer.put("{boats}/501", entry))
+    expect refusal(spring.organizer.put("{boats}/501", entry)) == "409 quota"
     expect fall.organizer.put("{fall.path}/boats/501", entry).status() == 201
 
     expect spring.organizer.put("{boats}/A", entry).status() == 200
@@ -38,7 +34,7 @@ test "a series has 200 penalties, and a full one can still change their values" 
       expect spring.organizer.put("{penalties}/{code}", value).status() == 201
     }
 
-    expect is_over_quota(spring.organizer.put("{penalties}/201", value))
+    expect refusal(spring.organizer.put("{penalties}/201", value)) == "409 quota"
     expect fall.organizer.put("{fall.path}/penalties/201", value).status() == 201
     expect spring.organizer.put("{penalties}/1", `{"value":{"percent":20}}`).status() == 200
   })
@@ -51,7 +47,7 @@ test "a series has 5,000 tokens, and a full one can still be given a new organiz
     (tokens, juror) = ("{spring.path}/tokens", official("Spare", "jury"))
     for _ in 5..5_000 { expect spring.organizer.post(tokens, juror).status() == 201 }
     last = spring.organizer.post(tokens, juror).text_at("id")
-    expect is_over_quota(spring.organizer.post(tokens, juror))
+    expect refusal(spring.organizer.post(tokens, juror)) == "409 quota"
     expect fall.organizer.post("{fall.path}/tokens", juror).status() == 201
 
     expect spring.organizer.delete("{tokens}/{last}").status() == 204
@@ -60,7 +56,7 @@ test "a series has 5,000 tokens, and a full one can still be given a new organiz
     // Otherwise whoever had filled it could keep everyone else from taking the series back.
     appointed = operator().post("{spring.path}/organizers", `{"name":"Olga"}`)
     expect appointed.status() == 201
-    expect is_over_quota(holder_of(appointed).post(tokens, juror))
+    expect refusal(holder_of(appointed).post(tokens, juror)) == "409 quota"
   })
 }
 
@@ -70,7 +66,7 @@ test "the jury files 2,000 protests and reopens 2,000 hearings" {
     (spring, fall) = (Regatta("Spring"), Regatta("Fall"))
     _ = spring.enter_race(1, "B A C")
     for _ in 1..=2_000 { expect spring.file_as_jury().status() == 201 }
-    expect is_over_quota(spring.file_as_jury())
+    expect refusal(spring.file_as_jury()) == "409 quota"
     expect spring.protest(1, "B").int_at("number") == 2_001
 
     for protest in 1..=50 {
@@ -81,7 +77,7 @@ test "the jury files 2,000 protests and reopens 2,000 hearings" {
       }
     }
 
-    expect is_over_quota(spring.reopen(1))
+    expect refusal(spring.reopen(1)) == "409 quota"
     expect spring.competitor.get("{spring.path}/protests/1").text_at("status") == "decided"
 
     _ = fall.enter_race(1, "B A C")
@@ -121,7 +117,11 @@ fn Regatta.use_up(self, flood: Flood) {
       :corrections => @enter_race(1, if sent % 2 == 0 { "A B C" } else { "B A C" })
     }
 
-    if is_over_quota(reply) { return }
+    if reply.status() >= 400 {
+      expect refusal(reply) == "409 quota"
+      return
+    }
+
     if flood is not :corrections { expect @rule(reply.int_at("number"), "").status() == 200 }
   }
 
@@ -155,7 +155,7 @@ test "a series has 100,000 decisions in force, and a full one can still replace 
     _ = spring.enter_race(1, "B A C")
     for _ in 1..=202 { _ = spring.file_as_jury() }
     for protest in 1..=200 { expect spring.rule(protest, decisions(500)).status() == 200 }
-    expect is_over_quota(spring.rule(201, decisions(1)))
+    expect refusal(spring.rule(201, decisions(1))) == "409 quota"
     expect spring.competitor.get("{spring.path}/protests/201").text_at("status") == "open"
     expect spring.jury.get("{spring.path}/protests/201/draft").status() == 200
     expect spring.rule(202, "").status() == 200
@@ -165,7 +165,7 @@ test "a series has 100,000 decisions in force, and a full one can still replace 
       expect spring.rule(1, decisions(count)).status() == 200
     }
 
-    expect is_over_quota(spring.rule(201, decisions(3)))
+    expect refusal(spring.rule(201, decisions(3))) == "409 quota"
     expect spring.rule(201, decisions(2)).status() == 200
 
     _ = fall.enter_race(1, "B A C")
@@ -182,7 +182,7 @@ test "after 10,000 editions in a day, only the jury changes the standings until 
       for order in ["A B C", "B A C"] { expect spring.enter_race(1, order).status() is 200 | 201 }
     }
 
-    expect is_over_quota(spring.enter_race(1, "C B A"))
+    expect refusal(spring.enter_race(1, "C B A")) == "409 quota"
     expect competitor.get("{path}/races/1").text_at("finishes.0.boat") == "B"
     expect competitor.get("{path}/history/10000").json_at("standings")
       == competitor.get("{path}/standings").json_at("standings")
@@ -195,7 +195,7 @@ test "after 10,000 editions in a day, only the jury changes the standings until 
     expect competitor.get("{path}/history/10001").json_at("cause") == `{"protest":1}`
 
     wait(23h)
-    expect is_over_quota(spring.enter_race(1, "C B A"))
+    expect refusal(spring.enter_race(1, "C B A")) == "409 quota"
 
     // If the clock turns out to have been a month fast, nobody waits for that month to pass.
     move_clock(-720h)

@@ -1,5 +1,5 @@
 import server/scenarios
-import ./regatta { Regatta, timed, with_server }
+import ./regatta { Regatta, refusal, timed, with_server }
 
 test "a race is entered, corrected, abandoned and restored" with scenarios {
   with_server(() => {
@@ -30,7 +30,7 @@ test "a sheet that makes no sense is refused" with scenarios {
       expect spring.committee.put("{spring.path}/races/1", sheet).status() == 400
     }
 
-    expect spring.enter_race(1, "A Z").text_at("error") == "unknown_boat"
+    expect refusal(spring.enter_race(1, "A Z")) == "409 unknown_boat"
     expect spring.enter_race(each(0, 101), "A").status() == 404
     expect spring.committee.get("{spring.path}/races").int_at("items.size") == 0
   })
@@ -93,8 +93,7 @@ test "a timed sheet that makes no sense is refused" with scenarios {
     no_start = "\{\"finishes\":[{timed("A", "15:00:00")}]}"
     expect spring.committee.put("{spring.path}/races/1", no_start).status() == 400
     expect spring.time_race(1, "14:00:00.5", [timed("A", "15:00:00")]).status() == 400
-    expect spring.time_race(1, "14:00:00", [timed("Z", "15:00:00")]).text_at("error")
-      == "unknown_boat"
+    expect refusal(spring.time_race(1, "14:00:00", [timed("Z", "15:00:00")])) == "409 unknown_boat"
     expect spring.committee.get("{spring.path}/races").int_at("items.size") == 0
 
     longest = `{"boat":"A","time":"2027-05-31T14:00:00Z","laps":1}`

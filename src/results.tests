@@ -1,5 +1,5 @@
 import server/scenarios
-import ./regatta { Regatta, timed, with_server }
+import ./regatta { Regatta, refusal, timed, with_server }
 
 test "results list every boat by place, and then those without one by sail number" with scenarios {
   with_server(() => {
@@ -35,7 +35,7 @@ test "a race has results once it's entered, unless it's abandoned" with scenario
     expect clients.map(client => client.get(path).status()) == [200, 200, 200, 404]
 
     _ = spring.committee.post("{spring.path}/races/1/abandon", "")
-    refusal = spring.competitor.get(path)
-    expect refusal.status() == 409 and refusal.text_at("error") == "race_abandoned"
+    refused = spring.competitor.get(path)
+    expect refusal(refused) == "409 race_abandoned"
   })
 }

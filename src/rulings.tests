@@ -1,7 +1,7 @@
 import tasks
 import server/scenarios { anonymous }
 import server/two_worlds
-import ./regatta { Regatta, operator, totals_in, with_server }
+import ./regatta { Regatta, operator, refusal, totals_in, with_server }
 
 const disqualify_b = `{"type":"disqualification","boat":"B"}`
 
@@ -36,9 +36,9 @@ test "a draft is for a protest, and names boats and penalties that exist" with s
   with_server(() => {
     spring = with_protest()
     expect spring.draft(2, disqualify_b).status() == 404
-    expect spring.draft(1, `{"type":"redress","boat":"Z"}`).text_at("error") == "unknown_boat"
-    expect spring.draft(1, `{"type":"penalty","boat":"B","code":"SCP"}`).text_at("error")
-      == "unknown_penalty"
+    expect refusal(spring.draft(1, `{"type":"redress","boat":"Z"}`)) == "409 unknown_boat"
+    expect refusal(spring.draft(1, `{"type":"penalty","boat":"B","code":"SCP"}`))
+      == "409 unknown_penalty"
   })
 }
 
@@ -73,11 +73,11 @@ test "a ruling stands while its hearing is reopened, until the next one replaces
     with scenarios {
   with_server(() => {
     spring = with_protest()
-    expect spring.reopen(1).text_at("error") == "not_decided"
+    expect refusal(spring.reopen(1)) == "409 not_decided"
     _ = spring.rule(1, disqualify_b)
     dismissal = spring.draft(1, "")
     expect totals_in(spring.preview(1)) == "B 1.0, A 2.0, C 3.0"
-    expect spring.publish(1, dismissal).text_at("error") == "already_decided"
+    expect refusal(spring.publish(1, dismissal)) == "409 already_decided"
 
     expect spring.reopen(1).text_at("status") == "reopened"
     expect spring.totals() == "A 1.0, C 2.0, B 4.0"
@@ -95,7 +95,7 @@ test "a protest that has used up its hearings is left decided" with scenarios {
     }
 
     expect spring.rule(1, disqualify_b).int_at("rulings.size") == max_hearings
-    expect spring.reopen(1).text_at("error") == "quota"
+    expect refusal(spring.reopen(1)) == "409 quota"
     expect spring.totals() == "A 1.0, C 2.0, B 4.0"
   })
 }
@@ -106,13 +106,13 @@ test "a draft isn't published if it has been edited, or its boat has been remove
     boat = "{spring.path}/boats/D"
     _ = spring.organizer.put(boat, `{"name":"Dunlin"}`)
     (first, second) = (spring.draft(1, ""), spring.draft(1, `{"type":"redress","boat":"D"}`))
-    expect spring.publish(1, first).text_at("error") == "stale_revision"
+    expect refusal(spring.publish(1, first)) == "409 stale_revision"
 
     expect spring.organizer.delete(boat).status() == 204
-    expect spring.publish(1, second).text_at("error") == "unknown_boat"
+    expect refusal(spring.publish(1, second)) == "409 unknown_boat"
     _ = spring.organizer.put(boat, `{"name":"Dunlin"}`)
     expect spring.publish(1, second).status() == 200
-    expect spring.organizer.delete(boat).text_at("error") == "boat_in_use"
+    expect refusal(spring.organizer.delete(boat)) == "409 boat_in_use"
   })
 }
 

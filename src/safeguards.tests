@@ -162,7 +162,7 @@ fn Regatta.expect_clash(self, protest: Int, decisions: [Text], boat: Str) {
   draft = @draft(protest, decisions.join(","))
   expect draft.status() == 200
   for refused in [@read("protests/{protest}/preview"), @publish(protest, draft)] {
-    expect refused.status() == 409 and refused.text_at("error") == "redress_and_time"
+    expect refusal(refused) == "409 redress_and_time"
     for words in ["Boat {boat} ", "points", "allowance"] { expect refused.contains(words) }
   }
 

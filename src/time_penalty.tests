@@ -1,7 +1,7 @@
 // A time penalty costs its boat something, whatever else the jury decides.
 import json
 import server/scenarios
-import ./regatta { Regatta, timed, with_server }
+import ./regatta { Regatta, refusal, timed, with_server }
 
 type Protest = Int where 1 <= it <= 4  // The odd ones are about race 2, and the others race 3.
 type Boat = a | b
@@ -45,7 +45,7 @@ test "a boat with a time penalty in force scores worse than one that it only jus
       decisions = calls.map(call => "\{{call.kind.fields},\"boat\":\"{call.sail()}\"}")
       reply = spring.rule(protest, decisions.join(","))
       if reply.status() != 200 {
-        expect reply.text_at("error") == "redress_and_time"
+        expect refusal(reply) == "409 redress_and_time"
         continue
       }
 
