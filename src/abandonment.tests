@@ -35,7 +35,7 @@ test "a nondiscardable penalty in an abandoned race is previewed, and published 
     spring = after_two_races()
     _ = spring.protest(2, "B")
     _ = spring.abandon(2)
-    draft = spring.draft(1, disqualification("A", nondiscardable: true))
+    draft = spring.draft(1, [disqualification("A", nondiscardable: true)])
     preview = spring.preview(1)
     expect preview.status() == 200 and totals_in(preview) == "A 1.0, B 2.0, C 3.0"
     expect refusal(spring.publish(1, draft)) == "409 race_abandoned"

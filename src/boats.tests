@@ -1,6 +1,6 @@
 import tasks
 import server/scenarios
-import ./regatta { Regatta, refusal, sailor, with_server }
+import ./regatta { Regatta, redress, refusal, sailor, with_server }
 
 test "a boat is entered under one spelling, and can be renamed" with scenarios {
   with_server(() => {
@@ -62,7 +62,7 @@ test "a boat that isn't entered is named in the refusal, but not in the log" wit
     for refused in [
       spring.enter_race(2, "A GBR-42 B"),
       spring.protest(1, "GBR-42"),
-      spring.draft(1, `{"type":"redress","boat":"GBR-42"}`),
+      spring.draft(1, [redress("GBR-42")]),
       spring.organizer.post("{spring.path}/tokens", sailor("Spring", "GBR-42")),
     ] {
       expect refusal(refused) == "409 unknown_boat"

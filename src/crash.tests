@@ -1,6 +1,6 @@
 // history.tests has faults in the middle of a write. This has one just after each kind of write.
 import server/scenarios { Reply, power_loss, start }
-import ./regatta { Regatta, official, operator, timed, with_server }
+import ./regatta { Regatta, official, operator, penalty, timed, with_server }
 
 // All that can be read of the series.
 fn Regatta.contents(self) -> List<Text> {
@@ -34,9 +34,7 @@ test "each kind of write outlasts a power failure that comes just after its repl
     spring.outlasts_power_loss(() => organizer.post("{path}/tokens", official("Second", "jury")))
     spring.outlasts_power_loss(() => organizer.delete("{path}/tokens/{spare}"))
     spring.outlasts_power_loss(() => organizer.patch(path, `{"discards":[{"races":2,"count":1}]}`))
-    spring.outlasts_power_loss(
-      () => organizer.put("{path}/penalties/SCP", `{"value":{"points":2}}`)
-    )
+    spring.outlasts_power_loss(() => spring.set_penalty("SCP", `{"points":2}`))
     spring.outlasts_power_loss(() => spring.enter_race(1, "B A C"))
     spring.outlasts_power_loss(() => organizer.put("{path}/boats/D", `{"name":"Dunlin"}`))
     spring.outlasts_power_loss(() => spring.rate("D", 1, `{"factor":1.012}`))
@@ -44,13 +42,13 @@ test "each kind of write outlasts a power failure that comes just after its repl
     _ = spring.rate("A", 1, `{"yardstick":1100}`)
     spring.outlasts_power_loss(() => spring.time_race(2, "14:00:00", [timed("A", "15:00:00", 3)]))
     spring.outlasts_power_loss(() => spring.protest(1, "B"))
-    spring.outlasts_power_loss(() => spring.draft(1, ""))
+    spring.outlasts_power_loss(() => spring.draft(1, []))
     spring.outlasts_power_loss(() => jury.delete("{path}/protests/1/draft"))
-    spring.outlasts_power_loss(() => spring.rule(1, `{"type":"penalty","boat":"B","code":"SCP"}`))
+    spring.outlasts_power_loss(() => spring.rule(1, [penalty("B", "SCP")]))
     spring.outlasts_power_loss(() => spring.reopen(1))
     _ = spring.protest(1, "C")
     spring.outlasts_power_loss(() => spring.withdraw(2, spring.competitor))
-    spring.outlasts_power_loss(() => committee.post("{path}/races/1/abandon", ""))
+    spring.outlasts_power_loss(() => spring.abandon(1))
     spring.outlasts_power_loss(() => spring.restore(1))
   })
 }

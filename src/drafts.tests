@@ -54,7 +54,7 @@ test "a save's boats are checked before its revision" {
   with_server(() => {
     spring = after_two_races()
     _ = spring.protest(1, "B")
-    draft = spring.draft(1, "")
+    draft = spring.draft(1, [])
     for (boat, expected) in [("Z", "409 unknown_boat"), ("B", "409 stale_revision")] {
       body = `{"reasons":"Rule 10","revision":"wrong","decisions":[` + disqualification(boat) + "]}"
       expect refusal(spring.jury.put("{spring.path}/protests/1/draft", body)) == expected

@@ -1,7 +1,9 @@
 // One mixed fleet's series, from its ratings to its rulings. Each stage goes on from the last.
 import tasks
 import server/scenarios
-import ./regatta { Regatta, after_two_races, penalty, refusal, timed, totals_in, with_server }
+import ./regatta {
+  Regatta, after_two_races, allowance, penalty, redress, refusal, timed, totals_in, with_server,
+}
 
 with scenarios
 
@@ -39,7 +41,7 @@ fn after_race_3() -> Regatta {
   ]).status() == 201
   _ = spring.enter_race(3, "A C D B")
   _ = spring.protest(3, "B")
-  expect spring.rule(1, `{"type":"redress","boat":"B"}`).status() == 200
+  expect spring.rule(1, [redress("B")]).status() == 200
   spring
 }
 
@@ -106,18 +108,14 @@ test "a time needs a rating for its race, and a status doesn't" {
   })
 }
 
-const t_for_b = `{"type":"penalty","boat":"B","code":"T","nondiscardable":true}`
-const allowance_for_c = `{"type":"allowance","boat":"C","seconds":2}`
-
-fn Regatta.set_t(self, value: Str) -> scenarios.Reply {
-  @organizer.put("{@path}/penalties/T", "\{\"value\":{value}}")
-}
+const t_for_b = penalty("B", "T", nondiscardable: true)
+const allowance_for_c = allowance("C", 2)
 
 // Protest 2 is about race 1.
 fn before_time_ruling() -> Regatta {
   spring = after_race_3()
   _ = spring.rate("B", 2, `{"yardstick":1200}`)
-  expect spring.set_t(`{"seconds":60}`).status() == 201
+  expect spring.set_penalty("T", `{"seconds":60}`).status() == 201
   _ = spring.protest(1, "B")
   spring
 }
@@ -125,8 +123,8 @@ fn before_time_ruling() -> Regatta {
 test "time decisions move other boats once they're published, and their marks hold" {
   with_server(() => {
     spring = before_time_ruling()
-    draft = spring.draft(2, "{t_for_b},{allowance_for_c}")
-    preview = spring.jury.get("{spring.path}/protests/2/preview")
+    draft = spring.draft(2, [t_for_b, allowance_for_c])
+    preview = spring.preview(2)
     expect totals_in(preview) == "B 6.0, A 7.0, C 8.0, D 8.0"
     expect [0, 1, 2, 3].map(at => preview.int_at("standings.{at}.rank")) == [1, 2, 3, 4]
     expect spring.totals() == "B 3.0, A 6.5, D 7.5, C 11.0"
@@ -139,7 +137,7 @@ test "time decisions move other boats once they're published, and their marks ho
     _ = spring.organizer.patch(spring.path, `{"discards":[{"races":3,"count":1}]}`)
     expect spring.totals() == "C 3.0, A 4.0, B 4.0, D 5.0"
 
-    expect spring.set_t(`{"seconds":1}`).status() == 200
+    expect spring.set_penalty("T", `{"seconds":1}`).status() == 200
     expect spring.totals() == "B 2.0, A 4.0, C 4.0, D 5.0"
   })
 }
@@ -148,15 +146,15 @@ test "a time decision keeps its race timed and its penalty in seconds" {
   with_server(() => {
     spring = before_time_ruling()
     decision = each(t_for_b, allowance_for_c)
-    _ = spring.rule(2, decision)
+    _ = spring.rule(2, [decision])
     _ = spring.protest(3, "B")
     before = spring.history().body
-    draft = spring.draft(3, decision)
+    draft = spring.draft(3, [decision])
     for (refused, code) in [
       (spring.enter_race(1, "A B C D"), "not_timed"),
-      (spring.jury.get("{spring.path}/protests/3/preview"), "not_timed"),
+      (spring.preview(3), "not_timed"),
       (spring.publish(3, draft), "not_timed"),
-      (spring.set_t(`{"points":2}`), "penalty_kind"),
+      (spring.set_penalty("T", `{"points":2}`), "penalty_kind"),
     ] {
       expect refusal(refused) == "409 {code}"
     }
@@ -166,7 +164,7 @@ test "a time decision keeps its race timed and its penalty in seconds" {
 
     _ = spring.reopen(2)
     expect refusal(spring.enter_race(1, "A B C D")) == "409 not_timed"
-    _ = spring.rule(2, "")
+    _ = spring.rule(2, [])
     expect spring.enter_race(1, "A B C D").status() == 200
   })
 }
@@ -177,7 +175,7 @@ test "a sheet with only statuses takes a time decision just if it has a start" {
     finishes: List<Text> = [`{"boat":"A","status":"dnf"}`]
     expect spring.enter_finishes(3, finishes).status() == 201
     _ = spring.protest(3, "B")
-    draft = spring.draft(1, penalty("A", "T"))
+    draft = spring.draft(1, [penalty("A", "T")])
     expect refusal(spring.publish(1, draft)) == "409 not_timed"
 
     expect spring.time_race(3, "14:00:00", finishes).status() == 200
@@ -190,8 +188,8 @@ test "a sheet with only statuses takes a time decision just if it has a start" {
 test "abandoning a race doesn't let it come back without the times that a ruling needs" {
   with_server(() => {
     spring = before_time_ruling()
-    _ = spring.rule(2, allowance_for_c)
-    expect spring.committee.post("{spring.path}/races/1/abandon", "").status() == 200
+    _ = spring.rule(2, [allowance_for_c])
+    expect spring.abandon(1).status() == 200
     expect refusal(spring.enter_race(1, "A B C D")) == "409 race_abandoned"
     expect spring.restore(1).status() == 200
     expect refusal(spring.enter_race(1, "A B C D")) == "409 not_timed"
@@ -201,7 +199,7 @@ test "abandoning a race doesn't let it come back without the times that a ruling
 test "of a time decision and places that come at once, only one is saved" {
   with_server(() => {
     spring = before_time_ruling()
-    draft = spring.draft(2, t_for_b)
+    draft = spring.draft(2, [t_for_b])
     statuses = simulate(only: [], () => tasks.map_index(2, task => {
       if task == 0 {
         spring.publish(2, draft).status()
@@ -225,8 +223,8 @@ test "a time decision is from 1 to 86,400 whole seconds" {
       ("86400", 200),
       ("86401", 400),
     ] {
-      expect spring.set_t("\{\"seconds\":{seconds}}").status() == status
-      expect spring.draft(2, allowance_for_c.replace("2", seconds)).status() == status
+      expect spring.set_penalty("T", "\{\"seconds\":{seconds}}").status() == status
+      expect spring.draft(2, [allowance_for_c.replace("2", seconds)]).status() == status
     }
   })
 }

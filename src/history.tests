@@ -1,6 +1,6 @@
 import tasks
 import server/scenarios { kill, start }
-import ./regatta { Regatta, totals_in, with_server }
+import ./regatta { Regatta, disqualification, penalty, totals_in, with_server }
 
 fn Regatta.editions(self) -> List<Text> {
   count = @competitor.get("{@path}/history").int_at("items.size")
@@ -14,15 +14,15 @@ test "each change to the standings is kept, with its cause" with scenarios {
   with_server(() => {
     spring = Regatta("Spring")
     Regatta { path, organizer, committee, .. } = spring
-    _ = organizer.put("{path}/penalties/SCP", `{"value":{"points":0.5}}`)
+    _ = spring.set_penalty("SCP", `{"points":0.5}`)
     _ = spring.enter_race(1, "B A")
     _ = spring.protest(1, "B")
-    _ = spring.rule(1, `{"type":"penalty","boat":"B","code":"SCP"}`)
-    _ = organizer.put("{path}/penalties/SCP", `{"value":{"points":2}}`)
+    _ = spring.rule(1, [penalty("B", "SCP")])
+    _ = spring.set_penalty("SCP", `{"points":2}`)
     _ = organizer.delete("{path}/boats/C")
     _ = spring.enter_race(2, "A B")
     _ = organizer.patch(path, `{"discards":[{"races":2,"count":1}]}`)
-    _ = committee.post("{path}/races/1/abandon", "")
+    _ = spring.abandon(1)
     _ = organizer.put("{path}/boats/D", `{"name":"Dunlin"}`)
 
     expect spring.editions() == [
@@ -43,9 +43,9 @@ test "what leaves the standings as they were adds no edition" with scenarios {
     spring = Regatta("Spring")
     for _ in 0..2 { _ = spring.enter_race(1, "A B C") }
     _ = spring.protest(1, "B")
-    _ = spring.rule(1, "")
+    _ = spring.rule(1, [])
     _ = spring.reopen(1)
-    _ = spring.draft(1, `{"type":"disqualification","boat":"B"}`)
+    _ = spring.draft(1, [disqualification("B")])
     _ = spring.organizer.patch(spring.path, `{"name":"Summer"}`)
     expect spring.editions().size == 1
     expect spring.competitor.get("{spring.path}/history/2").status() == 404
@@ -60,7 +60,7 @@ test "whatever fails while a ruling and a correction are saved, the history matc
     spring = Regatta("Spring")
     _ = spring.enter_race(1, "B A C")
     _ = spring.protest(1, "B")
-    draft = spring.draft(1, `{"type":"disqualification","boat":"B"}`)
+    draft = spring.draft(1, [disqualification("B")])
     replies = simulate(() => tasks.map_index(2, task => {
       if task == 0 { spring.publish(1, draft) } else { spring.enter_race(1, "B C A") }
     }))

@@ -3,12 +3,10 @@ import json
 import server/access_test { Customer }
 import server/request_search
 import server/scenarios { TestClient }
-import ./regatta { Regatta, holder_of, official, operator, timed, with_server }
+import ./regatta { Regatta, holder_of, official, operator, penalty, timed, with_server }
 
 fn findings(name: Str) -> Text {
-  `{"reasons":"NAME","decisions":[{"type":"penalty","boat":"B","code":"CODE"}]}`
-    .replace("NAME", name)
-    .replace("CODE", name.upper_ascii())
+  "\{\"reasons\":\"{name}\",\"decisions\":[{penalty("B", name.upper_ascii())}]}"
 }
 
 // The routes that each role has to be refused.
@@ -47,7 +45,7 @@ fn set_up_series(name: Str) -> Customer {
     "{path}/protests",
     json.object().put("race", 1).put("against", "B").put("description", name).finish(),
   )
-  _ = organizer.put("{path}/penalties/{name.upper_ascii()}", `{"value":{"points":2}}`)
+  _ = series.set_penalty("{name.upper_ascii()}", `{"points":2}`)
   for _ in 0..2 {
     _ = series.publish(1, jury.put("{path}/protests/1/draft", findings(name)))
     _ = series.reopen(1)
@@ -57,15 +55,15 @@ fn set_up_series(name: Str) -> Customer {
   _ = jury.delete("{path}/protests/1/draft")
   _ = jury.put("{path}/protests/1/draft", findings(name))
   _ = jury.get("{path}/protests/1/draft")
-  _ = jury.get("{path}/protests/1/preview")
+  _ = series.preview(1)
   for _ in 0..2 { _ = series.protest(1, "B") }
   expect series.withdraw(2, competitor).status() == 200
 
   // The search can repeat this on a new protest, while protest 1's draft holds up any other.
   heard = series.protest(1, "B").int_at("number")
   _ = series.publish(heard, jury.put("{path}/protests/{heard}/draft", findings(name)))
-  _ = organizer.put("{path}/penalties/PCT", `{"value":{"percent":20}}`)
-  _ = organizer.put("{path}/penalties/SEC", `{"value":{"seconds":60}}`)
+  _ = series.set_penalty("PCT", `{"percent":20}`)
+  _ = series.set_penalty("SEC", `{"seconds":60}`)
   for sail in ["A", "B", "C"] { _ = series.rate(sail, 1, `{"yardstick":1100}`) }
   own_start = `{"boat":"A","start":"2027-05-01T14:05:00Z","time":"2027-05-01T15:00:00Z","laps":2}`
   expect series.time_race(2, "14:00:00", [own_start]).status() == 201
@@ -123,7 +121,7 @@ test "only the series' own committee enters finishes, and only its own jury draf
     expect clients.map(
       client => Regatta { ..spring, committee: client }.time_race(1, "14:00:00", finishes).status()
     ) == [403, 200, 403, 403, 404, 404, 404, 404, 404]
-    expect clients.map(client => Regatta { ..spring, jury: client }.draft(1, "").status())
+    expect clients.map(client => Regatta { ..spring, jury: client }.draft(1, []).status())
       == [403, 403, 200, 403, 404, 404, 404, 404, 404]
   })
 }

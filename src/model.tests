@@ -327,22 +327,16 @@ fn sheet_json(sailings: Sheet, timing: Clock?) -> Text {
 }
 
 fn call_json(call: Call) -> Text {
-  decision = json.object().put("boat", sails[call.boat])
-  if call.kind is :redress { return decision.put("type", "redress").finish() }
-  if call.is_allowance() {
-    seconds = if call.kind is :short_allowance { 1 } else { 12 }
-    return decision.put("type", "allowance").put("seconds", seconds).finish()
+  boat = sails[call.boat]
+  match call.kind {
+    :fixed_penalty => regatta.penalty(boat, "FIX", call.is_marked)
+    :percent_penalty => regatta.penalty(boat, "PCT", call.is_marked)
+    :time_penalty => regatta.penalty(boat, "SEC", call.is_marked)
+    :disqualify => regatta.disqualification(boat, call.is_marked)
+    :redress => regatta.redress(boat)
+    :short_allowance => regatta.allowance(boat, 1)
+    :long_allowance => regatta.allowance(boat, 12)
   }
-
-  marked = decision.put("nondiscardable", call.is_marked)
-  if call.kind is :disqualify { return marked.put("type", "disqualification").finish() }
-  code = match call.kind {
-    :fixed_penalty => "FIX"
-    :percent_penalty => "PCT"
-    else => "SEC"
-  }
-
-  marked.put("type", "penalty").put("code", code).finish()
 }
 
 fn discards_json(allowances: [Allowance]) -> Text {
@@ -387,7 +381,7 @@ fn Model.sail(edit self, race: Index, sailings: Sheet, clock: Clock?, series: Re
 
 // Takes the step both on the server and in the model.
 fn Model.follow(edit self, step: Step, series: Regatta) {
-  Regatta { path, organizer, committee, .. } = series
+  Regatta { path, organizer, .. } = series
   reply = match step {
     :enter(boat) => {
       _ = @fleet.push_unique(boat)
@@ -411,7 +405,7 @@ fn Model.follow(edit self, step: Step, series: Regatta) {
     :sail(race, sailings) => return @sail(race, sailings, none, series)
     :time(race, sailings, clock) => return @sail(race, sailings, clock, series)
     :abandon(race) => {
-      abandonment = committee.post("{path}/races/{race + 1}/abandon", "")
+      abandonment = series.abandon(race + 1)
       if @fleet.any(boat => @calls(race, boat).any(call => call.must_count())) {
         expect refusal(abandonment) == "409 must_count"
         return
@@ -430,23 +424,23 @@ fn Model.follow(edit self, step: Step, series: Regatta) {
       restoration
     }
     :draft(slot, _) | :rule(slot, _) if @withdrawn.has(slot) => {
-      expect refusal(series.draft(slot + 1, "")) == "409 withdrawn"
+      expect refusal(series.draft(slot + 1, [])) == "409 withdrawn"
       expect refusal(series.reopen(slot + 1)) == "409 withdrawn"
       return
     }
-    :draft(slot, calls) => series.draft(slot + 1, @fleet_calls(calls).map(call_json).join(","))
+    :draft(slot, calls) => series.draft(slot + 1, @fleet_calls(calls).map(call_json))
     :rule(slot, generated) => {
       if @decided.swap_remove(slot) { expect series.reopen(slot + 1).status() == 200 }
       var calls = @fleet_calls(generated)
       if @clocks[slot % 4] is none and calls.any(call => call.needs_times()) {
-        expect refusal(series.rule(slot + 1, calls.map(call_json).join(","))) == "409 not_timed"
+        expect refusal(series.rule(slot + 1, calls.map(call_json))) == "409 not_timed"
         calls = calls.filter(call => not call.needs_times())
       }
 
       clashes = @clashes(slot, calls)
       if not clashes.is_empty() {
-        _ = series.draft(slot + 1, calls.map(call_json).join(","))
-        refused = series.jury.get("{path}/protests/{slot + 1}/preview")
+        _ = series.draft(slot + 1, calls.map(call_json))
+        refused = series.preview(slot + 1)
         expect refusal(refused) == "409 redress_and_time"
         expect clashes.any(boat => refused.contains("Boat {sails[boat]} "))
         calls = calls.filter(call => {
@@ -454,7 +448,7 @@ fn Model.follow(edit self, step: Step, series: Regatta) {
         })
       }
 
-      draft = series.draft(slot + 1, calls.map(call_json).join(","))
+      draft = series.draft(slot + 1, calls.map(call_json))
       if @abandoned.has(slot % 4) and calls.any(call => call.must_count()) {
         expect refusal(series.publish(slot + 1, draft)) == "409 race_abandoned"
         return
@@ -463,7 +457,7 @@ fn Model.follow(edit self, step: Step, series: Regatta) {
       @decided.add(slot)
       @rulings[slot] = calls
       for call in calls { @ever_ruled_on.add(call.boat) }
-      expect lines_in(series.jury.get("{path}/protests/{slot + 1}/preview")) == @lines()
+      expect lines_in(series.preview(slot + 1)) == @lines()
       series.publish(slot + 1, draft)
     }
     :withdraw(slot) => {
@@ -483,15 +477,15 @@ fn Model.follow(edit self, step: Step, series: Regatta) {
     }
     :set_penalty(tenths) => {
       @penalty = tenths
-      organizer.put("{path}/penalties/FIX", "\{\"value\":\{\"points\":{decimal(tenths)}}}")
+      series.set_penalty("FIX", "\{\"points\":{decimal(tenths)}}")
     }
     :set_percent(percent) => {
       @percent = percent
-      organizer.put("{path}/penalties/PCT", "\{\"value\":\{\"percent\":{percent}}}")
+      series.set_penalty("PCT", "\{\"percent\":{percent}}")
     }
     :set_seconds(seconds) => {
       @seconds = seconds
-      organizer.put("{path}/penalties/SEC", "\{\"value\":\{\"seconds\":{seconds}}}")
+      series.set_penalty("SEC", "\{\"seconds\":{seconds}}")
     }
   }
 

@@ -3,12 +3,12 @@
 import json
 import tasks
 import server/scenarios
-import ./regatta { Regatta, refusal, with_server }
+import ./regatta { Regatta, disqualification, penalty, refusal, with_server }
 import ./scoring/ranking { Standing }
 
 with scenarios
 
-const exclude_b = `{"type":"disqualification","boat":"B","nondiscardable":true}`
+const exclude_b = disqualification("B", nondiscardable: true)
 
 // B has won both races, and protests 1 and 2 are about races 1 and 2.
 fn with_protests() -> Regatta {
@@ -24,14 +24,14 @@ fn with_protests() -> Regatta {
 test "a race with a nondiscardable penalty isn't abandoned until the jury lifts the mark" {
   with_server(() => {
     spring = with_protests()
-    _ = spring.rule(1, exclude_b)
+    _ = spring.rule(1, [exclude_b])
     refused = spring.abandon(1)
     expect spring.totals() == "A 3.0, B 5.0, C 5.0"
     expect refusal(refused) == "409 must_count"
     expect spring.abandon(2).status() == 200
 
     _ = spring.reopen(1)
-    unmarked = spring.draft(1, `{"type":"disqualification","boat":"B"}`)
+    unmarked = spring.draft(1, [disqualification("B")])
     expect refusal(spring.abandon(1)) == "409 must_count"
     _ = spring.publish(1, unmarked)
     expect spring.abandon(1).status() == 200
@@ -41,7 +41,7 @@ test "a race with a nondiscardable penalty isn't abandoned until the jury lifts 
 test "a nondiscardable penalty isn't published while its race is abandoned" {
   with_server(() => {
     spring = with_protests()
-    draft = spring.draft(1, exclude_b)
+    draft = spring.draft(1, [exclude_b])
     expect spring.abandon(1).status() == 200  // A refusal would give the draft away.
     refused = spring.publish(1, draft)
     expect refusal(refused) == "409 race_abandoned"
@@ -83,10 +83,8 @@ type Step =
 
 fn Regatta.follow(self, step: Step) -> scenarios.Reply {
   match step {
-    :rule(protest, call) => {
-      kind = if call.is_penalty { `"penalty","code":"SCP"` } else { `"disqualification"` }
-      @rule(protest, "\{\"type\":{kind},\"boat\":\"D\",\"nondiscardable\":{call.is_marked}}")
-    }
+    :rule(protest, call) if call.is_penalty => @rule(protest, [penalty("D", "SCP", call.is_marked)])
+    :rule(protest, call) => @rule(protest, [disqualification("D", call.is_marked)])
     :reopen(protest) => @reopen(protest)
     :abandon(race) => @abandon(race)
     :restore(race) => @restore(race)
@@ -103,7 +101,7 @@ test "whatever the officials do, a nondiscardable penalty that's in force counts
   set_time_limit(120s)
   with_server(() => {
     spring = with_protests()
-    _ = spring.organizer.put("{spring.path}/penalties/SCP", `{"value":{"points":2}}`)
+    _ = spring.set_penalty("SCP", `{"points":2}`)
     _ = spring.organizer.patch(spring.path, `{"discards":[{"races":2,"count":1}]}`)
     for step in steps {
       if step is :rule(_, _) { _ = spring.follow(:enter_d) }
@@ -116,7 +114,7 @@ test "whatever the officials do, a nondiscardable penalty that's in force counts
 test "of a nondiscardable penalty and an abandonment that come at once, only one is saved" {
   with_server(() => {
     spring = with_protests()
-    draft = spring.draft(1, exclude_b)
+    draft = spring.draft(1, [exclude_b])
     statuses = simulate(only: [], () => tasks.map_index(2, task => {
       if task == 0 { spring.publish(1, draft).status() } else { spring.abandon(1).status() }
     }))

@@ -3,7 +3,10 @@
 // minute apart. In race 2, protest 1 gave A redress, and protest 2 a nondiscardable T of 600
 // seconds.
 import server/scenarios
-import ./regatta { Regatta, disqualification, holder_of, operator, refusal, with_server_on }
+import ./regatta {
+  Regatta, allowance, disqualification, holder_of, operator, penalty, redress, refusal,
+  with_server_on,
+}
 
 with scenarios
 
@@ -15,16 +18,15 @@ fn older_series() -> Regatta {
   Regatta.staffed("Spring", path, organizer)
 }
 
-fn Regatta.rule_anew(self, decisions: Str) -> scenarios.Reply {
-  filed = @jury.post("{@path}/protests", `{"race":2,"description":"A wave"}`)
-  @rule(filed.int_at("number"), decisions)
+fn Regatta.rule_anew(self, decision: Str) -> scenarios.Reply {
+  @rule(@protest_as_jury(2).int_at("number"), [decision])
 }
 
 test "a boat that already has both scores as before, and holds up no ruling on another" {
   with_server_on(saved, () => {
     spring = older_series()
     expect spring.totals() == "A 2.0, B 3.0, C 5.0"
-    expect spring.rule_anew(`{"type":"disqualification","boat":"C"}`).status() == 200
+    expect spring.rule_anew(disqualification("C")).status() == 200
     expect spring.totals() == "A 2.0, B 3.0, C 7.0"
   })
 }
@@ -32,15 +34,15 @@ test "a boat that already has both scores as before, and holds up no ruling on a
 test "a boat that already has both is given neither again, but its penalty can become points" {
   with_server_on(saved, () => {
     spring = older_series()
-    for again in [`{"type":"redress","boat":"A"}`, `{"type":"penalty","boat":"A","code":"T"}`] {
+    for again in [redress("A"), penalty("A", "T")] {
       expect refusal(spring.rule_anew(again)) == "409 redress_and_time"
     }
 
-    expect spring.rule_anew(`{"type":"allowance","boat":"A","seconds":1}`).status() == 200
+    expect spring.rule_anew(allowance("A", 1)).status() == 200
 
-    _ = spring.organizer.put("{spring.path}/penalties/P", `{"value":{"points":2}}`)
+    _ = spring.set_penalty("P", `{"points":2}`)
     _ = spring.reopen(2)
-    expect spring.rule(2, `{"type":"penalty","boat":"A","code":"P"}`).status() == 200
+    expect spring.rule(2, [penalty("A", "P")]).status() == 200
     expect spring.totals() == "A 4.0, B 4.0, C 6.0"
   })
 }
@@ -52,7 +54,7 @@ test "a boat that already has both scores its average again when its disqualific
     expect spring.totals() == "B 3.0, A 5.0, C 5.0"
 
     _ = spring.reopen(ruled)
-    expect spring.rule(ruled, "").status() == 200
+    expect spring.rule(ruled, []).status() == 200
     expect spring.totals() == "A 2.0, B 3.0, C 5.0"
   })
 }

@@ -2,12 +2,13 @@
 // publishes.
 import server/scenarios { anonymous }
 import server/two_worlds
-import ./regatta { Regatta, operator, refusal, timed, with_server }
+import ./regatta {
+  Regatta, allowance, disqualification, operator, penalty, redress, refusal, timed, with_server,
+}
 
-const penalize_b = `{"type":"penalty","boat":"B","code":"SCP","nondiscardable":true}`
-const disqualify_c = `{"type":"disqualification","boat":"C"}`
-const redress_d = `{"type":"redress","boat":"D"}`
-const allow_a = `{"type":"allowance","boat":"A","seconds":2}`
+const penalize_b = penalty("B", "SCP", nondiscardable: true)
+const disqualify_c = disqualification("C")
+const redress_d = redress("D")
 
 // The number of the protest that's in each situation.
 const decided = 1
@@ -25,22 +26,25 @@ const sent_by_hand: [Str] = ["PUT /series/:series/boats/:sail/ratings/:race"]
 fn with_hearings() -> Regatta {
   spring = Regatta("Spring")
   _ = spring.organizer.put("{spring.path}/boats/D", `{"name":"Named only by drafts"}`)
-  _ = spring.organizer.put("{spring.path}/penalties/SCP", `{"value":{"points":1.5}}`)
+  _ = spring.set_penalty("SCP", `{"points":1.5}`)
   _ = spring.enter_race(1, "B A C")
   for _ in 1..=published_later { expect spring.protest(1, "B").status() == 201 }
   _ = spring.enter_race(2, "B A C")
   expect spring.protest(2, "B").int_at("number") == abandoned_later
-  for protest in [decided, reopened] { expect spring.rule(protest, penalize_b).status() == 200 }
+  for protest in [decided, reopened] { expect spring.rule(protest, [penalize_b]).status() == 200 }
   expect spring.reopen(reopened).status() == 200
-  for protest in [replaced, discarded] { expect spring.draft(protest, penalize_b).status() == 200 }
+  for protest in [replaced, discarded] {
+    expect spring.draft(protest, [penalize_b]).status() == 200
+  }
+
   spring
 }
 
 fn Regatta.deliberate(self) -> scenarios.Reply {
   for protest in [decided, reopened, replaced, thought_better_of, published_later] {
-    stale = @draft(protest, disqualify_c)
-    expect @draft(protest, "{disqualify_c},{redress_d}").status() == 200
-    expect @jury.get("{@path}/protests/{protest}/preview").status() == 200
+    stale = @draft(protest, [disqualify_c])
+    expect @draft(protest, [disqualify_c, redress_d]).status() == 200
+    expect @preview(protest).status() == 200
     expect refusal(@publish(protest, stale)) == "409 stale_revision"
   }
 
@@ -48,8 +52,8 @@ fn Regatta.deliberate(self) -> scenarios.Reply {
     expect @jury.delete("{@path}/protests/{protest}/draft").status() == 204
   }
 
-  expect @draft(abandoned_later, penalize_b).status() == 200
-  too_soon = @draft(decided, redress_d)
+  expect @draft(abandoned_later, [penalize_b]).status() == 200
+  too_soon = @draft(decided, [redress_d])
   expect refusal(@publish(decided, too_soon)) == "409 already_decided"
   too_soon
 }
@@ -70,13 +74,13 @@ test "nobody but the jury can tell that drafts were replaced, previewed, refused
     }
 
     // Each of these saves something that everyone sees, which could carry a draft out with it.
-    expect spring.rule(published_later, `{"type":"redress","boat":"A"}`).status() == 200
+    expect spring.rule(published_later, [redress("A")]).status() == 200
     expect spring.enter_race(1, "C B A").status() == 200
-    expect committee.post("{path}/races/2/abandon", "").status() == 200
+    expect spring.abandon(2).status() == 200
     expect spring.restore(2).status() == 200
     expect spring.abandon(2).status() == 200
     expect spring.protest(1, "C").status() == 201
-    expect organizer.put("{path}/penalties/SCP", `{"value":{"points":0.5}}`).status() == 200
+    expect spring.set_penalty("SCP", `{"points":0.5}`).status() == 200
     expect organizer.delete("{path}/boats/D").status() == 204
     for protest in 1..=abandoned_later {
       _ = competitor.get("{path}/protests/{protest}/draft")
@@ -91,7 +95,7 @@ test "nobody but the jury can tell that time decisions were drafted" with scenar
   two_worlds.run(with_server, except: sent_by_hand, worlds => {
     spring = Regatta("Spring")
     Regatta { path, organizer, committee, jury, competitor } = spring
-    _ = organizer.put("{path}/penalties/T", `{"value":{"seconds":60}}`)
+    _ = spring.set_penalty("T", `{"seconds":60}`)
     for sail in ["A", "B"] { _ = spring.rate(sail, 1, `{"factor":1}`) }
     for race in [1, 2] {
       _ = spring.time_race(race, "14:00:00", [timed("A", "15:00:01"), timed("B", "15:00:00")])
@@ -100,13 +104,12 @@ test "nobody but the jury can tell that time decisions were drafted" with scenar
 
     outsiders = [competitor, committee, organizer]
     _ = worlds.secretly(owner: jury, outsiders, () => {
-      expect spring.draft(1, `{"type":"penalty","boat":"B","code":"T"}`).status() == 200
-      spring.draft(2, "{allow_a},{allow_a.replace("A", "C")}")
+      expect spring.draft(1, [penalty("B", "T")]).status() == 200
+      spring.draft(2, [allowance("A", 2), allowance("C", 2)])
     })
 
-    expect organizer.put("{path}/penalties/T", `{"value":{"seconds":90}}`).status() == 200
-    expect refusal(organizer.put("{path}/penalties/T", `{"value":{"points":2}}`))
-      == "409 penalty_kind"
+    expect spring.set_penalty("T", `{"seconds":90}`).status() == 200
+    expect refusal(spring.set_penalty("T", `{"points":2}`)) == "409 penalty_kind"
     for outsider in outsiders { _ = outsider.delete("{path}/boats/C") }
     expect spring.rate("A", 1, `{"factor":1.001}`).status() == 200
     expect spring.enter_race(2, "B A").status() == 200
@@ -121,12 +124,12 @@ test "nobody but the jury can tell, by withdrawing a protest, that it has a draf
     Regatta { path, organizer, committee, jury, competitor } = spring
     _ = spring.enter_race(1, "B A")
     by_boat = spring.protest(1, "B").int_at("number")
-    by_jury = Regatta { ..spring, competitor: jury }.protest(1, "B").int_at("number")
+    by_jury = spring.protest_as_jury(1, "B").int_at("number")
 
     outsiders = [competitor, committee, organizer]
     _ = worlds.secretly(owner: jury, outsiders, () => {
-      expect spring.draft(by_boat, disqualify_c).status() == 200
-      draft = spring.draft(by_jury, disqualify_c)
+      expect spring.draft(by_boat, [disqualify_c]).status() == 200
+      draft = spring.draft(by_jury, [disqualify_c])
       expect refusal(spring.withdraw(by_jury, jury)) == "409 already_heard"
       draft
     })

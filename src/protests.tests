@@ -31,8 +31,7 @@ test "after the deadline, which a correction doesn't move, only the jury can fil
     expect spring.enter_race(1, "B A C").text_at("protest_deadline") == deadline
     wait(2m)
     expect refusal(spring.protest(1, "B")) == "409 too_late"
-    late = `{"race":1,"against":"B","description":"A was late for a good reason"}`
-    expect spring.jury.post("{spring.path}/protests", late).status() == 201
+    expect spring.protest_as_jury(1, "B").status() == 201
   })
 }
 
@@ -40,7 +39,7 @@ test "a race that's restored gets a new deadline" with scenarios {
   with_server(() => {
     spring = Regatta("Spring")
     _ = spring.enter_race(1, "A B C")
-    _ = spring.committee.post("{spring.path}/races/1/abandon", "")
+    _ = spring.abandon(1)
     wait(24h)
     _ = spring.restore(1)
     expect spring.protest(1, "B").status() == 201
@@ -57,7 +56,7 @@ test "a boat that has used up its protests doesn't stop anyone else's" with scen
     expect refusal(spring.protest(1, "B")) == "409 quota"
 
     rival = holder_of(spring.organizer.post("{spring.path}/tokens", sailor("Spring", "B")))
-    expect rival.post("{spring.path}/protests", `{"race":1,"description":"x"}`).status() == 201
+    expect spring.protest_as(rival, 1).status() == 201
   })
 }
 
@@ -67,8 +66,8 @@ test "protests that are filed at once each get a number, and a retry gets the sa
     spring = Regatta("Spring")
     _ = spring.enter_race(1, "A B C")
     numbers = simulate(only: [], () => tasks.map_index(4, task => {
-      sailor = spring.competitor.with_header("idempotency-key", "key-{task % 3}")
-      sailor.post("{spring.path}/protests", `{"race":1,"description":"A wave"}`).int_at("number")
+      filer = spring.competitor.with_header("idempotency-key", "key-{task % 3}")
+      spring.protest_as(filer, 1).int_at("number")
     }))
 
     expect numbers[3] == numbers[0] and numbers[..3].sorted() == [1, 2, 3]

@@ -1,13 +1,11 @@
 // Each quota is reached by real requests. The numbers are those in NOTES.md, and not the program's
 // constants. Protests by a boat and hearings are tested beside their routes.
 import server/scenarios { Reply, move_clock, wait }
-import ./regatta { Regatta, holder_of, official, operator, refusal, sailor, with_server }
+import ./regatta {
+  Regatta, disqualification, holder_of, official, operator, refusal, sailor, with_server,
+}
 
 with scenarios
-
-fn Regatta.file_as_jury(self) -> Reply {
-  @jury.post("{@path}/protests", `{"race":1,"description":"A squall"}`)
-}
 
 test "a series has 500 boats, and a full one can still rename or replace one" {
   with_server(() => {
@@ -29,14 +27,12 @@ test "a series has 500 boats, and a full one can still rename or replace one" {
 test "a series has 200 penalties, and a full one can still change their values" {
   with_server(() => {
     (spring, fall) = (Regatta("Spring"), Regatta("Fall"))
-    (penalties, value) = ("{spring.path}/penalties", `{"value":{"points":1}}`)
-    for code in 1..=200 {
-      expect spring.organizer.put("{penalties}/{code}", value).status() == 201
-    }
+    value = `{"points":1}`
+    for code in 1..=200 { expect spring.set_penalty("{code}", value).status() == 201 }
 
-    expect refusal(spring.organizer.put("{penalties}/201", value)) == "409 quota"
-    expect fall.organizer.put("{fall.path}/penalties/201", value).status() == 201
-    expect spring.organizer.put("{penalties}/1", `{"value":{"percent":20}}`).status() == 200
+    expect refusal(spring.set_penalty("201", value)) == "409 quota"
+    expect fall.set_penalty("201", value).status() == 201
+    expect spring.set_penalty("1", `{"percent":20}`).status() == 200
   })
 }
 
@@ -65,15 +61,15 @@ test "the jury files 2,000 protests and reopens 2,000 hearings" {
   with_server(() => {
     (spring, fall) = (Regatta("Spring"), Regatta("Fall"))
     _ = spring.enter_race(1, "B A C")
-    for _ in 1..=2_000 { expect spring.file_as_jury().status() == 201 }
-    expect refusal(spring.file_as_jury()) == "409 quota"
+    for _ in 1..=2_000 { expect spring.protest_as_jury(1).status() == 201 }
+    expect refusal(spring.protest_as_jury(1)) == "409 quota"
     expect spring.protest(1, "B").int_at("number") == 2_001
 
     for protest in 1..=50 {
-      expect spring.rule(protest, "").status() == 200
+      expect spring.rule(protest, []).status() == 200
       for _ in 1..=40 {
         expect spring.reopen(protest).status() == 200
-        expect spring.rule(protest, "").status() == 200
+        expect spring.rule(protest, []).status() == 200
       }
     }
 
@@ -81,7 +77,7 @@ test "the jury files 2,000 protests and reopens 2,000 hearings" {
     expect spring.competitor.get("{spring.path}/protests/1").text_at("status") == "decided"
 
     _ = fall.enter_race(1, "B A C")
-    expect fall.rule(fall.file_as_jury().int_at("number"), "").status() == 200
+    expect fall.rule(fall.protest_as_jury(1).int_at("number"), []).status() == 200
     expect fall.reopen(1).status() == 200
   })
 }
@@ -96,8 +92,8 @@ test "dismissing other boats' protests doesn't stop the jury from ruling on mine
       _ = organizer.put("{path}/boats/{sail}", `{"name":"Tern"}`)
       competitor = holder_of(organizer.post("{path}/tokens", sailor("Spring", "{sail}")))
       for _ in 1..=200 {
-        protest = Regatta { ..spring, competitor }.protest(1, "A").int_at("number")
-        expect spring.rule(protest, "").status() == 200
+        protest = spring.protest_as(competitor, 1, "A").int_at("number")
+        expect spring.rule(protest, []).status() == 200
       }
     }
 
@@ -112,8 +108,8 @@ type Flood = protests_by_jury | reopenings | corrections
 fn Regatta.use_up(self, flood: Flood) {
   for sent in 0..=20_000 {
     reply = match flood {
-      :protests_by_jury => @file_as_jury()
-      :reopenings => if sent % 40 == 0 { @file_as_jury() } else { @reopen(sent / 40 + 1) }
+      :protests_by_jury => @protest_as_jury(1)
+      :reopenings => if sent % 40 == 0 { @protest_as_jury(1) } else { @reopen(sent / 40 + 1) }
       :corrections => @enter_race(1, if sent % 2 == 0 { "A B C" } else { "B A C" })
     }
 
@@ -122,7 +118,7 @@ fn Regatta.use_up(self, flood: Flood) {
       return
     }
 
-    if flood is not :corrections { expect @rule(reply.int_at("number"), "").status() == 200 }
+    if flood is not :corrections { expect @rule(reply.int_at("number"), []).status() == 200 }
   }
 
   panic("there's no quota")
@@ -144,21 +140,19 @@ test "whichever quota is used up, hearings can be decided, and races corrected w
   })
 }
 
-fn decisions(count: Size) -> Text {
-  List.filled(count, `{"type":"disqualification","boat":"B"}`).join(",")
-}
+fn decisions(count: Size) -> List<Text> { List.filled(count, disqualification("B")) }
 
 test "a series has 100,000 decisions in force, and a full one can still replace a ruling" {
   set_time_limit(5m)
   with_server(() => {
     (spring, fall) = (Regatta("Spring"), Regatta("Fall"))
     _ = spring.enter_race(1, "B A C")
-    for _ in 1..=202 { _ = spring.file_as_jury() }
+    for _ in 1..=202 { _ = spring.protest_as_jury(1) }
     for protest in 1..=200 { expect spring.rule(protest, decisions(500)).status() == 200 }
     expect refusal(spring.rule(201, decisions(1))) == "409 quota"
     expect spring.competitor.get("{spring.path}/protests/201").text_at("status") == "open"
     expect spring.jury.get("{spring.path}/protests/201/draft").status() == 200
-    expect spring.rule(202, "").status() == 200
+    expect spring.rule(202, []).status() == 200
 
     for count in [500, 498] {
       _ = spring.reopen(1)
@@ -169,7 +163,7 @@ test "a series has 100,000 decisions in force, and a full one can still replace 
     expect spring.rule(201, decisions(2)).status() == 200
 
     _ = fall.enter_race(1, "B A C")
-    expect fall.rule(fall.file_as_jury().int_at("number"), decisions(1)).status() == 200
+    expect fall.rule(fall.protest_as_jury(1).int_at("number"), decisions(1)).status() == 200
   })
 }
 

@@ -10,7 +10,7 @@ test "a race is entered, corrected, abandoned and restored" with scenarios {
     expect spring.competitor.get(race).text_at("finishes.0.boat") == "B"
     expect spring.competitor.get("{spring.path}/races").int_at("items.size") == 1
 
-    expect spring.committee.post("{race}/abandon", "").json_at("abandoned") == "true"
+    expect spring.abandon(1).json_at("abandoned") == "true"
     expect spring.restore(1).json_at("abandoned") == "false"
   })
 }
@@ -26,8 +26,7 @@ test "a sheet that makes no sense is refused" with scenarios {
       `{"boat":"A","place":1},{"boat":"B","place":3}`,
       `{"boat":"A","place":1},{"boat":"A","status":"dnf"}`,
     ] {
-      sheet = "\{\"finishes\":[{finishes}]}"
-      expect spring.committee.put("{spring.path}/races/1", sheet).status() == 400
+      expect spring.enter_finishes(1, [finishes]).status() == 400
     }
 
     expect refusal(spring.enter_race(1, "A Z")) == "409 unknown_boat"
@@ -53,7 +52,7 @@ test "a timed sheet reads back as it was entered, and a correction may change it
     expect spring.time_race(1, "14:00:00", finishes).status() == 200
     expect spring.totals() == "B 1.0, A 4.0, C 4.0"
 
-    _ = spring.committee.post("{race}/abandon", "")
+    _ = spring.abandon(1)
     sheet = spring.competitor.get(race)
     expect sheet.text_at("start") == "2027-05-01T14:00:00Z"
     expect sheet.json_at("finishes.0") == `{"boat":"B","status":"finished",` + times
@@ -90,8 +89,7 @@ test "a timed sheet that makes no sense is refused" with scenarios {
       expect spring.time_race(1, "14:00:00", [finishes]).status() == 400
     }
 
-    no_start = "\{\"finishes\":[{timed("A", "15:00:00")}]}"
-    expect spring.committee.put("{spring.path}/races/1", no_start).status() == 400
+    expect spring.enter_finishes(1, [timed("A", "15:00:00")]).status() == 400
     expect spring.time_race(1, "14:00:00.5", [timed("A", "15:00:00")]).status() == 400
     expect refusal(spring.time_race(1, "14:00:00", [timed("Z", "15:00:00")])) == "409 unknown_boat"
     expect spring.committee.get("{spring.path}/races").int_at("items.size") == 0

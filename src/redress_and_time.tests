@@ -9,7 +9,7 @@ test "a race's lack of times is refused before a clash, and on publishing so is 
     spring = after_two_races()
     for race in [2, 1] { _ = spring.protest(race, "B") }
     _ = spring.abandon(2)
-    both = "{redress("B")},{penalty("B", "T", nondiscardable: true)}"
+    both = [redress("B"), penalty("B", "T", nondiscardable: true)]
 
     draft = spring.draft(1, both)
     expect refusal(spring.preview(1)) == "409 redress_and_time"

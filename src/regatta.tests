@@ -136,9 +136,19 @@ pub fn Regatta.restore(self, race: Int) -> Reply {
   @committee.post("{@path}/races/{race}/restore", "")
 }
 
+// With no boat to be `against`, it's a request for redress.
+pub fn Regatta.protest_as(self, filer: TestClient, race: Int, against: Str? = none) -> Reply {
+  var body = json.object().put("race", race)
+  if against is some(boat) { body = body.put("against", boat) }
+  filer.post("{@path}/protests", body.put("description", "Rule 10").finish())
+}
+
 pub fn Regatta.protest(self, race: Int, against: Str) -> Reply {
-  body = json.object().put("race", race).put("against", against).put("description", "Rule 10")
-  @competitor.post("{@path}/protests", body.finish())
+  @protest_as(@competitor, race, against)
+}
+
+pub fn Regatta.protest_as_jury(self, race: Int, against: Str? = none) -> Reply {
+  @protest_as(@jury, race, against)
 }
 
 pub fn Regatta.withdraw(self, protest: Int, client: TestClient) -> Reply {
@@ -169,11 +179,12 @@ pub fn revision_in(reply: Reply) -> Text? {
   if reply.status() == 200 { reply.text_at("revision") } else { none }
 }
 
-// Replaces any draft that there is. `decisions` is the JSON between the list's brackets.
-pub fn Regatta.draft(self, protest: Int, decisions: Str) -> Reply {
+// Replaces any draft that there is.
+pub fn Regatta.draft(self, protest: Int, decisions: [Text]) -> Reply {
   path = "{@path}/protests/{protest}/draft"
   replaced = revision_in(@jury.get(path)).map(revision => ",\"revision\":\"{revision}\"") else ""
-  @jury.put(path, "\{\"reasons\":\"As the witness said\",\"decisions\":[{decisions}]{replaced}}")
+  listed = decisions.join(",")
+  @jury.put(path, "\{\"reasons\":\"As the witness said\",\"decisions\":[{listed}]{replaced}}")
 }
 
 pub fn Regatta.preview(self, protest: Int) -> Reply { @read("protests/{protest}/preview") }
@@ -183,7 +194,7 @@ pub fn Regatta.publish(self, protest: Int, draft: Reply) -> Reply {
   @jury.post("{@path}/protests/{protest}/publish", approval)
 }
 
-pub fn Regatta.rule(self, protest: Int, decisions: Str) -> Reply {
+pub fn Regatta.rule(self, protest: Int, decisions: [Text]) -> Reply {
   @publish(protest, @draft(protest, decisions))
 }
 

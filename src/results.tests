@@ -1,5 +1,5 @@
 import server/scenarios
-import ./regatta { Regatta, refusal, timed, with_server }
+import ./regatta { Regatta, disqualification, refusal, timed, with_server }
 
 test "results list every boat by place, and then those without one by sail number" with scenarios {
   with_server(() => {
@@ -8,7 +8,7 @@ test "results list every boat by place, and then those without one by sail numbe
     _ = spring.rate("C", 1, `{"factor":1.012}`)
     _ = spring.time_race(7, "14:00:00", [timed("B", "14:11:00", 2), timed("C", "14:16:40", 1)])
     _ = spring.protest(7, "B")
-    _ = spring.rule(1, `{"type":"disqualification","boat":"B"}`)
+    _ = spring.rule(1, [disqualification("B")])
 
     reply = spring.competitor.get("{spring.path}/races/7/results")
     expect reply.int_at("race") == 7 and reply.int_at("results.size") == 3
@@ -34,7 +34,7 @@ test "a race has results once it's entered, unless it's abandoned" with scenario
     clients = [spring.organizer, spring.committee, spring.jury, fall.organizer]
     expect clients.map(client => client.get(path).status()) == [200, 200, 200, 404]
 
-    _ = spring.committee.post("{spring.path}/races/1/abandon", "")
+    _ = spring.abandon(1)
     refused = spring.competitor.get(path)
     expect refusal(refused) == "409 race_abandoned"
   })

@@ -1,9 +1,11 @@
 import tasks
 import server/scenarios { anonymous }
 import server/two_worlds
-import ./regatta { Regatta, operator, refusal, totals_in, with_server }
+import ./regatta {
+  Regatta, disqualification, operator, penalty, redress, refusal, totals_in, with_server,
+}
 
-const disqualify_b = `{"type":"disqualification","boat":"B"}`
+const disqualify_b = disqualification("B")
 
 // B has beaten A and C in race 1, and A has protested B.
 fn with_protest() -> Regatta {
@@ -16,7 +18,7 @@ fn with_protest() -> Regatta {
 test "the jury previews a draft, while the standings stay as they were" with scenarios {
   with_server(() => {
     spring = with_protest()
-    expect spring.draft(1, disqualify_b).status() == 200
+    expect spring.draft(1, [disqualify_b]).status() == 200
     expect totals_in(spring.preview(1)) == "A 1.0, C 2.0, B 4.0"
     expect spring.totals() == "B 1.0, A 2.0, C 3.0"
 
@@ -35,10 +37,9 @@ test "the jury previews a draft, while the standings stay as they were" with sce
 test "a draft is for a protest, and names boats and penalties that exist" with scenarios {
   with_server(() => {
     spring = with_protest()
-    expect spring.draft(2, disqualify_b).status() == 404
-    expect refusal(spring.draft(1, `{"type":"redress","boat":"Z"}`)) == "409 unknown_boat"
-    expect refusal(spring.draft(1, `{"type":"penalty","boat":"B","code":"SCP"}`))
-      == "409 unknown_penalty"
+    expect spring.draft(2, [disqualify_b]).status() == 404
+    expect refusal(spring.draft(1, [redress("Z")])) == "409 unknown_boat"
+    expect refusal(spring.draft(1, [penalty("B", "SCP")])) == "409 unknown_penalty"
   })
 }
 
@@ -46,8 +47,8 @@ test "publishing gives the standings that were previewed, and shows the ruling t
     with scenarios {
   with_server(() => {
     spring = with_protest()
-    draft = spring.draft(1, disqualify_b)
-    previewed = spring.jury.get("{spring.path}/protests/1/preview").json_at("standings")
+    draft = spring.draft(1, [disqualify_b])
+    previewed = spring.preview(1).json_at("standings")
     expect spring.publish(1, draft).text_at("status") == "decided"
     expect spring.competitor.get("{spring.path}/standings").json_at("standings") == previewed
     expect spring.competitor.get("{spring.path}/protests/1").text_at("rulings.0.decisions.0.boat")
@@ -60,7 +61,7 @@ test "correcting a race updates the average that was given as redress" with scen
   with_server(() => {
     spring = with_protest()
     _ = spring.enter_race(2, "A B C")
-    _ = spring.rule(1, `{"type":"redress","boat":"A"}`)
+    _ = spring.rule(1, [redress("A")])
     expect spring.totals() == "A 2.0, B 3.0, C 6.0"
     _ = spring.enter_race(2, "C B A")
     expect spring.totals() == "B 3.0, C 4.0, A 6.0"
@@ -74,8 +75,8 @@ test "a ruling stands while its hearing is reopened, until the next one replaces
   with_server(() => {
     spring = with_protest()
     expect refusal(spring.reopen(1)) == "409 not_decided"
-    _ = spring.rule(1, disqualify_b)
-    dismissal = spring.draft(1, "")
+    _ = spring.rule(1, [disqualify_b])
+    dismissal = spring.draft(1, [])
     expect totals_in(spring.preview(1)) == "B 1.0, A 2.0, C 3.0"
     expect refusal(spring.publish(1, dismissal)) == "409 already_decided"
 
@@ -90,11 +91,11 @@ test "a protest that has used up its hearings is left decided" with scenarios {
   with_server(() => {
     spring = with_protest()
     for _ in 1..max_hearings {
-      _ = spring.rule(1, "")
+      _ = spring.rule(1, [])
       expect spring.reopen(1).status() == 200
     }
 
-    expect spring.rule(1, disqualify_b).int_at("rulings.size") == max_hearings
+    expect spring.rule(1, [disqualify_b]).int_at("rulings.size") == max_hearings
     expect refusal(spring.reopen(1)) == "409 quota"
     expect spring.totals() == "A 1.0, C 2.0, B 4.0"
   })
@@ -105,7 +106,7 @@ test "a draft isn't published if it has been edited, or its boat has been remove
     spring = with_protest()
     boat = "{spring.path}/boats/D"
     _ = spring.organizer.put(boat, `{"name":"Dunlin"}`)
-    (first, second) = (spring.draft(1, ""), spring.draft(1, `{"type":"redress","boat":"D"}`))
+    (first, second) = (spring.draft(1, []), spring.draft(1, [redress("D")]))
     expect refusal(spring.publish(1, first)) == "409 stale_revision"
 
     expect spring.organizer.delete(boat).status() == 204
@@ -119,8 +120,8 @@ test "a draft isn't published if it has been edited, or its boat has been remove
 test "when two jurors publish at once, a penalty is only given once" with scenarios {
   with_server(() => {
     spring = with_protest()
-    _ = spring.organizer.put("{spring.path}/penalties/SCP", `{"value":{"points":1.5}}`)
-    draft = spring.draft(1, `{"type":"penalty","boat":"B","code":"SCP"}`)
+    _ = spring.set_penalty("SCP", `{"points":1.5}`)
+    draft = spring.draft(1, [penalty("B", "SCP")])
     statuses = simulate(only: [], () => tasks.map_index(2, _ => spring.publish(1, draft).status()))
     expect statuses.sorted() == [200, 404]
     expect spring.totals() == "A 2.0, B 2.5, C 3.0"
@@ -138,7 +139,7 @@ test "nobody but the jury can tell that there's a draft" with scenarios {
     _ = worlds.secretly(
       owner: jury,
       outsiders: [competitor, committee, organizer, operator(), anonymous()],
-      () => spring.draft(1, disqualify_b + `,{"type":"redress","boat":"D"}`),
+      () => spring.draft(1, [disqualify_b, redress("D")]),
     )
 
     _ = spring.enter_race(2, "A B C")

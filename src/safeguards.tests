@@ -1,10 +1,11 @@
 // The writes that are refused because they would undo a result or a ruling without warning. This
 // is one series, and each stage goes on from the last.
-import json
 import tasks
 import time
 import server/scenarios { Reply, wait }
-import ./regatta { Regatta, refusal, timed, with_server }
+import ./regatta {
+  Regatta, allowance, disqualification, penalty, redress, refusal, timed, with_server,
+}
 
 with scenarios
 
@@ -16,7 +17,7 @@ fn after_abandonment() -> Regatta {
   for sail in ["A", "B", "C", "D"] { _ = spring.rate(sail, 1, `{"factor":1}`) }
   _ = spring.enter_race(1, "A B C D")
   _ = spring.protest(1, "B")
-  expect spring.rule(1, `{"type":"disqualification","boat":"A"}`).status() == 200
+  expect spring.rule(1, [disqualification("A")]).status() == 200
   expect spring.abandon(1).status() == 200
   spring
 }
@@ -133,24 +134,15 @@ test "of two halves of a sheet that come at once, the one that's acknowledged is
   })
 }
 
-fn redress(boat: Str) -> Text {
-  json.object().put("type", "redress").put("boat", boat).finish()
-}
-
-fn penalty(code: Str, boat: Str, nondiscardable: Bool = false) -> Text {
-  decision = json.object().put("type", "penalty").put("boat", boat).put("code", code)
-  decision.put("nondiscardable", nondiscardable).finish()
-}
-
 // Protests 2 to 5 are about race 3, in which C has redress.
 fn after_redress() -> Regatta {
   spring = after_restoring()
-  _ = spring.organizer.put("{spring.path}/penalties/T", `{"value":{"seconds":600}}`)
-  _ = spring.organizer.put("{spring.path}/penalties/P", `{"value":{"points":2}}`)
+  _ = spring.set_penalty("T", `{"seconds":600}`)
+  _ = spring.set_penalty("P", `{"points":2}`)
   _ = spring.time_race(3, "14:00:00", race_3())
   _ = spring.enter_race(2, "A C B", dnc: "D")
   for _ in 2..=5 { _ = spring.protest(3, "B") }
-  expect spring.rule(2, redress("C")).status() == 200
+  expect spring.rule(2, [redress("C")]).status() == 200
   expect spring.totals() == "B 6.0, C 6.0, A 7.0, D 12.0"
   spring
 }
@@ -159,9 +151,9 @@ fn after_redress() -> Regatta {
 fn Regatta.expect_clash(self, protest: Int, decisions: [Text], boat: Str) {
   reads = ["standings", "history", "protests"]
   before = reads.map(route => @read(route).body)
-  draft = @draft(protest, decisions.join(","))
+  draft = @draft(protest, decisions)
   expect draft.status() == 200
-  for refused in [@read("protests/{protest}/preview"), @publish(protest, draft)] {
+  for refused in [@preview(protest), @publish(protest, draft)] {
     expect refusal(refused) == "409 redress_and_time"
     for words in ["Boat {boat} ", "points", "allowance"] { expect refused.contains(words) }
   }
@@ -173,8 +165,8 @@ fn Regatta.expect_clash(self, protest: Int, decisions: [Text], boat: Str) {
 test "a boat that has redress gets no penalty in seconds, but may get one in points" {
   with_server(() => {
     spring = after_redress()
-    spring.expect_clash(3, [penalty("T", "C", nondiscardable: true)], "C")
-    expect spring.rule(3, penalty("P", "C", nondiscardable: true)).status() == 200
+    spring.expect_clash(3, [penalty("C", "T", nondiscardable: true)], "C")
+    expect spring.rule(3, [penalty("C", "P", nondiscardable: true)]).status() == 200
     expect spring.totals() == "B 6.0, A 7.0, C 8.0, D 12.0"
   })
 }
@@ -182,15 +174,15 @@ test "a boat that has redress gets no penalty in seconds, but may get one in poi
 test "a boat that has a penalty in seconds gets redress only in place of it" {
   with_server(() => {
     spring = after_redress()
-    _ = spring.rule(3, penalty("P", "C", nondiscardable: true))
-    expect spring.rule(4, penalty("T", "A")).status() == 200
+    _ = spring.rule(3, [penalty("C", "P", nondiscardable: true)])
+    expect spring.rule(4, [penalty("A", "T")]).status() == 200
     expect spring.totals() == "B 5.0, C 8.0, A 10.0, D 11.0"
     spring.expect_clash(5, [redress("A")], "A")
-    spring.expect_clash(5, [penalty("T", "B"), redress("B")], "B")
+    spring.expect_clash(5, [penalty("B", "T"), redress("B")], "B")
 
     _ = spring.reopen(4)
     spring.expect_clash(5, [redress("A")], "A")
-    expect spring.rule(4, redress("A")).status() == 200
+    expect spring.rule(4, [redress("A")]).status() == 200
     expect spring.totals() == "B 6.0, C 8.0, A 9.0, D 12.0"
   })
 }
@@ -203,27 +195,27 @@ test "redress and a penalty in seconds clash even without a time, or in an aband
       "14:00:00",
       race_3()[..2] + [`{"boat":"C","status":"dnf"}`, timed("D", "15:03:00")],
     )
-    spring.expect_clash(3, [redress("A"), penalty("T", "C")], "C")
+    spring.expect_clash(3, [redress("A"), penalty("C", "T")], "C")
     expect spring.abandon(3).status() == 200
-    spring.expect_clash(3, [penalty("T", "C")], "C")
+    spring.expect_clash(3, [penalty("C", "T")], "C")
   })
 }
 
 test "an allowance, another race's redress and another draft hold up no ruling" {
   with_server(() => {
     spring = after_redress()
-    expect spring.rule(3, `{"type":"allowance","boat":"C","seconds":30}`).status() == 200
+    expect spring.rule(3, [allowance("C", 30)]).status() == 200
     _ = spring.reopen(1)
-    expect spring.rule(1, redress("A")).status() == 200
-    expect spring.draft(5, redress("A")).status() == 200
-    expect spring.rule(4, penalty("T", "A")).status() == 200
+    expect spring.rule(1, [redress("A")]).status() == 200
+    expect spring.draft(5, [redress("A")]).status() == 200
+    expect spring.rule(4, [penalty("A", "T")]).status() == 200
   })
 }
 
 test "of redress and a penalty in seconds that are published at once, only one is saved" {
   with_server(() => {
     spring = after_redress()
-    drafts = [spring.draft(3, redress("A")), spring.draft(4, penalty("T", "A"))]
+    drafts = [spring.draft(3, [redress("A")]), spring.draft(4, [penalty("A", "T")])]
     statuses = simulate(only: [], () => tasks.map_index(2, task => {
       spring.publish(3 + task, drafts[task]).status()
     }))

@@ -11,7 +11,7 @@ test "the standings follow each race, correction and abandonment" with scenarios
 
     _ = spring.enter_race(1, "C A B")
     expect spring.totals() == "B 4.0, A 4.0, C 5.0"
-    _ = spring.committee.post("{spring.path}/races/2/abandon", "")
+    _ = spring.abandon(2)
     expect spring.totals() == "C 1.0, A 2.0, B 3.0"
   })
 }

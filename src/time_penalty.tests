@@ -1,23 +1,26 @@
 // A time penalty costs its boat something, whatever else the jury decides.
 import json
 import server/scenarios
-import ./regatta { Regatta, refusal, timed, with_server }
+import ./regatta { Regatta, allowance, penalty, redress, refusal, timed, with_server }
 
 type Protest = Int where 1 <= it <= 4  // The odd ones are about race 2, and the others race 3.
 type Boat = a | b
-
-table Kind     | fields: Str {
-  time_penalty | `"type":"penalty","code":"T"`
-  marked       | `"type":"penalty","code":"T","nondiscardable":true`
-  redress      | `"type":"redress"`
-  allowance    | `"type":"allowance","seconds":1`
-}
+type Kind = time_penalty | marked | redress | allowance
 
 data Call { boat: Boat, kind: Kind }
 type Calls = [Call; 2]
 
 fn race_of(protest: Protest) -> Int { 3 - protest % 2 }
 fn Call.sail(self) -> Text { @boat.name.upper_ascii() }
+
+fn Call.decision(self) -> Text {
+  match @kind {
+    :time_penalty => penalty(@sail(), "T")
+    :marked => penalty(@sail(), "T", nondiscardable: true)
+    :redress => redress(@sail())
+    :allowance => allowance(@sail(), 1)
+  }
+}
 
 fn Regatta.points(self, race: Int, sail: Str) -> F64 {
   results = json.parse(@competitor.get("{@path}/races/{race}/results").body).at("results").items()
@@ -32,7 +35,7 @@ test "a boat with a time penalty in force scores worse than one that it only jus
   set_time_limit(120s)
   with_server(() => {
     spring = Regatta("Spring")
-    _ = spring.organizer.put("{spring.path}/penalties/T", `{"value":{"seconds":600}}`)
+    _ = spring.set_penalty("T", `{"seconds":600}`)
     for sail in ["A", "B", "C"] { _ = spring.rate(sail, 1, `{"factor":1}`) }
     _ = spring.enter_race(1, "A B C")
     finishes = [timed("A", "15:00:00"), timed("B", "15:01:00"), timed("C", "15:02:00")]
@@ -42,8 +45,7 @@ test "a boat with a time penalty in force scores worse than one that it only jus
     var in_force = Map<Protest, Calls>()
     for (protest, calls) in rulings {
       _ = spring.reopen(protest)
-      decisions = calls.map(call => "\{{call.kind.fields},\"boat\":\"{call.sail()}\"}")
-      reply = spring.rule(protest, decisions.join(","))
+      reply = spring.rule(protest, calls.map(call => call.decision()))
       if reply.status() != 200 {
         expect refusal(reply) == "409 redress_and_time"
         continue

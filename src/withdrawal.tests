@@ -1,15 +1,11 @@
 // Withdrawing a protest, and what can't be done to one that has been withdrawn.
 import tasks
 import server/scenarios { Reply, TestClient, kill, start, wait }
-import ./regatta { Regatta, official, refusal, sailor, with_server }
+import ./regatta { Regatta, disqualification, official, refusal, sailor, with_server }
 
 with scenarios
 
-const disqualify_a = `{"type":"disqualification","boat":"A"}`
-
-fn Regatta.protest_as(self, filer: TestClient, against: Str) -> Reply {
-  Regatta { ..self, competitor: filer }.protest(1, against)
-}
+const disqualify_a = disqualification("A")
 
 fn Regatta.shown(self, protest: Int) -> Reply { @competitor.get("{@path}/protests/{protest}") }
 
@@ -23,7 +19,7 @@ test "whoever filed a protest may withdraw it until it's heard, and that's final
     _ = spring.enter_race(1, "A B C")
 
     // Any of the boat's tokens withdraws it, and everyone sees that.
-    filed = spring.protest_as(b, "A")
+    filed = spring.protest_as(b, 1, "A")
     wait(1m)
     first = spring.withdraw(1, b_crew)
     expect first.status() == 200 and first.text_at("status") == "withdrawn"
@@ -40,12 +36,12 @@ test "whoever filed a protest may withdraw it until it's heard, and that's final
 
     // It's final.
     expect refusal(spring.withdraw(1, b)) == "409 withdrawn"
-    expect refusal(spring.draft(1, disqualify_a)) == "409 withdrawn"
+    expect refusal(spring.draft(1, [disqualify_a])) == "409 withdrawn"
     expect refusal(spring.reopen(1)) == "409 withdrawn"
     expect spring.withdraw(9, b).status() == 404
 
     // The boat may protest again, and nobody else withdraws that.
-    expect spring.protest_as(b, "A").int_at("number") == 2
+    expect spring.protest_as(b, 1, "A").int_at("number") == 2
     for other in [a, c, jury, committee, organizer] {
       expect spring.withdraw(2, other).status() == 403
     }
@@ -55,7 +51,7 @@ test "whoever filed a protest may withdraw it until it's heard, and that's final
     expect not spring.shown(2).contains("withdrawn_at")
 
     // It's too late once there's a ruling, even if the hearing is reopened.
-    expect spring.rule(2, disqualify_a).status() == 200
+    expect spring.rule(2, [disqualify_a]).status() == 200
     expect spring.totals() == "B 1.0, C 2.0, A 4.0"
     expect refusal(spring.withdraw(2, b)) == "409 already_heard"
     expect spring.reopen(2).status() == 200
@@ -63,23 +59,23 @@ test "whoever filed a protest may withdraw it until it's heard, and that's final
     expect spring.totals() == "B 1.0, C 2.0, A 4.0"
 
     // Any juror withdraws the jury's protest.
-    expect spring.protest_as(jury, "C").int_at("number") == 3
+    expect spring.protest_as_jury(1, "C").int_at("number") == 3
     for other in [c, committee, organizer] { expect spring.withdraw(3, other).status() == 403 }
     third = spring.withdraw(3, other_juror)
     expect third.status() == 200
 
     // A withdrawn protest still names its boats.
     expect organizer.put("{path}/boats/D", `{"name":"Dunlin"}`).status() == 201
-    expect spring.protest_as(b, "D").int_at("number") == 4
+    expect spring.protest_as(b, 1, "D").int_at("number") == 4
     fourth = spring.withdraw(4, b)
     expect fourth.status() == 200
     expect refusal(organizer.delete("{path}/boats/D")) == "409 boat_in_use"
 
     // Neither the deadline nor an abandonment matters, here to a request for redress.
-    expect c.post("{path}/protests", `{"race":1,"description":"A wave"}`).int_at("number") == 5
+    expect spring.protest_as(c, 1).int_at("number") == 5
     wait(2h)
-    expect refusal(spring.protest_as(c, "A")) == "409 too_late"
-    expect committee.post("{path}/races/1/abandon", "").status() == 200
+    expect refusal(spring.protest_as(c, 1, "A")) == "409 too_late"
+    expect spring.abandon(1).status() == 200
     fifth = spring.withdraw(5, c)
     expect fifth.status() == 200
 
@@ -101,17 +97,17 @@ test "a boat withdraws a protest that has a draft, which the jury keeps but can'
     spring = Regatta("Spring")
     _ = spring.enter_race(1, "A B C")
     _ = spring.protest(1, "B")
-    draft = spring.draft(1, disqualify_a)
+    draft = spring.draft(1, [disqualify_a])
     expect spring.withdraw(1, spring.competitor).status() == 200
 
     expect refusal(spring.publish(1, draft)) == "409 withdrawn"
-    expect refusal(spring.draft(1, "")) == "409 withdrawn"
+    expect refusal(spring.draft(1, [])) == "409 withdrawn"
     expect spring.shown(1).int_at("rulings.size") == 0
     expect spring.totals() == "A 1.0, B 2.0, C 3.0"
 
     protest = "{spring.path}/protests/1"
     expect spring.jury.get("{protest}/draft").body == draft.body
-    expect spring.jury.get("{protest}/preview").status() == 200
+    expect spring.preview(1).status() == 200
     expect spring.jury.delete("{protest}/draft").status() == 204
   })
 }
@@ -121,9 +117,9 @@ test "the jury can't withdraw its own protest while it has a draft" {
     spring = Regatta("Spring")
     other_juror = spring.new_token(official("Second", "jury"))
     _ = spring.enter_race(1, "A B C")
-    for _ in 1..=3 { _ = spring.protest_as(spring.jury, "A") }
-    _ = spring.draft(1, disqualify_a)
-    _ = spring.rule(2, "")
+    for _ in 1..=3 { _ = spring.protest_as_jury(1, "A") }
+    _ = spring.draft(1, [disqualify_a])
+    _ = spring.rule(2, [])
     for juror in [spring.jury, other_juror] {
       for protest in [1, 2] {
         expect refusal(spring.withdraw(protest, juror)) == "409 already_heard"
@@ -143,7 +139,7 @@ test "of two withdrawals and a ruling that are sent at once, just one goes throu
     crew = spring.new_token(sailor("Crew", "A"))
     _ = spring.enter_race(1, "A B C")
     _ = spring.protest(1, "B")
-    draft = spring.draft(1, disqualify_a)
+    draft = spring.draft(1, [disqualify_a])
     first = each(0..3)
     replies = simulate(only: [], () => tasks.map_index(3, task => match (task + first) % 3 {
       0 => spring.publish(1, draft)
