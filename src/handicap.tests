@@ -185,17 +185,6 @@ test "a sheet with only statuses takes a time decision just if it has a start" {
   })
 }
 
-test "abandoning a race doesn't let it come back without the times that a ruling needs" {
-  with_server(() => {
-    spring = before_time_ruling()
-    _ = spring.rule(2, [allowance_for_c])
-    expect spring.abandon(1).status() == 200
-    expect refusal(spring.enter_race(1, "A B C D")) == "409 race_abandoned"
-    expect spring.restore(1).status() == 200
-    expect refusal(spring.enter_race(1, "A B C D")) == "409 not_timed"
-  })
-}
-
 test "of a time decision and places that come at once, only one is saved" {
   with_server(() => {
     spring = before_time_ruling()

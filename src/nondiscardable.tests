@@ -1,14 +1,12 @@
 // A penalty marked nondiscardable always counts. The scorer's claims say so of the races that it's
-// given, and these tests say so of the whole service.
+// given, and this says so of the whole service. abandonment.tests has the refusals that it rests
+// on.
 import json
-import tasks
 import server/scenarios
-import ./regatta { Regatta, disqualification, penalty, refusal, with_server }
+import ./regatta { Regatta, disqualification, penalty, with_server }
 import ./scoring/ranking { Standing }
 
 with scenarios
-
-const exclude_b = disqualification("B", nondiscardable: true)
 
 // B has won both races, and protests 1 and 2 are about races 1 and 2.
 fn with_protests() -> Regatta {
@@ -21,41 +19,14 @@ fn with_protests() -> Regatta {
   spring
 }
 
-test "a race with a nondiscardable penalty isn't abandoned until the jury lifts the mark" {
-  with_server(() => {
-    spring = with_protests()
-    _ = spring.rule(1, [exclude_b])
-    refused = spring.abandon(1)
-    expect spring.totals() == "A 3.0, B 5.0, C 5.0"
-    expect refusal(refused) == "409 must_count"
-    expect spring.abandon(2).status() == 200
-
-    _ = spring.reopen(1)
-    unmarked = spring.draft(1, [disqualification("B")])
-    expect refusal(spring.abandon(1)) == "409 must_count"
-    _ = spring.publish(1, unmarked)
-    expect spring.abandon(1).status() == 200
-  })
-}
-
-test "a nondiscardable penalty isn't published while its race is abandoned" {
-  with_server(() => {
-    spring = with_protests()
-    draft = spring.draft(1, [exclude_b])
-    expect spring.abandon(1).status() == 200  // A refusal would give the draft away.
-    refused = spring.publish(1, draft)
-    expect refusal(refused) == "409 race_abandoned"
-
-    _ = spring.restore(1)
-    expect spring.publish(1, draft).status() == 200
-    expect spring.totals() == "A 3.0, B 5.0, C 5.0"
-  })
-}
-
 // Every mark that a competitor can read in a ruling in force is on a score that counts.
-fn Regatta.expect_marks_to_count(self) {
-  standings = json.decode<List<Standing>>(@competitor.get("{@path}/standings").json_at("standings"))
-  for protest in json.parse(@competitor.get("{@path}/protests").body).at("items").items() {
+pub fn expect_marks_to_count(series: Regatta) {
+  standings = json.decode<List<Standing>>(
+    series.competitor.get("{series.path}/standings").json_at("standings")
+  )
+  for protest in json.parse(series.competitor.get("{series.path}/protests").body)
+      .at("items")
+      .items() {
     rulings = protest.at("rulings").items()
     in_force = rulings.last() else continue
     for decision in in_force.at("decisions").items() {
@@ -106,20 +77,7 @@ test "whatever the officials do, a nondiscardable penalty that's in force counts
     for step in steps {
       if step is :rule(_, _) { _ = spring.follow(:enter_d) }
       expect spring.follow(step).status() < 500
-      spring.expect_marks_to_count()
+      expect_marks_to_count(spring)
     }
-  })
-}
-
-test "of a nondiscardable penalty and an abandonment that come at once, only one is saved" {
-  with_server(() => {
-    spring = with_protests()
-    draft = spring.draft(1, [exclude_b])
-    statuses = simulate(only: [], () => tasks.map_index(2, task => {
-      if task == 0 { spring.publish(1, draft).status() } else { spring.abandon(1).status() }
-    }))
-
-    spring.expect_marks_to_count()
-    expect statuses.sorted() == [200, 409]
   })
 }

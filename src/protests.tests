@@ -35,17 +35,6 @@ test "after the deadline, which a correction doesn't move, only the jury can fil
   })
 }
 
-test "a race that's restored gets a new deadline" with scenarios {
-  with_server(() => {
-    spring = Regatta("Spring")
-    _ = spring.enter_race(1, "A B C")
-    _ = spring.abandon(1)
-    wait(24h)
-    _ = spring.restore(1)
-    expect spring.protest(1, "B").status() == 201
-  })
-}
-
 test "a boat that has used up its protests doesn't stop anyone else's" with scenarios {
   with_server(() => {
     spring = Regatta("Spring")

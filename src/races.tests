@@ -1,7 +1,8 @@
+import tasks
 import server/scenarios
-import ./regatta { Regatta, refusal, timed, with_server }
+import ./regatta { Regatta, a_minute_apart, after_two_races, refusal, timed, with_server }
 
-test "a race is entered, corrected, abandoned and restored" with scenarios {
+test "a race is entered and corrected" with scenarios {
   with_server(() => {
     spring = Regatta("Spring")
     race = "{spring.path}/races/1"
@@ -9,9 +10,6 @@ test "a race is entered, corrected, abandoned and restored" with scenarios {
     expect spring.enter_race(1, "B A", dnc: "C").status() == 200
     expect spring.competitor.get(race).text_at("finishes.0.boat") == "B"
     expect spring.competitor.get("{spring.path}/races").int_at("items.size") == 1
-
-    expect spring.abandon(1).json_at("abandoned") == "true"
-    expect spring.restore(1).json_at("abandoned") == "false"
   })
 }
 
@@ -52,14 +50,11 @@ test "a timed sheet reads back as it was entered, and a correction may change it
     expect spring.time_race(1, "14:00:00", finishes).status() == 200
     expect spring.totals() == "B 1.0, A 4.0, C 4.0"
 
-    _ = spring.abandon(1)
     sheet = spring.competitor.get(race)
     expect sheet.text_at("start") == "2027-05-01T14:00:00Z"
     expect sheet.json_at("finishes.0") == `{"boat":"B","status":"finished",` + times
     expect sheet.json_at("finishes.1") == finishes[1]
 
-    expect spring.restore(1).json_at("finishes") == sheet.json_at("finishes")
-    expect spring.totals() == "B 1.0, A 4.0, C 4.0"
     expect not spring.enter_race(1, "A B C").body.contains("start")
     expect spring.totals() == "A 1.0, B 2.0, C 3.0"
   })
@@ -97,5 +92,49 @@ test "a timed sheet that makes no sense is refused" with scenarios {
     longest = `{"boat":"A","time":"2027-05-31T14:00:00Z","laps":1}`
     expect spring.time_race(1, "14:00:00", [timed("B", "14:00:01", 99), longest]).status() == 201
     expect spring.totals() == "B 1.0, A 2.0, C 4.0"
+  })
+}
+
+test "a second sheet doesn't erase the first one's times" with scenarios {
+  with_server(() => {
+    spring = after_two_races()
+    finishes = a_minute_apart("B A C")
+    first = spring.time_race(3, "14:00:00", finishes[..2])
+    history = spring.read("history").body
+    refused = spring.time_race(3, "14:00:00", finishes[2..])
+    expect spring.read("races/3").body == first.body and spring.read("history").body == history
+    expect refusal(refused) == "409 boat_left_out" and refused.contains("Boat B ")
+
+    expect spring.time_race(3, "14:00:00", finishes).status() == 200
+    expect spring.totals() == "A 4.0, B 5.0, C 9.0"
+  })
+}
+
+test "a place is taken away by listing the boat with a status, and it may then be left out"
+    with scenarios {
+  with_server(() => {
+    spring = after_two_races()
+    refused = spring.enter_race(1, "A B")
+    expect spring.totals() == "A 2.0, B 4.0, C 6.0"
+    expect refusal(refused) == "409 boat_left_out" and refused.contains("Boat C ")
+
+    expect spring.enter_race(1, "A B", dnc: "C").status() == 200
+    expect spring.totals() == "A 2.0, B 4.0, C 7.0"
+    expect spring.enter_race(1, "A B").status() == 200
+    expect spring.read("races/1").int_at("finishes.size") == 2
+  })
+}
+
+test "of two parts of a sheet that come at once, the one that's acknowledged is kept"
+    with scenarios {
+  with_server(() => {
+    spring = after_two_races()
+    parts = [a_minute_apart("A B"), a_minute_apart("C")]
+    replies = simulate(only: [], () => tasks.map_index(2, task => {
+      spring.time_race(3, "14:00:00", parts[task])
+    }))
+
+    expect replies.map(reply => reply.status()).sorted() == [201, 409]
+    expect replies.any(reply => reply.body == spring.read("races/3").body)
   })
 }

@@ -1,5 +1,5 @@
 import server/scenarios
-import ./regatta { Regatta, disqualification, refusal, timed, with_server }
+import ./regatta { Regatta, disqualification, timed, with_server }
 
 test "results list every boat by place, and then those without one by sail number" with scenarios {
   with_server(() => {
@@ -23,7 +23,7 @@ test "results list every boat by place, and then those without one by sail numbe
   })
 }
 
-test "a race has results once it's entered, unless it's abandoned" with scenarios {
+test "a race has results once it's entered" with scenarios {
   with_server(() => {
     (spring, fall) = (Regatta("Spring"), Regatta("Fall"))
     path = "{spring.path}/races/1/results"
@@ -33,9 +33,5 @@ test "a race has results once it's entered, unless it's abandoned" with scenario
     expect spring.results(1) == "C 1 1.0, A 2 2.0, B 4.0"
     clients = [spring.organizer, spring.committee, spring.jury, fall.organizer]
     expect clients.map(client => client.get(path).status()) == [200, 200, 200, 404]
-
-    _ = spring.abandon(1)
-    refused = spring.competitor.get(path)
-    expect refusal(refused) == "409 race_abandoned"
   })
 }

@@ -1,7 +1,7 @@
 import server/scenarios
 import ./regatta { Regatta, with_server }
 
-test "the standings follow each race, correction and abandonment" with scenarios {
+test "the standings follow each race and correction" with scenarios {
   with_server(() => {
     spring = Regatta("Spring")
     expect spring.totals() == ""
@@ -11,8 +11,6 @@ test "the standings follow each race, correction and abandonment" with scenarios
 
     _ = spring.enter_race(1, "C A B")
     expect spring.totals() == "B 4.0, A 4.0, C 5.0"
-    _ = spring.abandon(2)
-    expect spring.totals() == "C 1.0, A 2.0, B 3.0"
   })
 }
 
