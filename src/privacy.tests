@@ -1,9 +1,30 @@
-// rulings.tests hides a first draft. This hides everything else that a jury does before it
-// publishes.
+// Each scene runs twice, with the jury's secret work and without it. Everyone else then tries every
+// route, and has to get the same bytes in both.
 import server/scenarios { anonymous }
 import server/two_worlds
 import ./regatta {
   Regatta, allowance, disqualification, operator, penalty, redress, refusal, timed, with_server,
+}
+
+test "nobody but the jury can tell that there's a draft" with scenarios {
+  set_time_limit(5m)
+  two_worlds.run(with_server, worlds => {
+    spring = Regatta("Spring")
+    _ = spring.enter_race(1, "B A C")
+    expect spring.protest(1, "B").status() == 201
+    Regatta { path, organizer, committee, jury, competitor } = spring
+    _ = organizer.put("{path}/boats/D", `{"name":"Named only by the draft"}`)
+    _ = worlds.secretly(
+      owner: jury,
+      outsiders: [competitor, committee, organizer, operator(), anonymous()],
+      () => spring.draft(1, [disqualification("B"), redress("D")]),
+    )
+
+    _ = spring.enter_race(2, "A B C")
+    _ = spring.protest(2, "C")
+    _ = organizer.delete("{path}/boats/D")
+    worlds.also_get(["{path}/protests/1/draft", "{path}/protests/1/preview"])
+  })
 }
 
 const penalize_b = penalty("B", "SCP", nondiscardable: true)
@@ -20,7 +41,7 @@ const published_later = 6
 const abandoned_later = 7  // This one is about race 2.
 
 // The organizer's generated ratings, with the reads that follow them, are more than one run of
-// these scenes can hold. So they send their own, and rulings.tests has the generated ones.
+// the scenes below can hold. So they send their own, and the first test has the generated ones.
 const sent_by_hand: [Str] = ["PUT /series/:series/boats/:sail/ratings/:race"]
 
 fn with_hearings() -> Regatta {

@@ -1,9 +1,6 @@
 import tasks
-import server/scenarios { anonymous }
-import server/two_worlds
-import ./regatta {
-  Regatta, disqualification, operator, penalty, redress, refusal, totals_in, with_server,
-}
+import server/scenarios
+import ./regatta { Regatta, disqualification, penalty, redress, refusal, totals_in, with_server }
 
 const disqualify_b = disqualification("B")
 
@@ -125,26 +122,5 @@ test "when two jurors publish at once, a penalty is only given once" with scenar
     statuses = simulate(only: [], () => tasks.map_index(2, _ => spring.publish(1, draft).status()))
     expect statuses.sorted() == [200, 404]
     expect spring.totals() == "A 2.0, B 2.5, C 3.0"
-  })
-}
-
-// The scene runs with the draft and without it. Everyone else then tries every route, and has to
-// get the same bytes in both.
-test "nobody but the jury can tell that there's a draft" with scenarios {
-  set_time_limit(5m)
-  two_worlds.run(with_server, worlds => {
-    spring = with_protest()
-    Regatta { path, organizer, committee, jury, competitor } = spring
-    _ = organizer.put("{path}/boats/D", `{"name":"Named only by the draft"}`)
-    _ = worlds.secretly(
-      owner: jury,
-      outsiders: [competitor, committee, organizer, operator(), anonymous()],
-      () => spring.draft(1, [disqualify_b, redress("D")]),
-    )
-
-    _ = spring.enter_race(2, "A B C")
-    _ = spring.protest(2, "C")
-    _ = organizer.delete("{path}/boats/D")
-    worlds.also_get(["{path}/protests/1/draft", "{path}/protests/1/preview"])
   })
 }

@@ -9,93 +9,131 @@ const disqualify_a = disqualification("A")
 
 fn Regatta.shown(self, protest: Int) -> Reply { @competitor.get("{@path}/protests/{protest}") }
 
-test "whoever filed a protest may withdraw it until it's heard, and that's final" {
-  with_server(() => {
-    (spring, fall) = (Regatta("Spring"), Regatta("Fall"))
-    Regatta { path, organizer, committee, jury, competitor: a } = spring
-    (b, b_crew) = (spring.new_token(sailor("Spring", "B")), spring.new_token(sailor("Crew", "B")))
-    c = spring.new_token(sailor("Spring", "C"))
-    other_juror = spring.new_token(official("Second", "jury"))
-    _ = spring.enter_race(1, "A B C")
+fn Regatta.helm_of(self, boat: Str) -> TestClient { @new_token(sailor("Spring", boat)) }
 
-    // Any of the boat's tokens withdraws it, and everyone sees that.
-    filed = spring.protest_as(b, 1, "A")
+fn after_race_1() -> Regatta {
+  spring = Regatta("Spring")
+  _ = spring.enter_race(1, "A B C")
+  spring
+}
+
+// The reply accepts a withdrawal, which is still there after a crash.
+fn Regatta.expect_withdrawn(self, reply: Reply) {
+  expect reply.status() == 200 and reply.text_at("status") == "withdrawn"
+  kill()
+  start([])
+  expect @shown(reply.int_at("number")).body == reply.body
+}
+
+test "any of its boat's tokens withdraws a protest, and everyone sees that" {
+  with_server(() => {
+    spring = after_race_1()
+    filed = spring.protest_as(spring.helm_of("B"), 1, "A")
     wait(1m)
-    first = spring.withdraw(1, b_crew)
-    expect first.status() == 200 and first.text_at("status") == "withdrawn"
-    expect first.text_at("withdrawn_at") > first.text_at("filed_at")
-    expect first.int_at("rulings.size") == 0
+    withdrawn = spring.withdraw(1, spring.new_token(sailor("Crew", "B")))
+    expect withdrawn.text_at("withdrawn_at") > withdrawn.text_at("filed_at")
+    expect withdrawn.int_at("rulings.size") == 0
     for field in ["number", "race", "by", "against", "description", "filed_at", "reopenings"] {
-      expect first.json_at(field) == filed.json_at(field)
+      expect withdrawn.json_at(field) == filed.json_at(field)
     }
 
-    expect c.get("{path}/protests/1").body == first.body
-    expect c.get("{path}/protests").json_at("items.0") == first.body
+    c = spring.helm_of("C")
+    expect c.get("{spring.path}/protests/1").body == withdrawn.body
+    expect c.get("{spring.path}/protests").json_at("items.0") == withdrawn.body
     expect spring.totals() == "A 1.0, B 2.0, C 3.0"
-    expect c.get("{path}/history").int_at("items.size") == 1
+    expect c.get("{spring.path}/history").int_at("items.size") == 1
+    spring.expect_withdrawn(withdrawn)
+  })
+}
 
-    // It's final.
-    expect refusal(spring.withdraw(1, b)) == "409 withdrawn"
+test "a withdrawal is final, though the boat may protest again" {
+  with_server(() => {
+    spring = after_race_1()
+    _ = spring.protest(1, "B")
+    expect spring.withdraw(1, spring.competitor).status() == 200
+    expect refusal(spring.withdraw(1, spring.competitor)) == "409 withdrawn"
     expect refusal(spring.draft(1, [disqualify_a])) == "409 withdrawn"
     expect refusal(spring.reopen(1)) == "409 withdrawn"
-    expect spring.withdraw(9, b).status() == 404
 
-    // The boat may protest again, and nobody else withdraws that.
-    expect spring.protest_as(b, 1, "A").int_at("number") == 2
-    for other in [a, c, jury, committee, organizer] {
-      expect spring.withdraw(2, other).status() == 403
+    expect spring.protest(1, "B").int_at("number") == 2
+    expect spring.shown(2).text_at("status") == "open"
+    expect spring.rule(2, [disqualify_a]).status() == 200
+  })
+}
+
+test "nobody else withdraws a boat's protest" {
+  with_server(() => {
+    (spring, fall) = (after_race_1(), Regatta("Fall"))
+    Regatta { organizer, committee, jury, competitor: a, .. } = spring
+    b = spring.helm_of("B")
+    _ = spring.protest_as(b, 1, "A")
+    for other in [a, spring.helm_of("C"), jury, committee, organizer] {
+      expect spring.withdraw(1, other).status() == 403
     }
 
-    expect spring.withdraw(2, fall.competitor).status() == 404
-    expect spring.shown(2).text_at("status") == "open"
-    expect not spring.shown(2).contains("withdrawn_at")
+    expect spring.withdraw(1, fall.competitor).status() == 404
+    expect spring.withdraw(9, b).status() == 404
+    expect spring.shown(1).text_at("status") == "open"
+    expect not spring.shown(1).contains("withdrawn_at")
+  })
+}
 
-    // It's too late once there's a ruling, even if the hearing is reopened.
-    expect spring.rule(2, [disqualify_a]).status() == 200
+test "it's too late to withdraw once there's a ruling, even if the hearing is reopened" {
+  with_server(() => {
+    spring = after_race_1()
+    b = spring.helm_of("B")
+    _ = spring.protest_as(b, 1, "A")
+    expect spring.rule(1, [disqualify_a]).status() == 200
     expect spring.totals() == "B 1.0, C 2.0, A 4.0"
-    expect refusal(spring.withdraw(2, b)) == "409 already_heard"
-    expect spring.reopen(2).status() == 200
-    expect refusal(spring.withdraw(2, b)) == "409 already_heard"
+    expect refusal(spring.withdraw(1, b)) == "409 already_heard"
+    expect spring.reopen(1).status() == 200
+    expect refusal(spring.withdraw(1, b)) == "409 already_heard"
     expect spring.totals() == "B 1.0, C 2.0, A 4.0"
-
-    // Any juror withdraws the jury's protest.
-    expect spring.protest_as_jury(1, "C").int_at("number") == 3
-    for other in [c, committee, organizer] { expect spring.withdraw(3, other).status() == 403 }
-    third = spring.withdraw(3, other_juror)
-    expect third.status() == 200
-
-    // A withdrawn protest still names its boats.
-    expect organizer.put("{path}/boats/D", `{"name":"Dunlin"}`).status() == 201
-    expect spring.protest_as(b, 1, "D").int_at("number") == 4
-    fourth = spring.withdraw(4, b)
-    expect fourth.status() == 200
-    expect refusal(organizer.delete("{path}/boats/D")) == "409 boat_in_use"
-
-    // Neither the deadline nor an abandonment matters, here to a request for redress.
-    expect spring.protest_as(c, 1).int_at("number") == 5
-    wait(2h)
-    expect refusal(spring.protest_as(c, 1, "A")) == "409 too_late"
-    expect spring.abandon(1).status() == 200
-    fifth = spring.withdraw(5, c)
-    expect fifth.status() == 200
 
     kill()
     start([])
-    for reply in [first, third, fourth, fifth] {
-      restored = spring.shown(reply.int_at("number"))
-      expect restored.text_at("status") == "withdrawn"
-      expect restored.text_at("withdrawn_at") == reply.text_at("withdrawn_at")
+    expect spring.shown(1).text_at("status") == "reopened"
+  })
+}
+
+test "any juror withdraws the jury's protest, and nobody else does" {
+  with_server(() => {
+    spring = after_race_1()
+    expect spring.protest_as_jury(1, "C").int_at("number") == 1
+    for other in [spring.helm_of("C"), spring.committee, spring.organizer] {
+      expect spring.withdraw(1, other).status() == 403
     }
 
-    expect spring.shown(2).text_at("status") == "reopened"
+    spring.expect_withdrawn(spring.withdraw(1, spring.new_token(official("Second", "jury"))))
+  })
+}
+
+test "a withdrawn protest still stops the removal of a boat that it names" {
+  with_server(() => {
+    spring = after_race_1()
+    boat = "{spring.path}/boats/D"
+    expect spring.organizer.put(boat, `{"name":"Dunlin"}`).status() == 201
+    expect spring.protest(1, "D").int_at("number") == 1
+    spring.expect_withdrawn(spring.withdraw(1, spring.competitor))
+    expect refusal(spring.organizer.delete(boat)) == "409 boat_in_use"
+  })
+}
+
+test "a request for redress is withdrawn even after the deadline, and in an abandoned race" {
+  with_server(() => {
+    spring = after_race_1()
+    expect spring.protest_as(spring.competitor, 1).int_at("number") == 1
+    wait(2h)
+    expect refusal(spring.protest(1, "B")) == "409 too_late"
+    expect spring.abandon(1).status() == 200
+    spring.expect_withdrawn(spring.withdraw(1, spring.competitor))
   })
 }
 
 // A refusal would tell the boat that there's a draft.
 test "a boat withdraws a protest that has a draft, which the jury keeps but can't publish" {
   with_server(() => {
-    spring = Regatta("Spring")
-    _ = spring.enter_race(1, "A B C")
+    spring = after_race_1()
     _ = spring.protest(1, "B")
     draft = spring.draft(1, [disqualify_a])
     expect spring.withdraw(1, spring.competitor).status() == 200
@@ -114,9 +152,8 @@ test "a boat withdraws a protest that has a draft, which the jury keeps but can'
 
 test "the jury can't withdraw its own protest while it has a draft" {
   with_server(() => {
-    spring = Regatta("Spring")
+    spring = after_race_1()
     other_juror = spring.new_token(official("Second", "jury"))
-    _ = spring.enter_race(1, "A B C")
     for _ in 1..=3 { _ = spring.protest_as_jury(1, "A") }
     _ = spring.draft(1, [disqualify_a])
     _ = spring.rule(2, [])
@@ -135,9 +172,8 @@ test "the jury can't withdraw its own protest while it has a draft" {
 
 test "of two withdrawals and a ruling that are sent at once, just one goes through" {
   with_server(() => {
-    spring = Regatta("Spring")
+    spring = after_race_1()
     crew = spring.new_token(sailor("Crew", "A"))
-    _ = spring.enter_race(1, "A B C")
     _ = spring.protest(1, "B")
     draft = spring.draft(1, [disqualify_a])
     first = each(0..3)
