@@ -152,6 +152,7 @@ test "a series has 100,000 decisions in force, and a full one can still replace 
     expect refusal(spring.rule(201, decisions(1))) == "409 quota"
     expect spring.competitor.get("{spring.path}/protests/201").text_at("status") == "open"
     expect spring.jury.get("{spring.path}/protests/201/draft").status() == 200
+    expect spring.preview(201).status() == 200
     expect spring.rule(202, []).status() == 200
 
     for count in [500, 498] {

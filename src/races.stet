@@ -48,6 +48,7 @@ fn view(number: RaceNumber, race: Race) -> RaceView {
 // The time for protests starts when a race is first entered, and again when it's restored.
 fn new_deadline(series: Series, now: Moment) -> Moment { now + 1m * series.protest_minutes }
 
+// These need nothing that's stored, so they come first, even before the caller's role is checked.
 fn check_sheet(sheet: Sheet) {
   error.check(
     sheet.is_of_one_kind(),
@@ -74,6 +75,58 @@ fn check_sheet(sheet: Sheet) {
     "Give laps for every boat that has a time, or for none.",
     code: "bad_laps",
   )
+}
+
+// Whether the sheet may be saved for this race, in place of any `earlier` one. The first check to
+// fail gives the refusal, so their order is part of the API.
+fn check_entry(state: State, series: Str, number: RaceNumber, earlier: Race?, sheet: Sheet) {
+  if earlier is some(race) { check_not_abandoned(race) }
+  check_boats_entered(state, series, sheet)
+  check_timed_boats_rated(state, series, number, sheet)
+  if earlier is some(race) {
+    check_needed_times_stay(state, series, number, race, sheet)
+    check_none_left_out(race, sheet)
+  }
+}
+
+fn check_not_abandoned(race: Race) {
+  if race.is_abandoned {
+    fail error.conflict(
+      "That race was abandoned. Either restore it, or give a resail a new number.",
+      code: "race_abandoned",
+    )
+  }
+}
+
+fn check_boats_entered(state: State, series: Str, sheet: Sheet) {
+  for finish in sheet.finishes { boats.check_entered(state, series, finish.boat) }
+}
+
+fn check_timed_boats_rated(state: State, series: Str, number: RaceNumber, sheet: Sheet) {
+  for finish in sheet.finishes {
+    if finish.time is not none { boats.check_rated(state, series, finish.boat, number) }
+  }
+}
+
+// A race stays timed while it has a time decision in force.
+fn check_needed_times_stay(
+  state: State,
+  series: Str,
+  number: RaceNumber,
+  earlier: Race,
+  sheet: Sheet,
+) {
+  // A time decision is only published for a timed race, so one that's entered by places has none.
+  // That spares most corrections from reading all of the series' rulings.
+  if earlier.start is none or sheet.start is not none { return }
+
+  decisions = in_force.for_race(state, series, number)
+  if has_time_decision(decisions, records.penalties_of(state, series)) {
+    fail error.conflict(
+      "That race has a time decision, which the jury has to lift first.",
+      code: "not_timed",
+    )
+  }
 }
 
 // A place or a time is only taken away on purpose, by listing its boat with a status.
@@ -103,31 +156,7 @@ fn enter(
   database.write(request, caller, (state, tx) => {
     access.permit(state, tx.user_id, series, :enter_finishes)
     earlier = state.races.get((series, number))
-    if earlier?.is_abandoned == true {
-      fail error.conflict(
-        "That race was abandoned. Either restore it, or give a resail a new number.",
-        code: "race_abandoned",
-      )
-    }
-
-    for finish in sheet.finishes { boats.check_entered(state, series, finish.boat) }
-    for finish in sheet.finishes {
-      if finish.time is not none { boats.check_rated(state, series, finish.boat, number) }
-    }
-
-    loses_times = earlier?.start is not none and sheet.start is none
-    if loses_times
-        and has_time_decision(
-          in_force.for_race(state, series, number),
-          records.penalties_of(state, series),
-        ) {
-      fail error.conflict(
-        "That race has a time decision, which the jury has to lift first.",
-        code: "not_timed",
-      )
-    }
-
-    if earlier is some(stored) { check_none_left_out(stored, sheet) }
+    check_entry(state, series, number, earlier, sheet)
 
     protest_deadline = earlier?.protest_deadline else new_deadline(state.series_of(series), tx.now)
     race = Race { start: sheet.start, finishes: sheet.finishes, protest_deadline }

@@ -95,19 +95,36 @@ fn discard_draft(caller: SignedIn<Text>, request: Request, series: Str, number: 
 
 pub data Preview is Json { revision: Text, standings: List<Standing> }
 
-// The standings as they would be if this draft, and no other, were published now.
+// The standings as they would be if this draft, and no other, were published now. Unlike `publish`,
+// it doesn't mind if the protest is withdrawn, or its hearing decided.
 fn preview(caller: SignedIn<Text>, request: Request, series: Str, number: Int) -> Preview {
   database.read(request, state => preview_reply(state, caller.id, series, number))
 }
 
 pub fn preview_reply(state: State, user: Str, series: Str, number: Int) -> Preview {
   draft = error.found(state.draft(access.juror(state, user, series), number))
-  check_names(state, series, draft.findings)
-  check_times_can_apply(state, series, number, draft.findings)
-  check_redress_and_time(state, series, number, draft.findings)
+  check_findings(state, series, number, draft.findings, :preview)
 
   rows = standings.if_ruled(state, series, number, draft.findings.decisions)
   Preview { revision: draft.revision, standings: rows }
+}
+
+type Purpose = preview | publish
+
+// Whether these findings can be a ruling. The first check to fail gives the refusal, so their order
+// is part of the API.
+//
+// A preview leaves out two on purpose. It's refused only if its standings couldn't be worked out,
+// or would lose a decision's seconds. A mark in an abandoned race and a full quota do neither, and
+// the same draft can be published once the race is restored or there's room.
+fn check_findings(state: State, series: Str, number: Int, findings: Findings, purpose: Purpose) {
+  claim if succeeds { wipes_out_nothing(state, series, number, findings.decisions) }
+
+  check_names(state, series, findings)
+  check_times_can_apply(state, series, number, findings)
+  if purpose is :publish { check_marks_can_count(state, series, number, findings) }
+  check_redress_and_time(state, series, number, findings)
+  if purpose is :publish { check_room(state, series, number, findings) }
 }
 
 fn race_number_of(state: State, series: Str, number: Int) -> RaceNumber {
@@ -180,6 +197,18 @@ fn check_room(state: State, series: Str, number: Int, findings: Findings) {
 
 data Approval is Json { revision: Text }
 
+fn check_approved(draft: Draft, approval: Approval) {
+  if draft.revision != approval.revision {
+    fail error.conflict("The draft has changed since that revision.", code: "stale_revision")
+  }
+}
+
+fn check_hearing_open(state: State, series: Str, number: Int) {
+  if state.is_decided(series, number) {
+    fail error.conflict("Reopen the hearing first.", code: "already_decided")
+  }
+}
+
 fn publish(
   caller: SignedIn<Text>,
   request: Request,
@@ -191,19 +220,9 @@ fn publish(
     juror = access.juror(state, tx.user_id, series)
     protests.check_not_withdrawn(state, series, number)
     draft = error.found(state.draft(juror, number))
-    if draft.revision != approval.revision {
-      fail error.conflict("The draft has changed since that revision.", code: "stale_revision")
-    }
-
-    if state.is_decided(series, number) {
-      fail error.conflict("Reopen the hearing first.", code: "already_decided")
-    }
-
-    check_names(state, series, draft.findings)
-    check_times_can_apply(state, series, number, draft.findings)
-    check_marks_can_count(state, series, number, draft.findings)
-    check_redress_and_time(state, series, number, draft.findings)
-    check_room(state, series, number, draft.findings)
+    check_approved(draft, approval)
+    check_hearing_open(state, series, number)
+    check_findings(state, series, number, draft.findings, :publish)
 
     ruling = Ruling { findings: draft.findings, published_at: tx.now }
     state.rulings.insert((series, number, state.hearing(series, number)), ruling)
