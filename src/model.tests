@@ -52,8 +52,8 @@ data Call { boat: Boat, kind: Kind, is_marked: Bool }
 type Calls = List<Call> where it.size <= 4
 
 // Once more than `after` races are scored, a boat discards `count` of them.
-data Allowance { after: Index, count: Index } where count <= after
-type Allowances = List<Allowance> where it.size <= 4
+data Discard { after: Index, count: Index } where count <= after
+type Discards = List<Discard> where it.size <= 4
 
 type Step =
   | enter(Boat)
@@ -66,7 +66,7 @@ type Step =
   | draft(Slot, Calls)
   | rule(Slot, Calls)
   | withdraw(Slot)
-  | set_discards(Allowances)
+  | set_discards(Discards)
   | set_penalty(Tenths)
   | set_percent(Percent)
   | set_seconds(Seconds)
@@ -83,7 +83,7 @@ data Model {
   decided: Set<Int> = Set(),
   withdrawn: Set<Int> = Set(),
   ever_ruled_on: Set<Int> = Set(),
-  discards: Allowances = [],
+  discards: Discards = [],
   penalty: Int = 10,
   percent: Int = 25,
   seconds: Int = 2,
@@ -91,7 +91,10 @@ data Model {
 
 fn Call.is_allowance(self) -> Bool { @kind is :short_allowance | :long_allowance }
 fn Call.needs_times(self) -> Bool { @kind is :time_penalty or @is_allowance() }
-fn Call.must_count(self) -> Bool { @is_marked and @kind is not :redress and not @is_allowance() }
+
+fn Call.is_nondiscardable(self) -> Bool {
+  @is_marked and @kind is not :redress and not @is_allowance()
+}
 
 fn Model.no_place(self) -> Int { 10 * (@fleet.size + 1) }
 
@@ -223,7 +226,7 @@ fn Model.points(self, race: Int, boat: Int) -> Int {
 
 fn Model.discarded(self, boat: Int) -> List<Int> {
   races = @scored_races()
-  free = races.filter(race => not @calls(race, boat).any(call => call.must_count()))
+  free = races.filter(race => not @calls(race, boat).any(call => call.is_nondiscardable()))
   allowed = @discards.filter(step => races.size > step.after).map(step => step.count).max() else 0
   copy free.sorted_by(race => (-@points(race, boat), race)).first_items(Size(allowed))
 }
@@ -339,12 +342,14 @@ fn call_json(call: Call) -> Text {
   }
 }
 
-fn discards_json(allowances: [Allowance]) -> Text {
-  steps = allowances.map(
+fn discards_json(discards: [Discard]) -> Text {
+  steps = discards.map(
     step => json.object().put("races", step.after + 1).put("count", step.count).finish()
   )
   "\{\"discards\":[{steps.join(",")}]}"
 }
+
+fn expect_accepted(reply: scenarios.Reply) { expect reply.status() is 200 | 201 }
 
 fn Model.sail(edit self, race: Index, sailings: Sheet, clock: Clock?, series: Regatta) {
   var sheet = @fleet_sheet(sailings)
@@ -374,122 +379,144 @@ fn Model.sail(edit self, race: Index, sailings: Sheet, clock: Clock?, series: Re
     return @sail(race, sheet, clock, series)
   }
 
-  expect reply.status() is 200 | 201
+  expect_accepted(reply)
   @races[race] = sheet
   @clocks[race] = clock
 }
 
-// Takes the step both on the server and in the model.
-fn Model.follow(edit self, step: Step, series: Regatta) {
-  Regatta { path, organizer, .. } = series
-  reply = match step {
-    :enter(boat) => {
-      _ = @fleet.push_unique(boat)
-      organizer.put("{path}/boats/{sails[boat]}", `{"name":"Dunlin"}`)
-    }
-    :remove(boat) => {
-      expected = if not @fleet.has(boat) { 404 } else if @is_named(boat) { 409 } else { 204 }
-      expect organizer.delete("{path}/boats/{sails[boat]}").status() == expected
-      if expected == 204 {
-        @fleet.retain(other => other != boat)
-        @ratings.retain((key, _) => key.0 != boat)
-      }
+fn Model.enter(edit self, boat: Boat, series: Regatta) {
+  expect_accepted(series.organizer.put("{series.path}/boats/{sails[boat]}", `{"name":"Dunlin"}`))
+  _ = @fleet.push_unique(boat)
+}
 
-      return
-    }
-    :rate(generated, race, rating) => {
-      boat = @fleet[generated % @fleet.size]
-      @ratings[(boat, race)] = rating
-      series.rate(sails[boat], race + 1, rating.body)
-    }
-    :sail(race, sailings) => return @sail(race, sailings, none, series)
-    :time(race, sailings, clock) => return @sail(race, sailings, clock, series)
-    :abandon(race) => {
-      abandonment = series.abandon(race + 1)
-      if @fleet.any(boat => @calls(race, boat).any(call => call.must_count())) {
-        expect refusal(abandonment) == "409 must_count"
-        return
-      }
+fn Model.remove(edit self, boat: Boat, series: Regatta) {
+  expected = if not @fleet.has(boat) { 404 } else if @is_named(boat) { 409 } else { 204 }
+  expect series.organizer.delete("{series.path}/boats/{sails[boat]}").status() == expected
+  if expected == 204 {
+    @fleet.retain(other => other != boat)
+    @ratings.retain((key, _) => key.0 != boat)
+  }
+}
 
-      @abandoned.add(race)
-      abandonment
-    }
-    :restore(race) => {
-      restoration = series.restore(race + 1)
-      if not @abandoned.swap_remove(race) {
-        expect refusal(restoration) == "409 not_abandoned"
-        return
-      }
+fn Model.rate(edit self, generated: Boat, race: Index, rating: Handicap, series: Regatta) {
+  boat = @fleet[generated % @fleet.size]
+  expect_accepted(series.rate(sails[boat], race + 1, rating.body))
+  @ratings[(boat, race)] = rating
+}
 
-      restoration
-    }
-    :draft(slot, _) | :rule(slot, _) if @withdrawn.has(slot) => {
-      expect refusal(series.draft(slot + 1, [])) == "409 withdrawn"
-      expect refusal(series.reopen(slot + 1)) == "409 withdrawn"
-      return
-    }
-    :draft(slot, calls) => series.draft(slot + 1, @fleet_calls(calls).map(call_json))
-    :rule(slot, generated) => {
-      if @decided.swap_remove(slot) { expect series.reopen(slot + 1).status() == 200 }
-      var calls = @fleet_calls(generated)
-      if @clocks[slot % 4] is none and calls.any(call => call.needs_times()) {
-        expect refusal(series.rule(slot + 1, calls.map(call_json))) == "409 not_timed"
-        calls = calls.filter(call => not call.needs_times())
-      }
-
-      clashes = @clashes(slot, calls)
-      if not clashes.is_empty() {
-        _ = series.draft(slot + 1, calls.map(call_json))
-        refused = series.preview(slot + 1)
-        expect refusal(refused) == "409 redress_and_time"
-        expect clashes.any(boat => refused.contains("Boat {sails[boat]} "))
-        calls = calls.filter(call => {
-          not (clashes.has(call.boat) and call.kind is :redress | :time_penalty)
-        })
-      }
-
-      draft = series.draft(slot + 1, calls.map(call_json))
-      if @abandoned.has(slot % 4) and calls.any(call => call.must_count()) {
-        expect refusal(series.publish(slot + 1, draft)) == "409 race_abandoned"
-        return
-      }
-
-      @decided.add(slot)
-      @rulings[slot] = calls
-      for call in calls { @ever_ruled_on.add(call.boat) }
-      expect lines_in(series.preview(slot + 1)) == @lines()
-      series.publish(slot + 1, draft)
-    }
-    :withdraw(slot) => {
-      withdrawal = series.withdraw(slot + 1, series.competitor)
-      if @withdrawn.has(slot) or @rulings.has(slot) {
-        expected = if @withdrawn.has(slot) { "409 withdrawn" } else { "409 already_heard" }
-        expect refusal(withdrawal) == expected
-        return
-      }
-
-      @withdrawn.add(slot)
-      withdrawal
-    }
-    :set_discards(allowances) => {
-      @discards = allowances
-      organizer.patch(path, discards_json(allowances))
-    }
-    :set_penalty(tenths) => {
-      @penalty = tenths
-      series.set_penalty("FIX", "\{\"points\":{decimal(tenths)}}")
-    }
-    :set_percent(percent) => {
-      @percent = percent
-      series.set_penalty("PCT", "\{\"percent\":{percent}}")
-    }
-    :set_seconds(seconds) => {
-      @seconds = seconds
-      series.set_penalty("SEC", "\{\"seconds\":{seconds}}")
-    }
+fn Model.abandon(edit self, race: Index, series: Regatta) {
+  reply = series.abandon(race + 1)
+  if @fleet.any(boat => @calls(race, boat).any(call => call.is_nondiscardable())) {
+    expect refusal(reply) == "409 must_count"
+    return
   }
 
-  expect reply.status() is 200 | 201
+  expect_accepted(reply)
+  @abandoned.add(race)
+}
+
+fn Model.restore(edit self, race: Index, series: Regatta) {
+  reply = series.restore(race + 1)
+  if not @abandoned.swap_remove(race) {
+    expect refusal(reply) == "409 not_abandoned"
+    return
+  }
+
+  expect_accepted(reply)
+}
+
+fn expect_closed_by_withdrawal(slot: Slot, series: Regatta) {
+  expect refusal(series.draft(slot + 1, [])) == "409 withdrawn"
+  expect refusal(series.reopen(slot + 1)) == "409 withdrawn"
+}
+
+// If the race has no times, the server has to refuse any time decisions. Returns the other calls.
+fn Model.drop_untimed(self, slot: Slot, calls: Calls, series: Regatta) -> Calls {
+  if @clocks[slot % 4] is not none or not calls.any(call => call.needs_times()) { return calls }
+  expect refusal(series.rule(slot + 1, calls.map(call_json))) == "409 not_timed"
+  calls.filter(call => not call.needs_times())
+}
+
+// The server has to refuse redress and a time penalty that clash. Returns the other calls.
+fn Model.drop_clashing(self, slot: Slot, calls: Calls, series: Regatta) -> Calls {
+  clashes = @clashes(slot, calls)
+  if clashes.is_empty() { return calls }
+
+  _ = series.draft(slot + 1, calls.map(call_json))
+  refused = series.preview(slot + 1)
+  expect refusal(refused) == "409 redress_and_time"
+  expect clashes.any(boat => refused.contains("Boat {sails[boat]} "))
+  calls.filter(call => not (clashes.has(call.boat) and call.kind is :redress | :time_penalty))
+}
+
+fn Model.publish(edit self, slot: Slot, calls: Calls, series: Regatta) {
+  draft = series.draft(slot + 1, calls.map(call_json))
+  if @abandoned.has(slot % 4) and calls.any(call => call.is_nondiscardable()) {
+    expect refusal(series.publish(slot + 1, draft)) == "409 race_abandoned"
+    return
+  }
+
+  @decided.add(slot)
+  @rulings[slot] = calls
+  for call in calls { @ever_ruled_on.add(call.boat) }
+  expect lines_in(series.preview(slot + 1)) == @lines()
+  expect_accepted(series.publish(slot + 1, draft))
+}
+
+// The jury reopens the hearing if it has to, and gives up the calls that it can't make.
+fn Model.rule(edit self, slot: Slot, generated: Calls, series: Regatta) {
+  if @decided.swap_remove(slot) { expect series.reopen(slot + 1).status() == 200 }
+  var calls = @fleet_calls(generated)
+  calls = @drop_untimed(slot, calls, series)
+  calls = @drop_clashing(slot, calls, series)
+  @publish(slot, calls, series)
+}
+
+fn Model.withdraw(edit self, slot: Slot, series: Regatta) {
+  reply = series.withdraw(slot + 1, series.competitor)
+  if @withdrawn.has(slot) {
+    expect refusal(reply) == "409 withdrawn"
+  } else if @rulings.has(slot) {
+    expect refusal(reply) == "409 already_heard"
+  } else {
+    expect_accepted(reply)
+    @withdrawn.add(slot)
+  }
+}
+
+// Takes the step both on the server and in the model.
+fn Model.follow(edit self, step: Step, series: Regatta) {
+  match step {
+    :enter(boat) => @enter(boat, series)
+    :remove(boat) => @remove(boat, series)
+    :rate(boat, race, rating) => @rate(boat, race, rating, series)
+    :sail(race, sailings) => @sail(race, sailings, none, series)
+    :time(race, sailings, clock) => @sail(race, sailings, clock, series)
+    :abandon(race) => @abandon(race, series)
+    :restore(race) => @restore(race, series)
+    :draft(slot, _) | :rule(slot, _) if @withdrawn.has(slot) =>
+      expect_closed_by_withdrawal(slot, series)
+    :draft(slot, calls) =>
+      expect_accepted(series.draft(slot + 1, @fleet_calls(calls).map(call_json)))
+    :rule(slot, calls) => @rule(slot, calls, series)
+    :withdraw(slot) => @withdraw(slot, series)
+    :set_discards(discards) => {
+      expect_accepted(series.organizer.patch(series.path, discards_json(discards)))
+      @discards = discards
+    }
+    :set_penalty(tenths) => {
+      expect_accepted(series.set_penalty("FIX", "\{\"points\":{decimal(tenths)}}"))
+      @penalty = tenths
+    }
+    :set_percent(percent) => {
+      expect_accepted(series.set_penalty("PCT", "\{\"percent\":{percent}}"))
+      @percent = percent
+    }
+    :set_seconds(seconds) => {
+      expect_accepted(series.set_penalty("SEC", "\{\"seconds\":{seconds}}"))
+      @seconds = seconds
+    }
+  }
 }
 
 // Boats A to D sail the `first` races, and each protest is filed. The server and the model then
@@ -533,7 +560,7 @@ test "the standings, results, previews and history agree with the model" (
   first_ratings: [Handicap; 4],
   clocks: [Clock?; 4],
   first_rulings: [[Call; 4]; 5],
-  discards: [Allowance; 2],
+  discards: [Discard; 2],
   steps: Steps,
 ) with scenarios {
   set_time_limit(120s)
@@ -557,7 +584,7 @@ test "a change of fleet moves percentages, averages and discards as it does in t
     model = compare(
       [without_d, without_d, all, without_d],
       [
-        :set_discards([Allowance { after: 3, count: 2 }, Allowance { after: 1, count: 1 }]),
+        :set_discards([Discard { after: 3, count: 2 }, Discard { after: 1, count: 1 }]),
         :rule(0, [Call { boat: 0, kind: :redress, is_marked: false }]),
         :rule(1, [Call { boat: 2, kind: :percent_penalty, is_marked: true }]),
         :enter(4),
@@ -612,7 +639,7 @@ test "a scorebook agrees with the model" (
   clocks: [Clock?; 4],
   ratings: [(Handicap, [Handicap?; 3]); 6],
   rulings: [[Call; 4]; 6],
-  discards: [Allowance; 3],
+  discards: [Discard; 3],
   penalty: Tenths,
   percent: Percent,
   seconds: Seconds,

@@ -228,7 +228,7 @@ pub fn Scorebook.standings(self) -> List<Standing> {
     @discards_fairly(row.boat, row.scores, discards_allowed(@discards, @races.size))
   }
 
-  // No allowance lets a boat discard everything, and so win with no points.
+  // No discard step lets a boat discard everything, and so win with no points.
   claim every row in result { row.scores.any(score => not score.discarded) }
 
   if @races.is_empty() { return [] }

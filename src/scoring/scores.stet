@@ -162,7 +162,7 @@ pub spec fn discards_are_worst(scores: [Score]) -> Bool {
   }
 }
 
-// The allowance is used up, unless all that's left has to count.
+// Every discard that's allowed is used, unless all that's left has to count.
 pub spec fn discards_are_used(scores: [Score], allowed: Int) -> Bool {
   used = scores.count(score => score.discarded)
   used == allowed
