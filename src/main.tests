@@ -151,8 +151,8 @@ fn with_audited_server(scene: fn()) {
   })
 }
 
-// This sends thousands of generated requests, and fails if one breaks a rule in state.stet, causes
-// a panic or gets a 500, or if a run ends with a history that's behind the standings.
+// This sends thousands of generated requests, and fails if one breaks a rule in state_rules.stet,
+// causes a panic or gets a 500, or if a run ends with a history that's behind the standings.
 test "no sequence of requests breaks a rule" (seed: request_search.Seed) with scenarios {
   set_time_limit(5m)
   request_search.run(with_audited_server, seed, set_up_series)

@@ -109,6 +109,8 @@ pub fn no_withdrawal_shows_a_draft(edit state: State, change: Edit, asked: Asked
 }
 
 // Saving, replacing or discarding any draft leaves every series' standings as they were.
+// `no_get_shows_a_draft` only speaks of what a route sends. This is about `standings.published`
+// itself, which writes also save as editions, so it holds whatever the route comes to do.
 pub fn standings_ignore_drafts(edit state: State, change: Edit, series: Str) -> Bool fails nothing {
   claim result
 

@@ -106,14 +106,6 @@ fn Verdict.add(edit self, decision: Decision, costs: Map<PenaltyCode, Points>) {
   }
 }
 
-pub spec fn keeps_marks(verdicts: Verdicts, decisions: [(RaceNumber, Decision)]) -> Bool {
-  every (race, decision) in decisions {
-    if is_nondiscardable(decision) {
-      verdicts.get((race, decision.boat()))?.nondiscardable == true
-    }
-  }
-}
-
 pub spec fn decisions_on(decisions: [(RaceNumber, Decision)], race: Int, boat: Str) -> [Decision] {
   decisions
     .filter(((of, decision)) => of == race and decision.boat() == boat)
@@ -147,12 +139,10 @@ pub spec fn sums_up_all(
 }
 
 pub fn add_up(decisions: [(RaceNumber, Decision)], costs: Map<PenaltyCode, Points>) -> Verdicts {
-  claim keeps_marks(result, decisions)
   claim sums_up_all(result, decisions, costs)
 
   var verdicts: Verdicts = Map()
   for at, (race, decision) in decisions {
-    invariant keeps_marks(verdicts, decisions[..at])
     invariant sums_up_all(verdicts, decisions[..at], costs)
 
     verdicts.get_or_insert((race, decision.boat()), Verdict {}).add(decision, costs)

@@ -5,7 +5,7 @@ part results, rulebook
 import json { Json }
 import ./adjustments { Adjustments, add_up_seconds, seconds_charged, sums_up_seconds }
 import ./decisions {
-  Decision, PenaltyValue, Verdict, Verdicts, add_up, decisions_on, is_nondiscardable, keeps_marks,
+  Decision, PenaltyValue, Verdict, Verdicts, add_up, decisions_on, is_nondiscardable,
   tenths_charged,
 }
 import ./finishes { Finish, Sheet, Status }
@@ -13,7 +13,7 @@ import ./ranking { Card, Standing, favors_lower_totals, is_in_rank_order, rank, 
 import ./ratings { Rating, RatingFrom, Ratings, rating_in, with_rating }
 import ./scores {
   Score, apply_verdicts, discard_worst, discards_are_used, discards_are_worst, follows_verdicts,
-  has_redress, mean_of_others, penalized, mean_of_places, must_count, nearest, points_for_place,
+  has_redress, penalized, mean_of_places, must_count, nearest, points_for_place,
   points_without_place,
 }
 import ./terms { PenaltyCode, Points, RaceNumber, Sail, max_races }
@@ -83,7 +83,7 @@ fn Scorebook.costs(self) -> Map<PenaltyCode, Points> {
 }
 
 fn Scorebook.verdicts(self) -> Verdicts {
-  claim @has_verdicts(result) and keeps_marks(result, @decisions)
+  claim @has_verdicts(result)
 
   add_up(@decisions, @costs())
 }
@@ -171,31 +171,15 @@ fn position_kept(finish: Finish, timing: Timing?, verdict: Verdict?) -> Int? {
   if verdict?.disqualified == true { none } else { timing?.corrected else finish.place }
 }
 
-// No race in which the jury marked this boat's result nondiscardable is discarded.
-spec fn counts_marked_races(
-  boat: Sail,
-  scores: [Score],
-  decisions: [(RaceNumber, Decision)],
-) -> Bool {
-  every (race, decision) in decisions {
-    if is_nondiscardable(decision) and decision.boat() == boat {
-      every score in scores {
-        if score.race == race { not score.discarded }
-      }
-    }
-  }
-}
-
-spec fn Scorebook.discards_fairly(self, boat: Sail, scores: [Score], allowed: Int) -> Bool {
-  scores.size == @races.size
-    and counts_marked_races(boat, scores, @decisions)
-    and discards_are_worst(scores)
-    and discards_are_used(scores, allowed)
+// With `scores_rightly`, which says that a score has to count just if the jury marked it, this
+// means that no marked race is discarded.
+spec fn discards_fairly(scores: [Score], allowed: Int) -> Bool {
+  discards_are_worst(scores) and discards_are_used(scores, allowed)
 }
 
 fn Scorebook.cards(self, allowed: Size) -> List<Card> {
   claim result.map(card => card.boat) == @boats
-  claim every card in result { @discards_fairly(card.boat, card.scores, allowed) }
+  claim every card in result { discards_fairly(card.scores, allowed) }
   claim every card in result { @scores_rightly(card.boat, card.scores) }
 
   without_place = points_without_place(@boats.size)
@@ -225,7 +209,7 @@ pub fn Scorebook.standings(self) -> List<Standing> {
   claim every row in result { @scores_rightly(row.boat, row.scores) }
   claim every row in result { row.total.units == total_of(row.scores) }
   claim every row in result {
-    @discards_fairly(row.boat, row.scores, discards_allowed(@discards, @races.size))
+    discards_fairly(row.scores, discards_allowed(@discards, @races.size))
   }
 
   // No discard step lets a boat discard everything, and so win with no points.

@@ -25,26 +25,27 @@ pub fn points_without_place(entries: Size) -> Points {
 // The mean, in tenths, of the places from `first` to `last`.
 pub spec fn mean_of_places(first: Int, last: Int) -> Int { 10 * (first + last) / 2 }
 
-// `places` has every boat that was placed, including this one. Only their order matters, so they
-// may be corrected times. Boats in a dead heat share the points for the places that they use up.
-pub fn points_for_place(place: Int, places: [Int]) -> Points {
+// A position is a corrected time, or else the place that was entered, so only their order matters.
+// `positions` has every boat that was placed, including this one. Boats in a dead heat share the
+// points for the places that they use up.
+pub fn points_for_place(position: Int, positions: [Int]) -> Points {
   claim result.units == mean_of_places(
-    1 + places.count(other => other < place),
-    places.count(other => other <= place),
+    1 + positions.count(other => other < position),
+    positions.count(other => other <= position),
   )
 
   // Nobody does better than winning, or worse than coming last.
-  claim if places.has(place) { 10 <= result.units <= 10 * places.size }
+  claim if positions.has(position) { 10 <= result.units <= 10 * positions.size }
 
-  ahead = places.count(other => other < place)
-  level = places.count(other => other == place)
+  ahead = positions.count(other => other < position)
+  level = positions.count(other => other == position)
   Points.units(10 * ahead + 5 * (level + 1))
 }
 
 // Finishing ahead of another boat always scores fewer points than it does.
-pub proof fn better_place_scores_less(better: Int, worse: Int, places: [Int]) {
-  require better < worse and places.has(better) and places.has(worse)
-  claim points_for_place(better, places) < points_for_place(worse, places)
+pub proof fn better_place_scores_less(better: Int, worse: Int, positions: [Int]) {
+  require better < worse and positions.has(better) and positions.has(worse)
+  claim points_for_place(better, positions) < points_for_place(worse, positions)
 }
 
 // Redress doesn't lift a disqualification. That takes a reopened hearing.
@@ -73,7 +74,7 @@ pub spec fn nearest(sum: Int, count: Int) -> Int {
 }
 
 // The mean of the other races, in tenths.
-pub spec fn mean_of_others(sailed: [Score], without_place: Points) -> Int? {
+spec fn mean_of_others(sailed: [Score], without_place: Points) -> Int? {
   others = sailed.filter(score => not has_redress(score))
   if others.size == 0 { return none }
   sum = others.sum(score => penalized(score.points.units, score, without_place))
