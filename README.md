@@ -1,20 +1,34 @@
 # Regatta Protest Scorer
 
-An HTTP service that scores sailing series. Race committees enter places or finish times,
-competitors file and withdraw protests, and juries draft, preview and publish rulings. The standings
-are worked out from the stored finishes, the boats' ratings and the published rulings, and no reply
-to anyone outside the jury says that a draft exists.
+This is an HTTP service with which a sailing club scores a series of races. Boats earn points by
+where they finish, and the lowest total wins. A club usually lets each boat *discard* its worst
+results, which leaves them out of its total.
+
+An organizer sets up the series and its boats, and the race committee enters each race's places or
+finish times. Times are corrected by each boat's *rating*, or handicap, so that different kinds of
+boat can race together. A competitor who thinks that a rule was broken files a protest, and the jury
+answers it with a ruling. A ruling can penalize or disqualify a boat, and can mark that result
+*nondiscardable*, so that it has to count. It can also grant *redress* to a boat that was harmed
+unfairly, which replaces that result with the average of the boat's other races.
+
+The jury first writes a ruling as a draft, which only the jury may see, and can preview its effect
+before publishing it. The standings are worked out afresh from the finishes, the ratings and the
+published rulings, and each version of them is kept as an *edition*.
 
 ## Running it
+
+These commands build the server, start it, and wait until it's listening. The examples need `bash`,
+`curl` and `python3`.
 
     stet build
     export OPERATOR=$(python3 -c 'import secrets; print(secrets.token_hex(16))')
     OPERATOR_TOKENS=me:$OPERATOR tmp/main &
+    curl -s --retry 10 --retry-connrefused 127.0.0.1:8080/healthz; echo
 
 `OPERATOR_TOKENS` has a `name:token` pair for each person who runs the server, with commas between
 them. `HOST`, `PORT` and `DATA` default to 127.0.0.1, 8080 and the folder `data`.
 
-Once it's listening, this takes a protest from start to finish:
+In the same shell, this sets up a series, enters a race, and takes a protest from start to finish:
 
     call() { curl -s -X "$2" "127.0.0.1:8080$3" -H "Authorization: Bearer $1" ${4:+--json "$4"}; echo; }
     field() { python3 -c "import json, sys; print(json.load(sys.stdin)['$1'])"; }
@@ -47,6 +61,17 @@ And this scores a second race on handicap:
       {"boat": "GBR-1", "time": "2027-05-01T15:00:00Z"}, {"boat": "FRA-2", "time": "2027-05-01T15:05:00Z"}]}'
     call $CY GET $S/races/2/results       # FRA-2 wins, with 3545 seconds to 3600
 
+Stop the server with `kill %1`.
+
+## Limits
+
+- On a quiet server, reply times can hint that something is being saved, such as a draft, though not
+  what.
+- The quotas allow more than a gigabyte of memory holds. About 46,000 protests of the greatest length
+  in one series got another series' writes refused with 507. NOTES.md lists the quotas.
+- Organizers have to be trusted, since they can issue a jury token to anyone, including themselves.
+  So does an operator, who can appoint an organizer.
+
 ## Routes
 
 A token is for one role in one series, and is shown once. Paths that begin with `…` are under
@@ -67,7 +92,7 @@ A token is for one role in one series, and is shown once. Paths that begin with 
 | `POST …/protests` | competitor, jury | `{race, against?, description}`. Leave out `against` to ask for redress |
 | `POST …/protests/:number/withdraw` | the boat that filed it, or any juror if the jury did | No body. Gives back the protest |
 | `PUT`, `GET` and `DELETE …/protests/:number/draft` | jury | `{reasons, decisions, revision?}`. The `revision` is that of the draft that it replaces |
-| `GET …/protests/:number/preview` | jury | The standings if that draft were published now |
+| `GET …/protests/:number/preview` | jury | The standings if that draft were published now. Publishing it may still be refused |
 | `POST …/protests/:number/publish` | jury | `{revision}`, from the draft or its preview |
 | `POST …/protests/:number/reopen` | jury | `{reason}` |
 | `GET …`, `…/boats`, `…/penalties`, `…/races`, `…/races/:number` | everyone | Each boat has its `ratings`, as `{race, rating}` |
@@ -143,100 +168,51 @@ The repeat gets the first reply, or 409 `already_done` if that had a token or wa
 
 ## What's proved, and what's tested
 
-The proofs are for all inputs, and take the store and sign-in on trust. They don't rule out a panic
-or a timeout. "The jury" is whoever holds a jury token, and an organizer can issue one to anyone.
+`stet prove --thorough` runs the proofs, and `stet test --thorough --scripts` runs the tests. The
+proofs hold for all inputs. They take the store and sign-in on trust, and don't rule out a panic or
+a timeout.
 
-**Drafts**
+**Scoring.** It's proved that a series' boats, ratings, penalties, races and latest rulings are read
+correctly. It's proved separately that the scorer gives each boat one row, with the corrected times,
+places, points, discards, total and rank that are described above. A nondiscardable score is never
+discarded, and a rating changes no place in an earlier race.
 
-- Saving, replacing or discarding a draft changes no GET's reply or refusal. The only exceptions are
-  the draft and its preview, when a juror of that series asks for them.
-- Nor does it change whether anyone outside that jury may withdraw a protest, or how they're
-  refused.
-- A change to a draft saves nothing else, unless it publishes that draft. This is also checked on
-  every write.
-- The function that reads a draft needs a juror of its series. Only six routes call it: those that
-  save, show, preview, discard and publish a draft, and the one that withdraws a protest.
-- The function that saves a draft does so just if it's given the stored draft's revision, or none
-  where there's no draft. Otherwise it changes no draft. That the route passes on the revision that
-  was sent, and that each save gets a new one, are only tested.
+Handing those records and the discard steps to the scorer, and sending its answer, are only tested.
+So are previews, reading a time's text, which of equally bad races is discarded, the order of a
+race's results, and the other fields in a reply. Much of that is compared with a separate, plain
+scorer over generated series.
 
-The first two are proved of the functions that today's routes call for their answers, which are
-listed in src/privacy.stet. That a route passes on the real caller, and adds no reply or refusal of
-its own, is only tested. Reply times aren't covered at all, and on a quiet server they can hint that
-a draft is being saved (see REVIEWS.md).
+**Drafts.** It's proved that a change to a draft saves nothing else unless it publishes it, and that
+it changes no GET's reply, except a draft or a preview for that series' jury. Nor does it change
+whether anyone outside that jury may withdraw a protest. The function that saves a draft is proved to
+need the revision of the one that it replaces.
 
-**Stored data,** for every route, including any that's added later
+The proofs about replies are of the functions that today's routes call, which src/privacy.stet lists.
+That the routes pass on the real caller and revision, and add nothing of their own, is only tested.
+So is that the reply to a write gives no draft away: the tests run the server with and without a
+draft, and everyone but the jury has to get the same bytes.
 
-- No route lets the wrong role change a series' settings, tokens, boats, ratings, penalties,
-  finishes or drafts, or reopen a hearing. A token is never edited, and only a competitor's is for a
-  boat. An operator can only issue an organizer's.
-- A protest is saved in its filer's name. A competitor's is saved only up to the race's deadline,
-  which never moves unless the race has been abandoned.
-- A boat that has a place or a time is still on the sheet after a correction.
-- An abandoned race keeps its sheet, even as it's restored, and only the committee restores it. That
-  sending the same sheet again doesn't restore it is only tested.
-- Only the jury publishes a ruling, and only in an open hearing. The ruling says what its draft said,
-  and isn't backdated. Only a hearing that's decided is reopened.
-- A protest is withdrawn only by a token of the boat that filed it, or by a juror if the jury did.
-  A withdrawal isn't backdated, changes no score, and adds no edition.
-- A protest that has a ruling isn't withdrawn, and one that's withdrawn never gets a ruling.
-- No protest, withdrawal, ruling or edition is ever changed or removed. No series or race is removed.
-- A penalty is never changed to or from seconds.
-- No new ruling gives a boat redress or a penalty in seconds if it would then have both in force in
-  that race. That its preview is refused too, and that other rulings are accepted, are only tested.
-- After any change to a series' settings, boats, ratings, penalties, races or rulings, the latest
-  edition in its history equals its standings.
+**Stored data.** These are proved for every route, including any that's added later, and
+src/state_rules.stet has them in full:
 
-All but the last two are also checked on every write. They limit what can be saved, and by whom.
-That a route saves just what was sent is only tested, and so is the refusal to publish a draft that
-has changed since the `revision` that was sent.
+- Only the right role changes a series' settings, tokens, boats, ratings, penalties, races, drafts
+  or rulings. A protest is filed in its filer's name, by a competitor only up to the deadline, and
+  only its filer withdraws it.
+- A correction still lists each boat that had a place or a time. A race keeps its deadline unless it
+  has been abandoned, and an abandoned race keeps its sheet.
+- A ruling says what its draft said, and is published in an open hearing. A withdrawn protest never
+  has one, and a withdrawal changes no score.
+- No new ruling gives a boat redress or a penalty in seconds if it would then have both in that race,
+  and no penalty is changed to or from seconds.
+- No protest, withdrawal, ruling or edition is changed or removed. After any change to what a series
+  is scored from, its latest edition equals its standings.
 
-**Scoring**
+Those limit what can be saved, and by whom. That valid requests are accepted and saved as they were
+sent, and which refusal the others get, are only tested.
 
-- The right records are read for a series: its boats, ratings and penalties, its races that aren't
-  abandoned, in order, and each protest's latest ruling, which applies to that protest's race.
-- Once a race is scored, the standings have exactly one row for each boat, with a score for each race.
-- Each score has the points that are described above, for places, corrected times, dead heats,
-  disqualifications, penalties, time decisions, redress and rounding. Before penalty points and
-  redress, a better place always scores less.
-- A scored race's results have exactly one row for each boat, with the corrected time and the place
-  that are described above, and the same points as in the standings. Of two boats with times that
-  aren't disqualified, the lower corrected time is ahead, and equal ones are level.
-- Adding or correcting a rating changes no place in a race before the one that it applies from. That
-  the route saves just that rating, and keeps the boat's later ones, is only tested.
-- A score that's marked nondiscardable is never discarded. Of the others, a boat discards its worst,
-  and as many as are allowed. At least one race counts, and the total is the sum of those that do.
-- The ranks follow the totals and tie-breaks above, and the rows are in order of rank. A boat with a
-  lower total is always ranked higher.
-
-Reading the records and scoring them are proved separately. Handing the records and the discard
-steps to the scorer, and sending its answer, are only tested.
-
-**Only tested**
-
-- That the reply to a write doesn't give away a draft. The tests run the server twice, with a draft
-  or a change to one and without it. Everyone but the jury tries every route, and has to get the same
-  bytes both times. That covers open, decided and reopened protests, time decisions and withdrawals,
-  and drafts that are replaced, previewed, refused or discarded.
-- That a draft stops the jury from withdrawing its own protest, and that a withdrawn protest is shown
-  as such, gets no new draft, isn't reopened, and still counts for its quota and its boats.
-- Previews, which of equally bad races is discarded, when a boat may be removed, reading an edition
-  back, and that one is added only when the standings change. Most of these, and the standings that
-  are sent, are compared with a plain model, over generated corrections, ratings, timed sheets,
-  rulings, withdrawals, abandonments, restorations, late entries, removals and discard steps.
-- Reading a time's text as seconds, the order of a race's results, and the `name`, `status`,
-  `rating`, `laps`, `elapsed` and `adjustment` that they show.
-- That a boat with a time always has a rating, that a race with a time decision stays timed, and
-  that a boat's ratings outlast its renaming.
-- That a boat scores worse than one that its time penalty puts it behind, if no ruling names that
-  one, and that older data in which a boat has both redress and a time penalty scores as before.
-- That a race with a nondiscardable penalty is always scored, and can't be abandoned.
-- The `status` and the `verdict` that are shown beside a score's points, apart from its mark.
-- That valid requests are accepted, and that a sheet with a repeated boat, an unknown one, a gap
-  in its places, bad times or laps, or both places and times is refused.
-- Setting the deadline, each quota, who may read anything other than a draft, simultaneous requests,
-  and that what's acknowledged survives a crash or a failing disk.
-- That others' protests, reopenings and corrections can't use up the jury's room to rule.
-- A series of 500 boats, 100 races and 100,000 decisions, with 16 readers at once, on the built
-  server with a gigabyte of memory. slow/largest_timed.stet does the same with every race timed and
-  50,000 ratings, and is run by hand.
+**Everything else is only tested.** That includes who may read anything but a draft, the quotas,
+simultaneous requests, and that what's acknowledged survives a crash or a failing disk. It also
+includes that a race with a nondiscardable penalty is always scored, that a sheet doesn't restore an
+abandoned race, and that older data scores as before. One test runs 500 boats, 100 races and 100,000
+decisions through the built server, with a gigabyte of memory. slow/largest_timed.stet does the same
+with every race timed, and is run by hand.
