@@ -45,7 +45,7 @@ fn set_up_series(name: Str) -> Customer {
     "{path}/protests",
     json.object().put("race", 1).put("against", "B").put("description", name).finish(),
   )
-  _ = series.set_penalty("{name.upper_ascii()}", `{"points":2}`)
+  _ = series.set_penalty(name.upper_ascii(), `{"points":2}`)
   for _ in 0..2 {
     _ = series.publish(1, jury.put("{path}/protests/1/draft", findings(name)))
     _ = series.reopen(1)
