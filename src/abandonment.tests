@@ -165,10 +165,14 @@ test "abandoning a race doesn't let it come back without the times that a ruling
 
 const exclude_a = disqualification("A", nondiscardable: true)
 
-// Protests 1 and 2 are about races 1 and 2.
+// A has won both races, and protests 1 and 2 are about races 1 and 2.
 fn with_protests() -> Regatta {
-  spring = after_two_races()
-  for race in 1..=2 { expect spring.protest(race, "B").status() == 201 }
+  spring = Regatta("Spring")
+  for race in 1..=2 {
+    _ = spring.enter_race(race, "A B C")
+    expect spring.protest(race, "B").status() == 201
+  }
+
   spring
 }
 
@@ -205,15 +209,16 @@ test "a nondiscardable penalty isn't published while its race is abandoned" {
 
 test "a nondiscardable penalty is previewed while its race is abandoned" {
   with_server(() => {
-    spring = with_protests()
+    spring = after_two_races()
+    _ = spring.protest(2, "B")
     _ = spring.abandon(2)
-    draft = spring.draft(2, [exclude_a])
-    preview = spring.preview(2)
+    draft = spring.draft(1, [exclude_a])
+    preview = spring.preview(1)
     expect preview.status() == 200 and totals_in(preview) == "A 1.0, B 2.0, C 3.0"
-    expect refusal(spring.publish(2, draft)) == "409 race_abandoned"
+    expect refusal(spring.publish(1, draft)) == "409 race_abandoned"
 
     _ = spring.restore(2)
-    expect spring.publish(2, draft).status() == 200
+    expect spring.publish(1, draft).status() == 200
     expect spring.totals() == "B 3.0, A 5.0, C 5.0"
   })
 }
